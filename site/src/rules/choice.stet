@@ -1,0 +1,56 @@
+// What a driver can choose: how to turn the wheel, and when to straighten it.
+import json { Json }
+
+// `notch` is the step's place in the row, where right is positive. `turns` is how far the steering
+// wheel goes round.
+pub table Steering | notch: Int | turns: F64 {
+  full_left        | -3         | -1.0
+  half_left        | -2         | -0.5
+  quarter_left     | -1         | -0.25
+  straight         | 0          | 0.0
+  quarter_right    | 1          | 0.25
+  half_right       | 2          | 0.5
+  full_right       | 3          | 1.0
+}
+
+pub Steering is Json
+
+pub fn Steering.mirrored(self) -> Steering {
+  claim result.notch == -@notch
+
+  match self {
+    :full_left => :full_right
+    :half_left => :half_right
+    :quarter_left => :quarter_right
+    :straight => :straight
+    :quarter_right => :quarter_left
+    :half_right => :half_left
+    :full_right => :full_left
+  }
+}
+
+pub const last_mark = 8
+
+// How many meters the truck reverses before the wheel goes back to the center.
+pub type Mark = Int where 1 <= it <= last_mark
+
+// A straight wheel has nothing to straighten, so it's one choice and not one for each mark.
+pub data Choice { steering: Steering, mark: Mark } where steering != :straight or mark == 1
+pub Choice is Json
+
+pub fn Choice.new(steering: Steering, mark: Mark) -> Choice {
+  Choice { steering, mark: if steering == :straight { 1 } else { mark } }
+}
+
+pub fn Choice.mirrored(self) -> Choice { Choice(@steering.mirrored(), @mark) }
+
+// Every choice that the page offers, from left to right and then from early to late.
+pub fn offered() -> List<Choice> {
+  var choices = List<Choice>()
+  for steering in Steering.all {
+    latest = if steering == :straight { 1 } else { last_mark }
+    for mark in 1..=latest { choices.push(Choice { steering, mark }) }
+  }
+
+  choices
+}
