@@ -46,6 +46,8 @@ pub fn Choice.mirrored(self) -> Choice { Choice(@steering.mirrored(), @mark) }
 
 // Every choice that the page offers, from left to right and then from early to late.
 pub fn offered() -> List<Choice> {
+  claim every choice: Choice { result.has(choice) }
+
   var choices = List<Choice>()
   for steering in Steering.all {
     latest = if steering == :straight { 1 } else { last_mark }

@@ -1,0 +1,87 @@
+// The ground that a rig reverses over, and the judge of how each roll ends.
+import json { Json }
+import ./choice { Choice }
+import ./geometry { Rectangle }
+import ./rig { Pose, last_step, pose_after }
+
+pub type Thing = car | cone | parked_trailer | wall | building | hedge
+pub Thing is Json
+
+pub data Obstacle { thing: Thing, outline: Rectangle }
+pub data Yard { start: Pose, target: Rectangle, obstacles: List<Obstacle> }
+
+pub fn Yard.mirrored(self) -> Yard {
+  Yard {
+    start: @start.mirrored(),
+    target: @target.mirrored(),
+    obstacles: @obstacles.map(it => Obstacle { ..it, outline: it.outline.mirrored() }),
+  }
+}
+
+pub fn Obstacle.is_hit_by(self, pose: Pose) -> Bool {
+  @outline.touches(pose.trailer_outline()) or @outline.touches(pose.truck_outline())
+}
+
+pub type Ending = reached | collided(Thing) | jackknifed | missed
+pub Ending is Json
+
+// A roll's path goes from the start to the pose at which it ended.
+pub data Roll { choice: Choice, path: List<Pose>, ending: Ending } where path.size > 0
+
+pub fn Roll.passes(self) -> Bool { @ending == :reached }
+pub fn Roll.last_step(self) -> Int { @path.size - 1 }
+pub fn Roll.end(self) -> Pose { @path[@last_step()] }
+
+pub spec fn is_safe(yard: Yard, pose: Pose) -> Bool {
+  not pose.is_jackknifed() and every obstacle in yard.obstacles { not obstacle.is_hit_by(pose) }
+}
+
+// The brief's rule: the tail gets into the target, with no collision or jackknife on the way.
+pub spec fn succeeds_in(yard: Yard, choice: Choice) -> Bool {
+  any step in 0..=last_step { arrives_safely(yard, choice, step) }
+}
+
+spec fn arrives_safely(yard: Yard, choice: Choice, arrival: Int) -> Bool {
+  yard.target.encloses(pose_after(yard.start, choice, arrival).tail())
+    and every step in 0..=arrival { is_safe(yard, pose_after(yard.start, choice, step)) }
+}
+
+spec fn goes_on(yard: Yard, pose: Pose) -> Bool {
+  is_safe(yard, pose) and not yard.target.encloses(pose.tail())
+}
+
+// Why the rig has to stop here, if it does. Harm comes first, so a crash in the target is a crash.
+fn Yard.stop_at(self, pose: Pose) -> Ending? {
+  claim (result is none) == goes_on(self, pose)
+  claim (result == some(:reached)) == (is_safe(self, pose) and @target.encloses(pose.tail()))
+
+  if @obstacles.first_where(it => it.is_hit_by(pose)) is some(hit) { return :collided(hit.thing) }
+  if pose.is_jackknifed() { return :jackknifed }
+  if @target.encloses(pose.tail()) { return :reached }
+  none
+}
+
+pub fn Yard.roll(self, choice: Choice) -> Roll {
+  claim result.choice == choice
+  claim result.passes() == succeeds_in(self, choice)
+
+  // The yard decides where a path stops, and never where it goes.
+  claim every step, pose in result.path { identical(pose, pose_after(@start, choice, step)) }
+
+  // Nobody is shown driving through something, or told that they passed after they've hit it.
+  claim every step in 0..result.last_step() { is_safe(self, result.path[step]) }
+  claim if result.passes() {
+    is_safe(self, result.end()) and @target.encloses(result.end().tail())
+  }
+
+  path = rig.path(@start, choice)
+  for step, pose in path {
+    invariant every earlier in 0..step { goes_on(self, pose_after(@start, choice, earlier)) }
+
+    ending = @stop_at(pose) else continue
+    prove (ending == :reached) == arrives_safely(self, choice, step)
+    return Roll { choice, path: path[..step + 1], ending }
+  }
+
+  Roll { choice, path, ending: :missed }
+}

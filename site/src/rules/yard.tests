@@ -1,0 +1,49 @@
+import ./geometry { Frame, Point }
+
+fn patch(x: F64, y: F64, width: F64, length: F64) -> Rectangle {
+  Rectangle { frame: Frame { origin: Point { x, y } }, width, length }
+}
+
+// The tail starts from 9.5 to 10.5 meters down, and this target begins at 18.55.
+pub fn straight_yard(obstacles: List<Obstacle> = []) -> Yard {
+  Yard { start: Pose {}, target: patch(0.0, 20.05, 4.0, 3.0), obstacles }
+}
+
+pub fn cone_at(x: F64, y: F64) -> Obstacle {
+  Obstacle { thing: :cone, outline: patch(x, y, 0.5, 0.5) }
+}
+
+const straight_back = Choice(:straight, 1)
+
+test "a roll stops as soon as the whole tail is in the target" {
+  roll = straight_yard().roll(straight_back)
+  expect roll.ending == :reached and roll.last_step() == 91
+}
+
+test "a cone is hit by the trailer's corner, and missed from two centimeters further out" {
+  roll = straight_yard(obstacles: [cone_at(1.49, 15.0)]).roll(straight_back)
+  expect roll.ending == :collided(:cone) and roll.last_step() == 43
+  expect straight_yard(obstacles: [cone_at(1.51, 15.0)]).roll(straight_back).passes()
+}
+
+test "the cab swings out, and can hit something too" {
+  yard = straight_yard(obstacles: [cone_at(-2.0, -2.0)])
+  roll = yard.roll(Choice(:full_right, 8))
+  expect roll.ending == :collided(:cone)
+  expect not yard.obstacles[0].outline.touches(roll.end().trailer_outline())
+}
+
+test "hitting something on the very step that reaches the target isn't a pass" {
+  roll = straight_yard(obstacles: [cone_at(0.0, 19.8)]).roll(straight_back)
+  expect roll.ending == :collided(:cone) and roll.last_step() == 91
+}
+
+test "a full turn that's held jackknifes" {
+  roll = straight_yard().roll(Choice(:full_left, 8))
+  expect roll.ending == :jackknifed and 60.0 <= roll.end().bend_degrees() < 61.0
+}
+
+test "a roll that meets nothing ends after 15 meters as a miss" {
+  roll = straight_yard().roll(Choice(:quarter_left, 4))
+  expect roll.ending == :missed and roll.last_step() == 150
+}
