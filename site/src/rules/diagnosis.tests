@@ -1,0 +1,64 @@
+import ./choice { offered }
+import ./layout { Layout }
+import ./rig { Pose }
+import ./situation
+
+const answers = [
+  Choice(:quarter_right, 7),
+  Choice(:half_right, 3),
+  Choice(:half_right, 4),
+  Choice(:full_right, 1),
+]
+
+fn found(fault: Fault, fix: Choice) -> Diagnosis? { Diagnosis { fault, fix } }
+
+test "each fault is named, with the nearest answer" {
+  expect diagnose(Choice(:half_right, 4), answers) is none
+  expect diagnose(Choice(:half_left, 4), answers) == found(:wrong_way, Choice(:half_right, 4))
+  expect diagnose(Choice(:full_right, 4), answers) == found(:too_much, Choice(:half_right, 4))
+  expect diagnose(Choice(:half_right, 6), answers) == found(:too_late, Choice(:half_right, 4))
+  expect diagnose(Choice(:half_right, 2), answers) == found(:too_early, Choice(:half_right, 3))
+  expect diagnose(Choice(:quarter_right, 3), answers) == found(:too_little, Choice(:half_right, 3))
+}
+
+test "two meters out is timing, and three is the wheel" {
+  expect diagnose(Choice(:full_right, 3), answers) == found(:too_late, Choice(:full_right, 1))
+  expect diagnose(Choice(:half_right, 7), answers) == found(:too_much, Choice(:quarter_right, 7))
+}
+
+test "not steering is too little, and never the wrong way" {
+  expect diagnose(Choice(:straight, 1), answers)?.fault == :too_little
+}
+
+test "steering is too much when only a straight wheel passes" {
+  straight = Choice(:straight, 1)
+  expect diagnose(Choice(:half_left, 3), [straight]) == found(:too_much, straight)
+}
+
+// How far a choice has swung the trailer after 9 meters, compared with not steering.
+fn push(start: Pose, choice: Choice) -> F64 {
+  steered = rig.path(start, choice)[90]
+  unsteered = rig.path(start, Choice(:straight, 1))[90]
+  steered.trailer - unsteered.trailer
+}
+
+test "in every situation, the finding agrees with what the trailer really did" {
+  layout = each(Layout.all)
+  yard = layout.yard(each(layout.bends))
+  passing = (situation.checked(yard) else panic("there's no answer")).answers()
+  for choice in offered() {
+    diagnosis = diagnose(choice, passing) else continue
+    (hers, needed) = (push(yard.start, choice), push(yard.start, diagnosis.fix))
+    match diagnosis.fault {
+      :wrong_way => expect hers * needed < 0.0
+      :too_much | :too_late => expect hers.abs() > needed.abs()
+      :too_little | :too_early => expect hers.abs() < needed.abs()
+    }
+  }
+}
+
+test "a mirrored mistake gets the same finding" (choice: Choice, passing: List<Choice>) {
+  if passing.is_empty() { return }
+  mirrored = diagnose(choice.mirrored(), passing.map(it => it.mirrored()).reversed())
+  expect mirrored?.fault == diagnose(choice, passing)?.fault
+}
