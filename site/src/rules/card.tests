@@ -1,0 +1,33 @@
+test "every card has a situation, with the bend and the side that it says" {
+  card = Card { layout: each(Layout.all), bend: each(0..3), is_mirrored: each(false, true) }
+  yard = card.situation().yard
+  side = if card.is_mirrored { -1.0 } else { 1.0 }
+  expect yard.start.bend_degrees().is_near(side * F64(card.bend_degrees()), 1e-9)
+  expect yard.target.frame.origin.x == side * card.layout.across
+}
+
+test "what passed with one bend never passes with the next" {
+  card = Card { layout: each(Layout.all), bend: each(0..3) }
+  before = card.situation().answers()
+  expect not card.returned(:too_much).situation().answers().any(answer => before.has(answer))
+}
+
+test "the twist suits the fault" {
+  card = Card { layout: :dock }
+  expect card.returned(:wrong_way) == Card { ..card, is_mirrored: true, twist: :mirrored }
+  expect card.returned(:too_much) == Card { ..card, bend: 1, twist: :new_bend }
+  expect card.returned(:too_late) == Card { ..card, viewpoint: :cab, twist: :harder_view }
+  expect Card { ..card, viewpoint: :cab }.returned(:too_early).viewpoint == :mirrors
+  expect Card { ..card, viewpoint: :mirrors }.returned(:too_late).twist == :new_bend
+}
+
+test "24 new cards cover every layout at every bend, on both sides" {
+  cards = List.filled_by(24, number => fresh(number))
+  expect Set.of(cards.map(card => (card.layout, card.bend))).size == 24
+  expect 8 <= cards.count(card => card.is_mirrored) <= 16
+}
+
+test "new cards start from above, and bring in the cab and then the mirrors" {
+  viewpoints = List.filled_by(8, number => fresh(number).viewpoint)
+  expect viewpoints == [:above, :above, :above, :cab, :above, :mirrors, :above, :cab]
+}

@@ -1,0 +1,64 @@
+// A driver's progress: what she has done, and which situations come next.
+import json { Json }
+import ./card { Card, fresh, is_return_of }
+import ./choice { Choice }
+import ./diagnosis { Fault }
+import ./yard { Ending }
+
+pub const round_size = 10
+pub const kept_attempts = 100
+
+// Turns count from 0. A pass has no fault, and anything else has one.
+pub data Attempt { turn: Size, card: Card, choice: Choice, ending: Ending, fault: Fault? }
+  where (ending == :reached) == (fault is none)
+
+pub Attempt is Json
+
+pub fn Attempt.passes(self) -> Bool { @fault is none }
+
+// Three cards are always waiting, so one that's mishandled comes back after two others.
+pub type Drill {
+  pub readonly turn: Size,
+  pub readonly current: Card,
+  next: Card,
+  later: Card,
+  new_cards: Size,
+  pub readonly attempts: List<Attempt>,
+}
+
+pub Drill is Json
+
+pub fn Drill.new() -> Drill {
+  Drill { turn: 0, current: fresh(0), next: fresh(1), later: fresh(2), new_cards: 3, attempts: [] }
+}
+
+// Returns false, and counts nothing, if the attempt isn't at the card that's due. That happens when
+// another tab has answered it first.
+pub fn Drill.record(edit self, attempt: Attempt) -> Bool {
+  claim result == (attempt.turn == old @turn and attempt.card == old @current)
+  claim if not result { identical(self, old self) }
+  claim if result { @turn == old @turn + 1 and @attempts.last() == attempt }
+  claim if result { @current == old @next and @next == old @later }
+  claim if result and attempt.passes() { @later.twist is none }
+  claim if result and not attempt.passes() { is_return_of(@later, attempt.card) }
+
+  if attempt.turn != @turn or attempt.card != @current { return false }
+  @turn += 1
+  @attempts.push(attempt)
+  if @attempts.size > kept_attempts { _ = @attempts.remove(0) }
+  @current = @next
+  @next = @later
+  if attempt.fault is some(fault) {
+    @later = attempt.card.returned(fault)
+  } else {
+    @later = fresh(@new_cards)
+    @new_cards += 1
+  }
+
+  true
+}
+
+// Rounds count from 0 too.
+pub fn Drill.round(self, round: Int) -> List<Attempt> {
+  @attempts.filter(attempt => attempt.turn / round_size == round)
+}

@@ -1,0 +1,48 @@
+// An attempt at the card that's due. Its choice doesn't matter to the drill.
+fn attempt_at(drill: Drill, fault: Fault?) -> Attempt {
+  ending: Ending = if fault is none { :reached } else { :missed }
+  Attempt { turn: drill.turn, card: drill.current, choice: Choice(:straight, 1), ending, fault }
+}
+
+pub fn drill_after(faults: [Fault?]) -> Drill {
+  var drill = Drill()
+  for fault in faults { expect drill.record(attempt_at(drill, fault)) }
+  drill
+}
+
+test "a mishandled situation comes back after two others, and doesn't displace a new one" {
+  drill = drill_after([:wrong_way, none, none, none, none])
+  layouts = drill.attempts.map(attempt => attempt.card.layout)
+  expect layouts == [:cone_box, :car_bay, :dock, :cone_box, :gateway]
+  expect drill.attempts[3].card.is_mirrored != drill.attempts[0].card.is_mirrored
+}
+
+test "every mishandled situation comes back three turns later, and no other does" (
+  faults: List<Fault?>,
+) {
+  attempts = drill_after(faults).attempts
+  for i in 3..attempts.size {
+    (before, card) = (attempts[i - 3], attempts[i].card)
+    expect (card.twist is none) == before.passes()
+    if not before.passes() { expect card.layout == before.card.layout }
+  }
+}
+
+test "an attempt that's recorded twice counts once" {
+  var drill = Drill()
+  attempt = attempt_at(drill, :too_late)
+  expect drill.record(attempt) and not drill.record(attempt)
+  expect drill.attempts == [attempt]
+}
+
+test "only the latest hundred attempts are kept, and rounds still line up" {
+  drill = drill_after(List.filled(123, Fault.too_much).map(fault => some(fault)))
+  expect drill.attempts.size == 100 and drill.attempts[0].turn == 23
+  expect drill.round(12).map(attempt => attempt.turn) == [120, 121, 122]
+  expect drill.round(11).size == 10
+}
+
+test "a drill reads back as it was saved" (faults: List<Fault?>) {
+  drill = drill_after(faults)
+  expect json.try_decode<Drill>(json.encode(drill)) == drill
+}
