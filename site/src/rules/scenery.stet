@@ -6,7 +6,7 @@ import ./yard { Obstacle, Thing }
 pub type Setting = cones | bay | dock | gateway | trailers | corner | lane
 
 // The hedges are this far to each side of the start.
-pub const yard_half_width = 19.0
+pub const yard_half_width = 17.0
 
 pub fn obstacles(setting: Setting, target: Frame) -> List<Obstacle> {
   around_target(setting, target) + surroundings()
@@ -47,7 +47,7 @@ fn surroundings() -> List<Obstacle> {
   [0, 1, 2, 4, 5, 6].map(bay => waiting_car(-1.0, bay))
     + [0, 2, 3, 4, 5].map(bay => waiting_car(1.0, bay))
     + [-1.0, 1.0].map(side => block(:hedge, yard.shifted(side * yard_half_width, 10.0), 1.4, 64.0))
-    + [block(:building, yard.shifted(-8.0, 46.0), 20.0, 8.0)]
+    + [block(:building, yard.shifted(-8.0, 46.5), 20.0, 8.0)]
     + [block(:building, yard.shifted(11.0, 47.0), 13.0, 8.0)]
 }
 

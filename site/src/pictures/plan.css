@@ -1,0 +1,13 @@
+.plan { display: block; width: 100%; height: 100% }
+.grass { fill: #55784a }
+.asphalt { fill: #555c66 }
+.joints { fill: none; stroke: #4b525b; stroke-width: 0.07 }
+
+.target { fill: rgb(61 220 132 / 0.3); stroke: var(--pass); stroke-width: 0.12 }
+.target-word {
+  fill: #c9ffe0;
+  font-size: 14px;
+  font-weight: 700;
+  text-anchor: middle;
+  text-rendering: geometricPrecision;
+}

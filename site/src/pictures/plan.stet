@@ -1,0 +1,28 @@
+// The yard from above, with the cab at the top so that the driver's left is on the left.
+import ../rules/rig { Pose }
+import ../rules/scenery { yard_half_width }
+import ../rules/yard { Yard }
+import ./sprites { Outline, Rig, Scenery, placement }
+
+// The viewBox is the part that always shows, and a wider or taller stage shows more around it.
+pub view Plan(yard: Yard, pose: Pose, turns: F64) {
+  <svg class="plan" viewBox="-9 -7 18 32" aria-hidden="true">
+    <rect class="grass" x="-200" y="-200" width="400" height="400"/>
+    <rect class="asphalt" x={-yard_half_width} y="-200" width={yard_half_width * 2.0} height="400"/>
+    <path class="joints" d={joints()}/>
+    <Outline class="target" of={yard.target}/>
+    <text class="target-word" y="5" transform="{placement(yard.target.frame)} scale(0.05)">
+      "TARGET"
+    </text>
+    for i, obstacle in yard.obstacles key i { <Scenery obstacle={obstacle} number={i}/> }
+    <Rig pose={pose} turns={turns}/>
+  </svg>
+}
+
+// The joints between the yard's slabs, which give the eye something to judge distance by.
+fn joints() -> Text {
+  var path = ""
+  for x in -16..=16 by 4 { path.add("M {x} -40 V 60 ") }
+  for y in -40..=60 by 4 { path.add("M {-yard_half_width} {y} H {yard_half_width} ") }
+  path
+}
