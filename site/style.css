@@ -10,3 +10,22 @@
 }
 
 .app { display: grid; grid-template-rows: auto minmax(0, 1fr); height: 100dvh }
+
+.app > header {
+  display: flex;
+  align-items: center;
+  gap: 0.75rem;
+  min-height: 3.25rem;
+  padding: 0 1rem;
+  border-bottom: 1px solid var(--border);
+}
+.app > header h1 { font-size: 1.15rem; white-space: nowrap }
+
+.drill { display: grid; grid-template: minmax(0, 1fr) / minmax(0, 1fr) 24rem }
+
+@media (max-width: 760px) {
+  .app { display: block; height: auto }
+  .app > header { gap: 0.25rem; min-height: 2.75rem; padding: 0 0.25rem 0 0.75rem }
+  .app > header h1 { font-size: 1rem }
+  .drill { grid-template: max(18rem, 100svh - 25.5rem) auto / minmax(0, 1fr) }
+}

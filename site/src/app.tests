@@ -1,10 +1,123 @@
-import test_tabs { css, open_tab }
+import test_tabs { css, open_tab, wait }
+import ./driving { placement_of, roll, start_roll, text_of }
 
 with test_tabs
 
 test "the first situation is drawn from above" {
   tab = open_tab("/")
-  expect tab.attribute(css(".trailer"), "transform") == "translate(0.000 0.000) rotate(0.00)"
-  expect tab.attribute(css(".target"), "transform") == "translate(1.900 20.000) rotate(-18.00)"
+  expect placement_of(tab, ".trailer") == "translate(0.000 0.000) rotate(0.00)"
+  expect placement_of(tab, ".target") == "translate(1.900 20.000) rotate(-18.00)"
   expect tab.count(css(".is-cone")) == 6
+}
+
+// The distances and angles in these tests were worked out apart from the page's own code.
+test "a good choice rolls the trailer into the target" {
+  tab = open_tab("/")
+  start_roll(tab, "½ turn left", 3)
+  wait(1s)
+  expect text_of(tab, "#reversed") == "2.0 m" and text_of(tab, "#bend") == "6° right"
+  expect placement_of(tab, ".front-wheel:last-of-type") == "translate(1.14 -3.7) rotate(-10)"
+  wait(1s)
+  expect placement_of(tab, ".front-wheel:last-of-type") == "translate(1.14 -3.7) rotate(0)"
+  wait(4s)
+  expect text_of(tab, ".verdict h3") == "Passed"
+  expect text_of(tab, ".verdict p") == "½ turn left for 3 m. Reached the target after 9.8 m."
+  expect placement_of(tab, ".trailer") == "translate(-1.183 9.720) rotate(-16.41)"
+  expect placement_of(tab, ".truck") == "translate(-1.183 9.720) rotate(8.19)"
+}
+
+test "a roll ends in the same place at any frame rate, and when it's skipped" {
+  skipped = open_tab("/", browser: "other")
+  roll(skipped, "1 turn right", 5)
+  tab = open_tab("/")
+  tab.set_frame_rate(each(11, 60, 144))
+  start_roll(tab, "1 turn right", 5)
+  wait(8s)
+  expect placement_of(tab, ".trailer") == placement_of(skipped, ".trailer")
+  expect text_of(tab, ".verdict") == text_of(skipped, ".verdict")
+}
+
+test "nothing rolls until the wheel has been turned, and the choice is fixed once it does" {
+  tab = open_tab("/")
+  tab.press_in("Turn the wheel first", "enter")
+  wait(1s)
+  expect text_of(tab, "#reversed") == "0.0 m"
+  start_roll(tab, "½ turn left", 3)
+  expect tab.is_disabled("1 turn right") and tab.is_disabled("8 m")
+}
+
+test "a straight wheel has no mark to choose" {
+  tab = open_tab("/")
+  tab.click("Straight")
+  expect tab.is_disabled("3 m")
+  tab.click("Roll back")
+  wait(8s)
+  expect text_of(tab, ".verdict h3") == "Too little"
+}
+
+test "a double click or a held key presses the main button just once" {
+  tab = open_tab("/")
+  tab.click("½ turn left")
+  tab.double_click("Roll back")
+  expect tab.is_visible("Skip to the end")
+  tab.key_down("enter")
+  tab.key_repeat("enter")
+  expect tab.is_visible("Next situation")
+}
+
+test "steering the wrong way brings the situation back mirrored, even after a reload" {
+  tab = open_tab("/")
+  roll(tab, "½ turn right", 4)
+  expect text_of(tab, ".verdict h3") == "Wrong way"
+  tab.reload()
+  expect text_of(tab, ".place") == "Situation 2 of 10"
+  roll(tab, "½ turn right", 4)
+  tab.click("Next situation")
+  roll(tab, "¼ turn right", 2)
+  tab.click("Next situation")
+  expect text_of(tab, ".place") == "Situation 4 of 10 Back again, mirrored"
+  expect placement_of(tab, ".target") == "translate(-1.900 20.000) rotate(18.00)"
+  roll(tab, "½ turn right", 4)
+  expect text_of(tab, ".verdict h3") == "Passed"
+}
+
+test "a reload in the middle of a roll sets the same situation again" {
+  tab = open_tab("/")
+  start_roll(tab, "½ turn left", 3)
+  wait(1s)
+  tab.reload()
+  expect text_of(tab, ".place") == "Situation 1 of 10" and text_of(tab, "#reversed") == "0.0 m"
+}
+
+test "when two tabs roll the same situation, only the first to finish counts" {
+  (first, second, idle) = (open_tab("/"), open_tab("/"), open_tab("/"))
+  idle.click("1 turn left")
+  start_roll(second, "½ turn right", 4)
+  roll(first, "½ turn left", 3)
+  wait(8s)
+  expect text_of(second, "h2") == "The cone box"
+  expect second.count(css(".alert")) == 1 and first.count(css(".alert")) == 0
+  second.click("Next situation")
+  expect text_of(second, ".place") == "Situation 2 of 10"
+  expect text_of(idle, "h2") == "Between two cars" and idle.is_visible("Turn the wheel first")
+}
+
+test "the drill goes on when nothing can be saved" {
+  tab = open_tab("/")
+  tab.set_storage_full(true)
+  for _ in 0..2 {
+    roll(tab, "½ turn left", 3)
+    tab.click("Next situation")
+  }
+
+  expect text_of(tab, ".place") == "Situation 3 of 10"
+}
+
+test "a damaged save starts a new drill" {
+  tab = open_tab("/")
+  roll(tab, "½ turn left", 3)
+  saved = tab.stored(:local, "drill") else panic("nothing was saved")
+  tab.store(:local, "drill", saved.replace(`"bend":0`, `"bend":7`))
+  tab.reload()
+  expect text_of(tab, ".place") == "Situation 1 of 10"
 }

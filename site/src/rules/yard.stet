@@ -32,6 +32,18 @@ pub fn Roll.passes(self) -> Bool { @ending == :reached }
 pub fn Roll.last_step(self) -> Int { @path.size - 1 }
 pub fn Roll.end(self) -> Pose { @path[@last_step()] }
 
+// For drawing, the pose at any point between two steps.
+pub fn Roll.pose_at(self, position: F64) -> Pose {
+  step = position.floor().to_int_clamped(0, @last_step())
+  if step == @last_step() { return @end() }
+  (from, to, part) = (@path[step], @path[step + 1], position - F64(step))
+  Pose {
+    hitch: from.hitch + (to.hitch - from.hitch) * part,
+    truck: from.truck + (to.truck - from.truck) * part,
+    trailer: from.trailer + (to.trailer - from.trailer) * part,
+  }
+}
+
 pub spec fn is_safe(yard: Yard, pose: Pose) -> Bool {
   not pose.is_jackknifed() and every obstacle in yard.obstacles { not obstacle.is_hit_by(pose) }
 }

@@ -47,3 +47,9 @@ test "a roll that meets nothing ends after 15 meters as a miss" {
   roll = straight_yard().roll(Choice(:quarter_left, 4))
   expect roll.ending == :missed and roll.last_step() == 150
 }
+
+test "a pose between two steps lies between them, and one past the end is the end" {
+  roll = straight_yard().roll(straight_back)
+  expect roll.pose_at(12.25).hitch.y.is_near(1.225, 1e-9)
+  expect roll.pose_at(91.5) == roll.end()
+}

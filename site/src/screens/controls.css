@@ -1,0 +1,31 @@
+.task { color: var(--muted-foreground) }
+
+fieldset { display: block; min-width: 0; margin: 0; padding: 0; border: 0 }
+legend { margin-bottom: 0.5rem; padding: 0; font-weight: 600 }
+
+.steps { display: grid; grid-auto-flow: column; grid-auto-columns: minmax(0, 1fr); gap: 4px }
+.steps button { gap: 0; height: 2.75rem; padding: 0; font-size: 1.15rem; white-space: pre }
+.steps small { color: inherit; font-size: 0.7rem; opacity: 0.75; translate: 0 0.15em }
+button[aria-pressed="true"] { border-color: var(--signal); background: var(--signal); color: #1b1600 }
+
+.ends { display: flex; justify-content: space-between; margin-top: 0.4rem }
+.ends span { display: flex; align-items: center; gap: 0.35rem; color: var(--muted-foreground); font-size: 0.8rem }
+
+.wheel { flex: 1 1 0; width: 100%; min-height: 4.5rem; max-height: 13rem }
+.dial, .swept, .rim { fill: none }
+.dial { stroke: var(--border); stroke-width: 3 }
+.swept { stroke: var(--signal); stroke-width: 3; stroke-dasharray: 1 2 }
+.rim { stroke: #69727e; stroke-width: 10 }
+.spokes { fill: #414852 }
+.hub { fill: #23272d }
+.top-mark { stroke: var(--signal); stroke-width: 10 }
+
+@media (prefers-reduced-motion: no-preference) {
+  .spinning, .swept { transition: rotate 0.3s, stroke-dashoffset 0.3s }
+}
+
+@media (max-width: 760px) {
+  .wheel { display: none }
+  .task { font-size: 0.85rem }
+  legend { margin-bottom: 0.25rem; font-size: 0.85rem }
+}

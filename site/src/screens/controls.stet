@@ -1,0 +1,62 @@
+// The two decisions: how to turn the wheel, and when to straighten it.
+import icons { Icon }
+import ../rules/choice { Steering, last_mark }
+import ../session
+import ../words
+
+pub view Controls() {
+  live is_locked = session.phase != :choosing
+
+  <p class="task">
+    "Reverse the trailer's striped tail into the green target, without hitting anything or jackknifing."
+  </p>
+  <Wheel turns={session.turns}/>
+  <fieldset disabled={@is_locked}>
+    <legend>"Turn the wheel"</legend>
+    <div class="steps">
+      for steering in Steering.all {
+        <button
+          aria-label={words.steering_name(steering)}
+          aria-pressed={session.steering == steering}
+          on.click={session.steer(steering)}
+        >
+          {words.amount(steering)}
+        </button>
+      }
+    </div>
+    <div class="ends" aria-hidden="true">
+      <span><Icon name={icons.rotate_ccw}/>"Turns left"</span>
+      <span>"Turns right"<Icon name={icons.rotate_cw}/></span>
+    </div>
+  </fieldset>
+  <fieldset disabled={@is_locked or session.steering == :straight}>
+    <legend>"Straighten it after"</legend>
+    <div class="steps">
+      for mark in 1..=last_mark {
+        <button aria-pressed={session.mark == mark} on.click={session.set_mark(mark)}>
+          "{mark}"<small>" m"</small>
+        </button>
+      }
+    </div>
+  </fieldset>
+}
+
+// A whole turn leaves a wheel looking as it did, so an arc shows how far it has gone.
+view Wheel(turns: F64) {
+  <svg class="wheel" viewBox="-60 -60 120 120" aria-hidden="true">
+    <circle class="dial" r="56"/>
+    <circle
+      class="swept"
+      r="56"
+      pathLength="1"
+      transform="scale({if turns < 0.0 { -1 } else { 1 }} 1) rotate(-90)"
+      style.stroke-dashoffset="{1.0 - turns.abs()}"
+    />
+    <g class="spinning" style.rotate="{turns * 360.0}deg">
+      <path class="spokes" d="M -40 -7 Q 0 -17 40 -7 V 5 Q 12 6 7 40 H -7 Q -12 6 -40 5 Z"/>
+      <circle class="rim" r="42"/>
+      <circle class="hub" cy="1" r="9"/>
+      <path class="top-mark" d="M -4 -42 H 4"/>
+    </g>
+  </svg>
+}

@@ -1,0 +1,49 @@
+// The column beside the picture. Its one main button stays in place, and so keeps the focus.
+import ../rules/drill { round_size }
+import ../session
+import ../words
+import ./controls { Controls }
+import ./review { Review }
+
+pub view Panel() {
+  <section class="panel" aria-label="The drill">
+    <div class="content">
+      <hgroup>
+        <p class="place">
+          "Situation {session.turn % round_size + 1} of {round_size}"
+          if session.card.twist is some(twist) {
+            " " <span class="returned">"Back again, {words.twist_name(twist)}"</span>
+          }
+        </p>
+        <h2>{session.card.layout.title}</h2>
+      </hgroup>
+      if session.phase == :reviewing { <Review/> } else { <Controls/> }
+    </div>
+    <MainButton/>
+  </section>
+}
+
+// The button changes its job as it's pressed, so a double click or a held key counts only once.
+view MainButton() {
+  <button
+    id="go"
+    class="primary"
+    aria-disabled={session.steering is none}
+    on.click={if event.click_count <= 1 { go_on() }}
+    on.keydown={if event.repeat and event.key == "Enter" { event.prevent_default() }}
+  >
+    match session.phase {
+      :choosing => if session.steering is none { "Turn the wheel first" } else { "Roll back" }
+      :rolling => "Skip to the end"
+      :reviewing => "Next situation"
+    }
+  </button>
+}
+
+fn go_on() {
+  match session.phase {
+    :choosing => session.start_roll()
+    :rolling => session.finish_roll()
+    :reviewing => session.deal()
+  }
+}

@@ -1,0 +1,76 @@
+// How the page puts the rules' values into words.
+import ./rules/card { Twist, Viewpoint }
+import ./rules/choice { Choice, Steering }
+import ./rules/diagnosis { Fault }
+import ./rules/rig { steps_per_meter }
+import ./rules/yard { Ending, Roll, Thing }
+
+pub table amount(steering: Steering) -> Str {
+  :straight                       => "0"
+  :quarter_left or :quarter_right => "¼"
+  :half_left or :half_right       => "½"
+  :full_left or :full_right       => "1"
+}
+
+pub fn side(is_right: Bool) -> Str {
+  if is_right { "right" } else { "left" }
+}
+
+pub fn steering_name(steering: Steering) -> Text {
+  if steering == :straight { return "Straight" }
+  "{amount(steering)} turn {side(steering.notch > 0)}"
+}
+
+pub fn choice_name(choice: Choice) -> Text {
+  if choice.steering == :straight { return "Straight all the way" }
+  "{steering_name(choice.steering)} for {choice.mark} m"
+}
+
+pub fn distance(steps: F64) -> Text { "{(steps / F64(steps_per_meter)).to_fixed(1)} m" }
+
+pub fn bend(degrees: F64) -> Text {
+  if degrees.abs() < 0.5 { "0°" } else { "{degrees.abs().to_fixed(0)}° {side(degrees > 0.0)}" }
+}
+
+pub table fault_name(fault: Fault) -> Str {
+  :wrong_way  => "Wrong way"
+  :too_much   => "Too much"
+  :too_late   => "Too late"
+  :too_little => "Too little"
+  :too_early  => "Too early"
+}
+
+pub table viewpoint_name(viewpoint: Viewpoint) -> Str {
+  :above   => "From above"
+  :cab     => "Over the cab"
+  :mirrors => "In the mirrors"
+}
+
+pub table twist_name(twist: Twist) -> Str {
+  :mirrored    => "mirrored"
+  :new_bend    => "with a different bend"
+  :harder_view => "from a harder viewpoint"
+}
+
+table thing_name(thing: Thing) -> Str {
+  :car            => "a car"
+  :cone           => "a cone"
+  :parked_trailer => "a parked trailer"
+  :wall           => "a wall"
+  :building       => "a building"
+  :hedge          => "a hedge"
+}
+
+pub fn ending_name(ending: Ending) -> Text {
+  match ending {
+    :reached => "Reached the target"
+    :collided(thing) => "Hit {thing_name(thing)}"
+    :jackknifed => "Jackknifed"
+    :missed => "Missed the target"
+  }
+}
+
+pub fn outcome(roll: Roll) -> Text {
+  if roll.ending == :missed { return ending_name(roll.ending) }
+  "{ending_name(roll.ending)} after {distance(F64(roll.last_step()))}"
+}
