@@ -19,7 +19,7 @@
   padding: 0 1rem;
   border-bottom: 1px solid var(--border);
 }
-.app > header h1 { font-size: 1.15rem; white-space: nowrap }
+.app > header h1 { margin: 0; font-size: 1.15rem; white-space: nowrap }
 
 .drill { display: grid; grid-template: minmax(0, 1fr) / minmax(0, 1fr) 24rem }
 

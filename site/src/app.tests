@@ -7,7 +7,7 @@ test "the first situation is drawn from above" {
   tab = open_tab("/")
   expect placement_of(tab, ".trailer") == "translate(0.000 0.000) rotate(0.00)"
   expect placement_of(tab, ".target") == "translate(1.900 20.000) rotate(-18.00)"
-  expect tab.count(css(".is-cone")) == 6
+  expect tab.count(css(".is-cone")) == 4
 }
 
 // The distances and angles in these tests were worked out apart from the page's own code.

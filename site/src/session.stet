@@ -32,10 +32,19 @@ pub live diagnosis = diagnose(@choice, @situation.answers())
 // False if another tab answered this card while it was rolling here.
 pub var was_counted = true
 
-// How many steps along the roll the picture is.
+// The picture shows her own roll, unless she has picked another to compare it with.
+var compared: Choice? = none
+pub live shown = @situation.roll(@compared else @choice)
+
+// The roll that's drawn in outline is hers while she looks at another, and otherwise the fix.
+pub live outlined = if @shown.choice != @choice { some(@choice) } else { @diagnosis?.fix }
+
+// How many steps along the shown roll the picture is.
 pub var position = 0.0
-pub live pose = @roll.pose_at(@position)
-pub live turns = turns_at(@choice, @position.floor().to_int_clamped())
+pub var is_playing = false
+pub live is_at_end = @position >= F64(@shown.last_step())
+pub live pose = @shown.pose_at(@position)
+pub live turns = turns_at(@shown.choice, @position.floor().to_int_clamped())
 
 pub fn steer(steering: Steering) {
   if @phase == :choosing { @steering = steering }
@@ -49,21 +58,24 @@ pub fn start_roll() {
   if @phase != :choosing or @steering is none { return }
   @held = Deal { turn: @turn, card: @card }
   @phase = :rolling
+  @is_playing = true
 }
 
 task play {
-  run while @phase == :rolling
+  run while @is_playing
 
   var last_frame = await Window.next_frame()
-  while @position < F64(@roll.last_step()) {
+  while not @is_at_end {
     now = await Window.next_frame()
 
     // A hidden tab gets no frames, so a long gap counts as a short one.
     seconds = min(now - last_frame, 100.0) / 1000.0
     last_frame = now
-    @position += seconds * meters_per_second * F64(steps_per_meter)
+    steps = seconds * meters_per_second * F64(steps_per_meter)
+    @position = min(@position + steps, F64(@shown.last_step()))
   }
 
+  @is_playing = false
   finish_roll()
 }
 
@@ -72,14 +84,40 @@ pub fn finish_roll() {
   (ending, fault) = (@roll.ending, @diagnosis?.fault)
   attempt = Attempt { turn: @turn, card: @card, choice: @choice, ending, fault }
   @was_counted = @saved.change(drill => drill.record(attempt))
-  @position = F64(@roll.last_step())
   @phase = :reviewing
+  compare(@choice)
+}
+
+// Shows where another choice would have ended.
+pub fn compare(other: Choice) {
+  if @phase != :reviewing { return }
+  @compared = other
+  seek(@shown.last_step())
+}
+
+pub fn watch(other: Choice) {
+  compare(other)
+  play_or_pause()
+}
+
+pub fn play_or_pause() {
+  if @phase != :reviewing { return }
+  if @is_at_end { @position = 0.0 }
+  @is_playing = not @is_playing
+}
+
+pub fn seek(step: Int) {
+  if @phase != :reviewing { return }
+  @is_playing = false
+  @position = F64(step)
 }
 
 // Sets the card that's due.
 pub fn deal() {
   @held = none
   @steering = none
+  @compared = none
   @position = 0.0
+  @is_playing = false
   @phase = :choosing
 }

@@ -1,7 +1,7 @@
 // How the page puts the rules' values into words.
 import ./rules/card { Twist, Viewpoint }
 import ./rules/choice { Choice, Steering }
-import ./rules/diagnosis { Fault }
+import ./rules/diagnosis { Diagnosis, Fault }
 import ./rules/rig { steps_per_meter }
 import ./rules/yard { Ending, Roll, Thing }
 
@@ -21,6 +21,11 @@ pub fn steering_name(steering: Steering) -> Text {
   "{amount(steering)} turn {side(steering.notch > 0)}"
 }
 
+pub fn short_steering_name(steering: Steering) -> Text {
+  if steering == :straight { return "0" }
+  "{amount(steering)} {if steering.notch > 0 { "R" } else { "L" }}"
+}
+
 pub fn choice_name(choice: Choice) -> Text {
   if choice.steering == :straight { return "Straight all the way" }
   "{steering_name(choice.steering)} for {choice.mark} m"
@@ -38,6 +43,22 @@ pub table fault_name(fault: Fault) -> Str {
   :too_late   => "Too late"
   :too_little => "Too little"
   :too_early  => "Too early"
+}
+
+pub fn explanation(choice: Choice, found: Diagnosis) -> Text {
+  is_right = choice.steering.notch > 0
+  meters = (choice.mark - found.fix.mark).abs()
+  match found.fault {
+    :wrong_way =>
+      "In reverse, steering {side(is_right)} sends the tail to your {side(not is_right)}. "
+        + "No turn to the {side(is_right)} works here."
+    :too_much if found.fix.steering == :straight => "The trailer was already on its way in."
+    :too_much => "The direction was good, but that was more wheel than the trailer needed."
+    :too_little if choice.steering == :straight => "The trailer won't get there by itself."
+    :too_little => "The direction was good, but the trailer needed more wheel."
+    :too_late => "The steering was good, but you straightened {meters} m too late."
+    :too_early => "The steering was good, but you straightened {meters} m too early."
+  }
 }
 
 pub table viewpoint_name(viewpoint: Viewpoint) -> Str {

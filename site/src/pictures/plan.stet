@@ -4,8 +4,9 @@ import ../rules/scenery { yard_half_width }
 import ../rules/yard { Yard }
 import ./sprites { Outline, Rig, Scenery, placement }
 
-// The viewBox is the part that always shows, and a wider or taller stage shows more around it.
-pub view Plan(yard: Yard, pose: Pose, turns: F64) {
+// The viewBox is the part that always shows, and a wider or taller stage shows more around it. The
+// ground is drawn under the rig and the overlay above it, both in meters.
+pub view Plan(yard: Yard, pose: Pose, turns: F64, ground: view(), overlay: view()) {
   <svg class="plan" viewBox="-9 -7 18 32" aria-hidden="true">
     <rect class="grass" x="-200" y="-200" width="400" height="400"/>
     <rect class="asphalt" x={-yard_half_width} y="-200" width={yard_half_width * 2.0} height="400"/>
@@ -14,8 +15,10 @@ pub view Plan(yard: Yard, pose: Pose, turns: F64) {
     <text class="target-word" y="5" transform="{placement(yard.target.frame)} scale(0.05)">
       "TARGET"
     </text>
+    ground()
     for i, obstacle in yard.obstacles key i { <Scenery obstacle={obstacle} number={i}/> }
     <Rig pose={pose} turns={turns}/>
+    overlay()
   </svg>
 }
 

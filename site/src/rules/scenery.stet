@@ -15,7 +15,7 @@ pub fn obstacles(setting: Setting, target: Frame) -> List<Obstacle> {
 // Each place is given as meters to the right of the target's center, and then meters beyond it.
 fn around_target(setting: Setting, target: Frame) -> List<Obstacle> {
   match setting {
-    :cones => [(-2.5, -4.0), (2.5, -4.0), (-2.4, -1.3), (2.4, -1.3), (-2.4, 1.5), (2.4, 1.5)].map(
+    :cones => [(-2.4, -1.3), (2.4, -1.3), (-2.4, 1.5), (2.4, 1.5)].map(
       ((right, back)) => cone(target.shifted(right, back))
     )
     :bay => [-8.7, -6.0, -3.3, 3.3, 6.0, 11.4].map(right => car(target.shifted(right, -0.6)))

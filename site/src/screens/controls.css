@@ -11,7 +11,7 @@ button[aria-pressed="true"] { border-color: var(--signal); background: var(--sig
 .ends { display: flex; justify-content: space-between; margin-top: 0.4rem }
 .ends span { display: flex; align-items: center; gap: 0.35rem; color: var(--muted-foreground); font-size: 0.8rem }
 
-.wheel { flex: 1 1 0; width: 100%; min-height: 4.5rem; max-height: 13rem }
+.wheel { flex: 1 1 0; width: 100%; min-height: 4.5rem; max-height: 16rem; margin: auto 0 }
 .dial, .swept, .rim { fill: none }
 .dial { stroke: var(--border); stroke-width: 3 }
 .swept { stroke: var(--signal); stroke-width: 3; stroke-dasharray: 1 2 }

@@ -1,8 +1,9 @@
 .panel { display: flex; flex-direction: column; min-height: 0; border-left: 1px solid var(--border) }
-.content { display: flex; flex: 1; flex-direction: column; gap: 1rem; min-height: 0; padding: 1.25rem 1.25rem 0.5rem; overflow-y: auto }
+.content { display: flex; flex: 1; flex-direction: column; gap: 0.8rem; min-height: 0; padding: 1.25rem 1.25rem 0.5rem; overflow-y: auto }
 
 hgroup { display: block }
-h2 { font-size: 1.45rem }
+.content :global(p) { margin: 0 }
+h2 { margin: 0; font-size: 1.45rem }
 .place { color: var(--muted-foreground); font-size: 0.8rem }
 .returned { margin-left: 0.35rem; color: var(--signal); font-weight: 600 }
 

@@ -1,15 +1,34 @@
 .stage { position: relative; min-width: 0; min-height: 0; overflow: hidden; background: #14171c }
 
-.instruments {
+.dashboard {
   position: absolute;
-  inset: auto auto 0.75rem 0.75rem;
+  inset: auto 0.75rem 0.75rem;
   display: flex;
-  gap: 1rem;
-  margin: 0;
-  padding: 0.45rem 0.8rem;
-  border-radius: var(--radius);
-  background: rgb(14 17 21 / 0.82);
+  justify-content: space-between;
+  gap: 0.5rem;
 }
+.dashboard > * { padding: 0.45rem 0.8rem; border-radius: var(--radius); background: rgb(14 17 21 / 0.85) }
+
+.playback { display: flex; flex: 0 1 15rem; align-items: center; gap: 0.4rem; min-width: 0; padding-left: 0.4rem }
+.playback input { flex: 1; min-width: 0 }
+
+.instruments { display: flex; gap: 1rem; margin: 0; white-space: nowrap }
 .instruments div { min-width: 4rem }
 .instruments dt { color: #aeb6c0; font-size: 0.72rem }
 .instruments dd { margin: 0; font-size: 1.1rem; font-weight: 600; font-variant-numeric: tabular-nums }
+
+.key {
+  position: absolute;
+  inset: 0.75rem 0.75rem auto auto;
+  margin: 0;
+  padding: 0.45rem 0.8rem;
+  border-radius: var(--radius);
+  background: rgb(14 17 21 / 0.85);
+  font-size: 0.8rem;
+  list-style: none;
+}
+.key li { --tone: var(--fail); display: flex; align-items: center; gap: 0.5rem; margin: 0 }
+.key li.passes { --tone: var(--pass) }
+.key li::before { content: ""; width: 1.2rem; border-top: 3px solid var(--tone) }
+.key .dashes::before { height: 0.65rem; border: 2px dashed var(--tone) }
+.key .thin::before { border-top: 1px solid #b9aeb0 }

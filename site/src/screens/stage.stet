@@ -1,14 +1,82 @@
 // The picture, and the instruments that sit on it.
+import icons { Icon }
 import ../pictures/plan { Plan }
+import ../pictures/tracks { BoldTrack, Fan, Ghost, Harm, Ruler }
+import ../rules/choice { Choice }
 import ../session
 import ../words
 
 pub view Stage() {
   <section class="stage" aria-label="The yard">
-    <Plan yard={session.situation.yard} pose={session.pose} turns={session.turns}/>
-    <dl class="instruments">
-      <div><dt>"Reversed"</dt><dd id="reversed">{words.distance(session.position)}</dd></div>
-      <div><dt>"Trailer bend"</dt><dd id="bend">{words.bend(session.pose.bend_degrees())}</dd></div>
-    </dl>
+    <FromAbove/>
+    <div class="dashboard">
+      <Instruments/>
+      if session.phase == :reviewing { <Playback/> }
+    </div>
   </section>
+}
+
+view FromAbove() {
+  live yard = session.situation.yard
+
+  <Plan yard={@yard} pose={session.pose} turns={session.turns}>
+    view ground() {
+      if session.phase == :reviewing {
+        <Fan situation={session.situation}/>
+      } else {
+        <Ruler start={@yard.start} choice={session.choice}/>
+      }
+    }
+    view overlay() {
+      if session.phase != :reviewing { return }
+      if session.outlined is some(choice) { <Ghost roll={session.situation.roll(choice)}/> }
+      <BoldTrack roll={session.shown}/>
+      if session.is_at_end { <Harm yard={@yard} roll={session.shown}/> }
+    }
+  </Plan>
+  if session.phase == :reviewing { <Key/> }
+}
+
+view Key() {
+  <ul class="key">
+    <li class="line" class.passes={session.shown.passes()}>{name_in_key(session.shown.choice)}</li>
+    if session.outlined is some(choice) {
+      <li class="dashes" class.passes={session.situation.roll(choice).passes()}>
+        {name_in_key(choice)}
+      </li>
+    }
+    <li class="thin">"The other choices"</li>
+  </ul>
+}
+
+fn name_in_key(choice: Choice) -> Text {
+  if choice == session.choice { "Your roll" } else { words.choice_name(choice) }
+}
+
+view Instruments() {
+  <dl class="instruments">
+    <div><dt>"Reversed"</dt><dd id="reversed">{words.distance(session.position)}</dd></div>
+    <div><dt>"Trailer bend"</dt><dd id="bend">{words.bend(session.pose.bend_degrees())}</dd></div>
+  </dl>
+}
+
+view Playback() {
+  <div class="playback">
+    <button
+      class="icon ghost"
+      aria-label={if session.is_playing { "Pause" } else { "Replay" }}
+      on.click={session.play_or_pause()}
+    >
+      <Icon name={if session.is_playing { icons.pause } else { icons.play }}/>
+    </button>
+    <input
+      type="range"
+      aria-label="Point in the roll"
+      aria-valuetext={words.distance(session.position)}
+      min="0"
+      max={session.shown.last_step()}
+      value={session.position.round().to_int_clamped()}
+      on.input={session.seek(value)}
+    />
+  </div>
 }

@@ -1,0 +1,75 @@
+// Every choice and how it ends, with the steering across and the marks down.
+import icons { Icon }
+import ../rules/choice { Steering, last_mark }
+import ../rules/yard { Ending, Roll }
+import ../session
+import ../words
+
+pub view ChoiceMap() {
+  live rolls = session.situation.rolls
+
+  <section aria-label="Every choice">
+    <h3>
+      "{session.situation.answers().size} of {@rolls.size} choices pass."
+      " " <small>"Pick one to compare."</small>
+    </h3>
+    <div class="map">
+      for steering in Steering.all {
+        <span
+          class="label"
+          aria-hidden="true"
+          style.grid-column="{Int(steering) + 2}"
+          style.grid-row="1"
+        >
+          {words.short_steering_name(steering)}
+        </span>
+      }
+      for mark in 1..=last_mark {
+        <span class="label" aria-hidden="true" style.grid-column="1" style.grid-row="{mark + 1}">
+          "{mark} m"
+        </span>
+      }
+      for roll in @rolls key roll.choice { <Cell roll={roll}/> }
+    </div>
+    <ul class="legend" aria-hidden="true">
+      <li class="passes"><Symbol ending={:reached}/>"Passes"</li>
+      <li><Symbol ending={:collided(:cone)}/>"Hits"</li>
+      <li><Symbol ending={:jackknifed}/>"Jackknifes"</li>
+      <li><Symbol ending={:missed}/>"Misses"</li>
+    </ul>
+    <p class="showing" role="status">
+      if session.shown.choice != session.choice {
+        "{words.choice_name(session.shown.choice)}. {words.outcome(session.shown)}."
+      }
+    </p>
+  </section>
+}
+
+view Cell(roll: Roll) {
+  live is_hers = roll.choice == session.choice
+
+  <button
+    class="cell plain"
+    class.passes={roll.passes()}
+    class.hers={@is_hers}
+    style.grid-column="{Int(roll.choice.steering) + 2}"
+    style.grid-row-start="{roll.choice.mark + 1}"
+    style.grid-row-end="span {if roll.choice.steering == :straight { last_mark } else { 1 }}"
+    aria-label="{words.choice_name(roll.choice)}: {words.ending_name(roll.ending)}{if @is_hers { " (yours)" } else { "" }}"
+    aria-pressed={roll.choice == session.shown.choice}
+    on.click={session.compare(roll.choice)}
+  >
+    if @is_hers { "You" } else { <Symbol ending={roll.ending}/> }
+  </button>
+}
+
+view Symbol(ending: Ending) {
+  <Icon
+    name={match ending {
+      :reached => icons.check
+      :collided(_) => icons.x
+      :jackknifed => icons.zap
+      :missed => icons.minus
+    }}
+  />
+}

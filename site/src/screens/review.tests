@@ -1,0 +1,90 @@
+import test_tabs { css, open_tab, wait }
+import ../driving { placement_of, roll, text_of }
+
+with test_tabs
+
+test "each mistake is named and explained, with a choice that works" {
+  (steering, mark, fault, advice, fix) = each(
+    (
+      "½ turn right",
+      3,
+      "Wrong way",
+      "steering right sends the tail to your left",
+      "½ turn left for 3 m",
+    ),
+    ("1 turn left", 4, "Too much", "more wheel than the trailer needed", "½ turn left for 4 m"),
+    ("½ turn left", 6, "Too late", "straightened 2 m too late", "½ turn left for 4 m"),
+    ("¼ turn left", 2, "Too little", "needed more wheel", "½ turn left for 2 m"),
+    ("¼ turn left", 4, "Too early", "straightened 1 m too early", "¼ turn left for 5 m"),
+  )
+  tab = open_tab("/")
+  roll(tab, steering, mark)
+  expect text_of(tab, ".verdict h3") == fault and tab.has_text(css(".advice"), advice)
+  tab.click("Watch what works: {fix}")
+  wait(1s)
+  expect text_of(tab, "#reversed") == "2.0 m"
+  wait(6s)
+  expect text_of(tab, ".showing").starts_with("{fix}. Reached the target")
+  expect text_of(tab, ".verdict h3") == fault
+}
+
+test "the map and the tracks show which choices pass, and only after the roll" {
+  tab = open_tab("/")
+  expect tab.count(css(".track")) == 0 and tab.count(css(".cell")) == 0
+  roll(tab, "1 turn right", 8)
+  expect tab.has_text(css(".panel"), "8 of 49 choices pass.")
+  expect tab.count(css(".cell")) == 49 and tab.count(css(".cell.passes")) == 8
+  expect tab.count(css(".fan .track")) == 49 and tab.count(css(".fan .passes")) == 8
+  expect tab.name_of(css(".hers")) == "1 turn right for 8 m: Jackknifed (yours)"
+  expect tab.count(css("circle.harm")) == 1
+}
+
+test "picking another choice shows where it ends, with hers in outline, and doesn't count" {
+  tab = open_tab("/")
+  roll(tab, "1 turn right", 8)
+  saved = tab.stored(:local, "drill")
+  expect text_of(tab, ".key li") == "Your roll | ¼ turn left for 8 m | The other choices"
+  tab.click("½ turn left for 3 m: Reached the target")
+  expect placement_of(tab, ".trailer") == "translate(-1.183 9.720) rotate(-16.41)"
+  track = tab.attribute(css(".bold polyline"), "points") else panic("there's no track")
+  expect track.starts_with("0.00,10.00 ") and track.ends_with(" 1.64,19.31")
+  expect text_of(tab, ".key li") == "½ turn left for 3 m | Your roll | The other choices"
+  expect tab.count(css(".ghost rect")) == 1 and tab.count(css(".ghost.passes")) == 0
+  expect tab.count(css(".harm")) == 0
+  tab.click("Replay")
+  wait(6s)
+  expect tab.stored(:local, "drill") == saved
+}
+
+test "a replay can be paused and scrubbed, and doesn't run on into the next situation" {
+  tab = open_tab("/")
+  roll(tab, "½ turn left", 3)
+  tab.click("Replay")
+  wait(1s)
+  tab.click("Pause")
+  wait(1s)
+  expect text_of(tab, "#reversed") == "2.0 m"
+  tab.type("Point in the roll", "55")
+  expect text_of(tab, "#reversed") == "5.5 m"
+  tab.click("Replay")
+  tab.click("Next situation")
+  wait(1s)
+  expect text_of(tab, "#reversed") == "0.0 m" and text_of(tab, "#bend") == "10° right"
+}
+
+test "the ruler picks out the mark" {
+  tab = open_tab("/")
+  tab.click("¼ turn left")
+  tab.click("6 m")
+  expect text_of(tab, ".meter.mark") == "6"
+}
+
+test "a cell sits under its steering and beside its mark" {
+  tab = open_tab("/")
+  roll(tab, "½ turn right", 6)
+  cell = tab.bounding_box(css(".hers"))
+  column = tab.bounding_box(css(".label", text: "½ R"))
+  row = tab.bounding_box(css(".label", text: "6 m"))
+  expect cell.x < column.x + column.width / 2.0 < cell.x + cell.width
+  expect cell.y < row.y + row.height / 2.0 < cell.y + cell.height
+}
