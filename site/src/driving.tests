@@ -1,5 +1,20 @@
 // What the page tests have in common.
-import test_tabs { BrowserTab, css }
+import json
+import test_tabs { BrowserTab, css, open_tab }
+import ./rules/card { Card }
+
+// Opens the page on a saved drill in which this card is due.
+pub fn open_at(card: Card) -> BrowserTab {
+  tab = open_tab("/")
+  saved = json.fill(
+    `{"turn":0,"current":?,"next":?,"later":?,"new_cards":3,"attempts":[]}`,
+    card,
+    card,
+    card,
+  )
+  tab.store(:local, "drill", saved)
+  tab
+}
 
 pub fn text_of(tab: BrowserTab, selector: Str) -> Text { tab.texts(css(selector)).join(" | ") }
 

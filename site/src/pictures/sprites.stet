@@ -61,8 +61,8 @@ view Trailer() {
   <rect class="deck" x="-1.25" y="-1" width="2.5" height="11.5" rx="0.15"/>
   <path class="treads" d="M -0.7 -0.9 V 9.5 M 0.7 -0.9 V 9.5"/>
   <path class="rails" d="M -1.17 -0.95 V 9.5 M 1.17 -0.95 V 9.5"/>
-  <g transform="translate(0 1.7)"><Car color={car_color(0)}/></g>
-  <g transform="translate(0 6.7)"><Car color={car_color(1)}/></g>
+  <g transform="translate(0 1.4)"><Car color={car_color(0)}/></g>
+  <g transform="translate(0 6.1)"><Car color={car_color(1)}/></g>
   <rect class="tail" x="-1.25" y="9.5" width="2.5" height="1"/>
   <path
     class="tail-stripes"

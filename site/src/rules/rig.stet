@@ -45,6 +45,10 @@ pub fn Pose.tail(self) -> Rectangle {
   section(@trailer_frame(), trailer_back - tail_length, trailer_back)
 }
 
+pub fn Pose.truck_section(self, from: F64, to: F64) -> Rectangle {
+  section(@truck_frame(), from, to)
+}
+
 // The part of the rig that lies between two distances behind the hitch.
 fn section(frame: Frame, from: F64, to: F64) -> Rectangle {
   Rectangle { frame: frame.shifted(0.0, (from + to) / 2.0), width, length: to - from }

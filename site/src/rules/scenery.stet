@@ -3,7 +3,7 @@ import math { pi }
 import ./geometry { Frame, Rectangle }
 import ./yard { Obstacle, Thing }
 
-pub type Setting = cones | bay | dock | gateway | trailers | corner | lane
+pub type Setting = cones | bay | dock | gateway | trailers | workshop | lane
 
 // The hedges are this far to each side of the start.
 pub const yard_half_width = 17.0
@@ -31,11 +31,11 @@ fn around_target(setting: Setting, target: Frame) -> List<Obstacle> {
       + [-5.6, 6.0, 8.7].map(right => car(target.shifted(right, 1.2)))
     :trailers => [-7.4, -3.8, 3.8].map(right => parked_trailer(target.shifted(right, -3.2)))
       + [block(:wall, target.shifted(0.0, 2.7), 22.0, 0.5)]
-    :corner => [
-      block(:building, target.shifted(5.6, -1.0), 6.0, 8.0),
-      block(:wall, target.shifted(-2.0, 2.7), 9.0, 0.5),
-      cone(target.shifted(-2.5, -1.3)),
-      car(target.shifted(-5.0, -0.4)),
+    :workshop => [
+      block(:building, target.shifted(-5.8, 0.0), 6.0, 8.0),
+      block(:wall, target.shifted(2.0, 2.7), 9.0, 0.5),
+      cone(target.shifted(2.5, -1.3)),
+      car(target.shifted(5.0, -0.4)),
     ]
     :lane => [-3.0, 3.0].map(right => block(:hedge, target.shifted(right, 1.0), 1.2, 11.0))
   }

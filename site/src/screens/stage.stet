@@ -1,5 +1,6 @@
 // The picture, and the instruments that sit on it.
 import icons { Icon }
+import ../pictures/cab_views { OverCab }
 import ../pictures/plan { Plan }
 import ../pictures/tracks { BoldTrack, Fan, Ghost, Harm, Ruler }
 import ../rules/choice { Choice }
@@ -8,7 +9,10 @@ import ../words
 
 pub view Stage() {
   <section class="stage" aria-label="The yard">
-    <FromAbove/>
+    match session.card.viewpoint {
+      :above => <FromAbove/>
+      else => <OverCab yard={session.situation.yard} pose={session.pose}/>
+    }
     <div class="dashboard">
       <Instruments/>
       if session.phase == :reviewing { <Playback/> }
