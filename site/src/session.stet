@@ -1,6 +1,6 @@
 // The page's state, as the driver goes from choosing to rolling to looking back at the roll.
 import storage
-import ./rules/card { Card }
+import ./rules/card { Card, Viewpoint }
 import ./rules/choice { Choice, Mark, Steering }
 import ./rules/diagnosis { diagnose }
 import ./rules/drill { Attempt, Drill }
@@ -38,6 +38,10 @@ pub live shown = @situation.roll(@compared else @choice)
 
 // The roll that's drawn in outline is hers while she looks at another, and otherwise the fix.
 pub live outlined = if @shown.choice != @choice { some(@choice) } else { @diagnosis?.fix }
+
+// The card sets the viewpoint until the roll is over.
+var chosen_viewpoint: Viewpoint? = none
+pub live viewpoint = @chosen_viewpoint else @card.viewpoint
 
 // How many steps along the shown roll the picture is.
 pub var position = 0.0
@@ -88,6 +92,18 @@ pub fn finish_roll() {
   compare(@choice)
 }
 
+// After a moment to see how the roll ended, she's shown the comparison, which is drawn from above.
+task reveal_comparison {
+  run while @phase == :reviewing and @chosen_viewpoint is none
+
+  await sleep(1s)
+  look_from(:above)
+}
+
+pub fn look_from(viewpoint: Viewpoint) {
+  if @phase == :reviewing { @chosen_viewpoint = viewpoint }
+}
+
 // Shows where another choice would have ended.
 pub fn compare(other: Choice) {
   if @phase != :reviewing { return }
@@ -117,6 +133,7 @@ pub fn deal() {
   @held = none
   @steering = none
   @compared = none
+  @chosen_viewpoint = none
   @position = 0.0
   @is_playing = false
   @phase = :choosing

@@ -3,7 +3,7 @@ import ./rules/card { Twist, Viewpoint }
 import ./rules/choice { Choice, Steering }
 import ./rules/diagnosis { Diagnosis, Fault }
 import ./rules/rig { steps_per_meter }
-import ./rules/yard { Ending, Roll, Thing }
+import ./rules/yard { Ending, Roll, Thing, Yard }
 
 pub table amount(steering: Steering) -> Str {
   :straight                       => "0"
@@ -35,6 +35,13 @@ pub fn distance(steps: F64) -> Text { "{(steps / F64(steps_per_meter)).to_fixed(
 
 pub fn bend(degrees: F64) -> Text {
   if degrees.abs() < 0.5 { "0°" } else { "{degrees.abs().to_fixed(0)}° {side(degrees > 0.0)}" }
+}
+
+// What the picture shows at the start, for someone who can't see it.
+pub fn description(yard: Yard) -> Text {
+  offset = yard.start.tail().frame.to_local(yard.target.frame.origin)
+  "The trailer starts with a bend of {bend(yard.start.bend_degrees())}. The target is "
+    + "{offset.y.to_fixed(0)} m behind its tail, and {offset.x.abs().to_fixed(1)} m to the {side(offset.x > 0.0)}."
 }
 
 pub table fault_name(fault: Fault) -> Str {

@@ -86,7 +86,9 @@ fn car(y: F64, floor: F64, color: Color) -> List<Solid> {
   ]
 
   for x in both_sides(middle_width / 2.0, 0.9) {
-    for axle in [-1.35, 1.3] { solids.push(wheel(x, y + axle, floor, 0.33, rubber)) }
+    for axle in [-1.35, 1.3] {
+      solids.push(wheel(x, y + axle, floor, 0.33, rubber).ends_only())
+    }
   }
 
   solids

@@ -24,6 +24,16 @@ pub fn over_cab(pose: Pose) -> Camera {
   }
 }
 
+pub const mirror_reach = Point { x: 300.0, y: 420.0 }
+
+// `side` is -1 for the left door and 1 for the right. A mirror is aimed outward, so that it just
+// catches the side of the truck.
+pub fn door_mirror(pose: Pose, side: F64) -> Camera {
+  origin = pose.truck_frame().shifted(side * 1.7, -4.5).origin
+  frame = Frame { origin, heading: pose.truck + pi - side * 0.2 }
+  Camera { frame, height: 2.45, tilt: 0.12, zoom: 720.0, is_mirror: true }
+}
+
 pub data Polygon { points: List<Point>, color: Color, opacity: F64 = 1.0 }
 
 // Something that stands on the ground. Its solids are in `frame`.
@@ -55,7 +65,8 @@ pub fn Scene.new(yard: Yard) -> Scene {
   Scene { target, models: standing }
 }
 
-pub fn Scene.paint(self, pose: Pose, camera: Camera) -> List<Polygon> {
+// Polygons that lie wholly beyond `reach` are left out, which keeps the frame rate up.
+pub fn Scene.paint(self, pose: Pose, camera: Camera, reach: Point) -> List<Polygon> {
   cab = pose.truck_section(-rig.truck_front, models.cab_back)
   all = @models + [
     Model {
@@ -78,7 +89,8 @@ pub fn Scene.paint(self, pose: Pose, camera: Camera) -> List<Polygon> {
     add_solids(edit polygons, all[i].solids, camera, all[i].frame, all[i].opacity)
   }
 
-  polygons.retain(polygon => polygon.points.size >= 3)
+  picture = strip(0.0, 0.0, reach.x * 2.0, reach.y * 2.0)
+  polygons.retain(polygon => not picture.is_clear_of(polygon.points))
   polygons
 }
 

@@ -15,7 +15,7 @@ fn is_inside(polygon: [Point], point: Point) -> Bool {
 // Of nine points across the middle of the target, those that are in the picture and not painted
 // over.
 fn sightings(yard: Yard, camera: Camera, reach: Point) -> List<Point> {
-  polygons = Scene(yard).paint(yard.start, camera)
+  polygons = Scene(yard).paint(yard.start, camera, reach)
   spots =
     List.filled_by(9, i => raised(yard.target.frame.shifted(0.4 * F64(i - 4), 0.0).origin, 0.6))
   spots.flat_map(spot => camera.lens().project([spot])).filter(point => {
@@ -41,4 +41,17 @@ test "from over the cab, the whole target is in sight, with the driver's right o
   points = sightings(yard, over_cab(yard.start), over_cab_reach)
   expect points.size == 9
   expect points[4].x * target_offset(yard) < 0.0
+}
+
+test "at least half of the target shows in the mirrors" {
+  yard = each_yard()
+  cameras = [door_mirror(yard.start, -1.0), door_mirror(yard.start, 1.0)]
+  expect cameras.sum(camera => sightings(yard, camera, mirror_reach).size) >= 5
+}
+
+test "in either mirror, what's further to the driver's right is further right" {
+  side = each(-1.0, 1.0)
+  points =
+    door_mirror(Pose {}, side).lens().project([Spot { x: -1.0, y: 20.0 }, Spot { x: 1.0, y: 20.0 }])
+  expect points[0].x < points[1].x
 }

@@ -70,6 +70,9 @@ pub fn wheel(x: Span, y: F64, floor: F64, radius: F64, color: Color) -> Solid {
   loft(rim.map(it => Spot { ..it, x: x.0 }), rim.map(it => Spot { ..it, x: x.1 }), color, color)
 }
 
+// Just the two flat sides, which is all that shows of a wheel that's tucked under a car.
+pub fn Solid.ends_only(self) -> Solid { Solid { ..self, faces: @faces[..2] } }
+
 pub fn centered(size: F64) -> Span { (-size / 2.0, size / 2.0) }
 
 // The same span on the left and on the right.

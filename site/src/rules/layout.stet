@@ -17,9 +17,9 @@ pub table Layout | title: Str | setting: Setting | across: F64 | back: F64 | ang
   dock         | "The loading dock"     | :dock     | 2.5  | 19.9 | -14.0 | [5, 22, 13]
   gateway      | "The gateway"          | :gateway  | 2.8  | 19.9 | -24.0 | [1, 11, 23]
   trailer_park | "Between two trailers" | :trailers | 0.8  | 20.6 | -4.0  | [16, 4, -4]
-  far_bay      | "The far bay"          | :bay      | -1.6 | 20.5 | 16.0  | [2, -7, 9]
+  far_bay      | "The far bay"          | :bay      | -1.6 | 20.5 | 16.0  | [2, -7, -20]
   workshop     | "Beside the workshop"  | :workshop | 3.5  | 19.3 | -29.0 | [8, 25, 17]
-  lane         | "The hedged lane"      | :lane     | 1.6  | 20.4 | -12.0 | [-9, 3, 11]
+  lane         | "The hedged lane"      | :lane     | 1.6  | 20.4 | -12.0 | [20, 3, 11]
 }
 
 pub Layout is Json

@@ -32,3 +32,32 @@
 .key li::before { content: ""; width: 1.2rem; border-top: 3px solid var(--tone) }
 .key .dashes::before { height: 0.65rem; border: 2px dashed var(--tone) }
 .key .thin::before { border-top: 1px solid #b9aeb0 }
+
+.frame { position: absolute; inset: 0; margin: 0; padding: 0 }
+
+.viewpoint, .viewpoints {
+  position: absolute;
+  inset: 0.75rem auto auto 0.75rem;
+  z-index: 1;
+  margin: 0;
+  padding: 0 0.8rem;
+  border: 0;
+  border-radius: var(--radius);
+  background: rgb(14 17 21 / 0.85);
+}
+.viewpoint { font-weight: 600; line-height: 2.25rem }
+
+@media (max-width: 1000px) {
+  .key { top: 3.5rem; padding: 0.25rem 0.5rem; font-size: 0.7rem }
+}
+
+@media (max-width: 760px) {
+  .viewpoint, .viewpoints { inset: 0.4rem auto auto 0.4rem; font-size: 0.8rem }
+  .viewpoint { line-height: 1.75rem }
+  .key { display: none }
+  .dashboard { inset: auto 0.4rem 0.4rem; align-items: end; pointer-events: none }
+  .dashboard > * { padding: 0.2rem 0.5rem }
+  .instruments { flex-direction: column; gap: 0 }
+  .instruments dd { font-size: 0.9rem }
+  .playback { flex-basis: 7.5rem; padding-left: 0; pointer-events: auto }
+}

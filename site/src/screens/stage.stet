@@ -1,23 +1,50 @@
 // The picture, and the instruments that sit on it.
 import icons { Icon }
-import ../pictures/cab_views { OverCab }
+import widgets/tabs
+import ../pictures/cab_views { Mirrors, OverCab }
 import ../pictures/plan { Plan }
 import ../pictures/tracks { BoldTrack, Fan, Ghost, Harm, Ruler }
+import ../rules/card { Viewpoint }
 import ../rules/choice { Choice }
 import ../session
 import ../words
 
 pub view Stage() {
   <section class="stage" aria-label="The yard">
-    match session.card.viewpoint {
-      :above => <FromAbove/>
-      else => <OverCab yard={session.situation.yard} pose={session.pose}/>
+    if session.phase == :reviewing {
+      <tabs.Tabs
+        id="viewpoints"
+        class="viewpoints"
+        aria-label="Viewpoint"
+        items={Viewpoint.all}
+        selected={session.viewpoint}
+        on.select={session.look_from(value)}
+      >
+        view label(viewpoint) { {words.viewpoint_name(viewpoint)} }
+      </tabs.Tabs>
+      <tabs.Panel id="viewpoints" class="frame"><Picture/></tabs.Panel>
+    } else {
+      <p class="viewpoint">{words.viewpoint_name(session.viewpoint)}</p>
+      <Picture/>
     }
     <div class="dashboard">
       <Instruments/>
       if session.phase == :reviewing { <Playback/> }
     </div>
   </section>
+}
+
+view Picture() {
+  live yard = session.situation.yard
+
+  <div class="frame">
+    <p class="sr-only">{words.description(@yard)}</p>
+    match session.viewpoint {
+      :above => <FromAbove/>
+      :cab => <OverCab yard={@yard} pose={session.pose}/>
+      :mirrors => <Mirrors yard={@yard} pose={session.pose}/>
+    }
+  </div>
 }
 
 view FromAbove() {
@@ -60,7 +87,11 @@ fn name_in_key(choice: Choice) -> Text {
 view Instruments() {
   <dl class="instruments">
     <div><dt>"Reversed"</dt><dd id="reversed">{words.distance(session.position)}</dd></div>
-    <div><dt>"Trailer bend"</dt><dd id="bend">{words.bend(session.pose.bend_degrees())}</dd></div>
+
+    // From the cab, judging the bend is part of the drill.
+    if session.viewpoint == :above or session.phase == :reviewing {
+      <div><dt>"Trailer bend"</dt><dd id="bend">{words.bend(session.pose.bend_degrees())}</dd></div>
+    }
   </dl>
 }
 

@@ -1,0 +1,67 @@
+import test_tabs { BrowserTab, css, open_tab, wait }
+import ../driving { open_at, roll, start_roll, text_of }
+import ../rules/card { Card }
+
+with test_tabs
+
+fn pictures(tab: BrowserTab) -> List<Str> {
+  [".plan", ".over-cab", ".mirrors"].filter(selector => tab.count(css(selector)) == 1)
+}
+
+test "a situation that she straightened late in comes back from over the cab" {
+  tab = open_tab("/")
+  for _ in 0..3 {
+    roll(tab, "½ turn left", 6)
+    tab.click("Next situation")
+  }
+
+  expect text_of(tab, ".returned") == "Back again, from a harder viewpoint"
+  expect pictures(tab) == [".over-cab"] and text_of(tab, ".viewpoint") == "Over the cab"
+}
+
+test "the mirrors are all that she has until the roll ends, and then it's shown from above" {
+  tab = open_at(Card { layout: :cone_box, viewpoint: :mirrors })
+  start_roll(tab, "½ turn left", 3)
+  expect pictures(tab) == [".mirrors"]
+  expect tab.count(css("#bend")) == 0 and not tab.is_visible("From above")
+  tab.click("Skip to the end")
+  expect pictures(tab) == [".mirrors"] and text_of(tab, ".verdict h3") == "Passed"
+  wait(1100ms)
+  expect pictures(tab) == [".plan"] and text_of(tab, "#bend") == "25° right"
+  expect tab.is_visible("From above")
+}
+
+test "a viewpoint that she picks stays, but not into the next situation" {
+  tab = open_at(Card { layout: :cone_box, viewpoint: :mirrors })
+  roll(tab, "½ turn left", 3)
+  tab.click("Over the cab")
+  wait(2s)
+  expect pictures(tab) == [".over-cab"]
+  tab.click("Next situation")
+  expect pictures(tab) == [".mirrors"]
+}
+
+test "moving on at once doesn't give away the next situation from above" {
+  tab = open_at(Card { layout: :cone_box, viewpoint: :mirrors })
+  roll(tab, "½ turn left", 3)
+  tab.click("Next situation")
+  wait(2s)
+  expect pictures(tab) == [".mirrors"]
+}
+
+test "the start is described in words" {
+  tab = open_at(Card { layout: :car_bay, is_mirrored: true })
+  expect tab.has_text(
+    css(".stage"),
+    "The trailer starts with a bend of 10° left. The target is 10 m behind its tail, and 1.2 m to the left.",
+  )
+}
+
+test "a target on the driver's right shows in the right-hand mirror" {
+  tab = open_at(Card { layout: :car_bay, bend: 2, viewpoint: :mirrors })
+  tab.resize(1280, 800)
+  glows = tab.bounding_boxes(css(`.mirror:last-of-type polygon[fill$="/ 0.5)"]`))
+  glass = tab.bounding_box(css(".mirror:last-of-type .housing"))
+  expect glass.x > tab.bounding_box(css(".mirror:first-of-type .housing")).x
+  expect glows.size > 0 and glows.all(glow => glow.overlaps(glass))
+}
