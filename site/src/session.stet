@@ -1,7 +1,8 @@
 // The page's state, as the driver goes from choosing to rolling to looking back at the roll.
 import storage
+import ./rules/call { mark_after }
 import ./rules/card { Card, Viewpoint }
-import ./rules/choice { Choice, Mark, Steering }
+import ./rules/choice { Choice, Mark, Steering, last_mark }
 import ./rules/diagnosis { diagnose }
 import ./rules/drill { Attempt, Drill }
 import ./rules/rig { steps_per_meter, turns_at }
@@ -24,8 +25,14 @@ pub live situation = @card.situation()
 
 // There's no steering until she has chosen some, so a stray press can't spend a turn.
 pub var steering: Steering? = none
-pub var mark: Mark = 4
-pub live choice = Choice(@steering else :straight, @mark)
+
+// With no planned mark, she calls it as the rig rolls.
+pub var planned_mark: Mark? = 4
+var called_mark: Mark? = none
+pub live mark = if @planned_mark is none { @called_mark } else { @planned_mark }
+pub live choice = Choice(@steering else :straight, @mark else last_mark)
+pub live is_awaiting_call = @phase == :rolling and @mark is none and @turns != 0.0
+
 pub live roll = @situation.roll(@choice)
 pub live diagnosis = diagnose(@choice, @situation.answers())
 
@@ -54,8 +61,8 @@ pub fn steer(steering: Steering) {
   if @phase == :choosing { @steering = steering }
 }
 
-pub fn set_mark(mark: Mark) {
-  if @phase == :choosing { @mark = mark }
+pub fn plan(mark: Mark?) {
+  if @phase == :choosing { @planned_mark = mark }
 }
 
 pub fn start_roll() {
@@ -83,8 +90,19 @@ task play {
   finish_roll()
 }
 
+pub fn straighten() {
+  if @phase == :rolling and @mark is none {
+    @called_mark = mark_after(@position.ceil().to_int_clamped(0, rig.last_step))
+  }
+}
+
 pub fn finish_roll() {
   if @phase != :rolling { return }
+
+  // If she never called, she held the wheel for as long as the roll lasted, and no longer.
+  @position = F64(@roll.last_step())
+  straighten()
+
   (ending, fault) = (@roll.ending, @diagnosis?.fault)
   attempt = Attempt { turn: @turn, card: @card, choice: @choice, ending, fault }
   @was_counted = @saved.change(drill => drill.record(attempt))
@@ -132,6 +150,7 @@ pub fn seek(step: Int) {
 pub fn deal() {
   @held = none
   @steering = none
+  @called_mark = none
   @compared = none
   @chosen_viewpoint = none
   @position = 0.0

@@ -6,6 +6,7 @@ legend { margin-bottom: 0.5rem; padding: 0; font-weight: 600 }
 .steps { display: grid; grid-auto-flow: column; grid-auto-columns: minmax(0, 1fr); gap: 4px }
 .steps button { gap: 0; height: 2.75rem; padding: 0; font-size: 1.15rem; white-space: pre }
 .steps small { color: inherit; font-size: 0.7rem; opacity: 0.75; translate: 0 0.15em }
+.call { width: 100%; margin-top: 4px }
 button[aria-pressed="true"] { border-color: var(--signal); background: var(--signal); color: #1b1600 }
 
 .ends { display: flex; justify-content: space-between; margin-top: 0.4rem }

@@ -33,11 +33,14 @@ pub view Controls() {
     <legend>"Straighten it after"</legend>
     <div class="steps">
       for mark in 1..=last_mark {
-        <button aria-pressed={session.mark == mark} on.click={session.set_mark(mark)}>
+        <button aria-pressed={session.mark == mark} on.click={session.plan(mark)}>
           "{mark}"<small>" m"</small>
         </button>
       }
     </div>
+    <button class="call" aria-pressed={session.planned_mark is none} on.click={session.plan(none)}>
+      "I'll call it as it rolls"
+    </button>
   </fieldset>
 }
 

@@ -34,6 +34,7 @@ view MainButton() {
   >
     match session.phase {
       :choosing => if session.steering is none { "Turn the wheel first" } else { "Roll back" }
+      :rolling if session.is_awaiting_call => "Straighten now"
       :rolling => "Skip to the end"
       :reviewing => "Next situation"
     }
@@ -43,6 +44,7 @@ view MainButton() {
 fn go_on() {
   match session.phase {
     :choosing => session.start_roll()
+    :rolling if session.is_awaiting_call => session.straighten()
     :rolling => session.finish_roll()
     :reviewing => session.deal()
   }

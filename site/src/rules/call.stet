@@ -1,0 +1,25 @@
+// Straightening on the driver's call. The rig sets off as if she'd chosen the last mark, and her
+// call then picks the next one, so a called roll is always one of the offered choices.
+import ./choice { Choice, Mark, Steering, last_mark }
+import ./rig { Pose, pose_after, steps_per_meter }
+
+pub fn mark_after(step: Size) -> Mark {
+  claim result == last_mark or step <= result * steps_per_meter
+  claim result == 1 or step > (result - 1) * steps_per_meter
+
+  step.ceil_div(steps_per_meter).clamp(1, last_mark)
+}
+
+// A call never changes the part of the roll that she has already watched.
+pub proof fn keeps_the_past(start: Pose, steering: Steering, call: Size, step: Size) {
+  require step <= call
+
+  claim identical(
+    pose_after(start, Choice(steering, mark_after(call)), step),
+    pose_after(start, Choice(steering, last_mark), step),
+  )
+
+  if step > 0 { keeps_the_past(start, steering, call, step - 1) }
+}
+
+expect [0, 10, 11, 70, 71, 150].map(step => mark_after(step)) == [1, 1, 2, 7, 8, 8]

@@ -1,0 +1,54 @@
+import test_tabs { BrowserTab, css, open_tab, wait }
+import ../driving { open_at, placement_of, text_of }
+import ../rules/card { Card }
+
+with test_tabs
+
+fn roll_on_call(tab: BrowserTab, steering: Str) {
+  tab.click(steering)
+  tab.click("I'll call it as it rolls")
+  tab.click("Roll back")
+}
+
+test "a call straightens at the next meter, and ends just as that choice does when it's planned" {
+  tab = open_tab("/")
+  roll_on_call(tab, "½ turn left")
+  wait(1200ms)
+  tab.click("Straighten now")
+  expect text_of(tab, ".meter.mark") == "3"
+  wait(5s)
+  expect text_of(tab, ".verdict p") == "½ turn left for 3 m. Reached the target after 9.8 m."
+  expect placement_of(tab, ".trailer") == "translate(-1.183 9.720) rotate(-16.41)"
+}
+
+test "without a call the wheel straightens at the last mark, and an earlier call is forgotten" {
+  tab = open_at(Card { layout: :cone_box })
+  roll_on_call(tab, "¼ turn left")
+  tab.click("Straighten now")
+  tab.click("Skip to the end")
+  expect text_of(tab, ".verdict p").starts_with("¼ turn left for 1 m.")
+  tab.click("Next situation")
+  tab.click("¼ turn left")
+  tab.click("Roll back")
+  wait(3900ms)
+  expect tab.is_visible("Straighten now")
+  wait(200ms)
+  expect not tab.is_visible("Straighten now")
+  wait(3s)
+  expect text_of(tab, ".verdict p").starts_with("¼ turn left for 8 m. Reached")
+}
+
+test "a jackknife before any call counts only the meters that she held the wheel for" {
+  tab = open_at(Card { layout: :workshop, bend: 1 })
+  roll_on_call(tab, "1 turn left")
+  wait(3s)
+  expect text_of(tab, ".verdict p") == "1 turn left for 4 m. Jackknifed after 3.3 m."
+}
+
+test "a straight wheel needs no call" {
+  tab = open_tab("/")
+  tab.click("I'll call it as it rolls")
+  tab.click("Straight")
+  tab.click("Roll back")
+  expect tab.is_visible("Skip to the end")
+}
