@@ -157,3 +157,8 @@ pub fn deal() {
   @is_playing = false
   @phase = :choosing
 }
+
+pub fn start_over() {
+  @saved.set(Drill())
+  deal()
+}

@@ -28,6 +28,8 @@ pub Card is Json
 
 pub fn Card.bend_degrees(self) -> Int { @layout.bends[@bend] }
 
+pub fn Card.is_target_on_right(self) -> Bool { (@layout.across > 0.0) != @is_mirrored }
+
 // There are few enough cards that a test has checked every one.
 pub fn Card.situation(self) -> Situation {
   yard = @layout.yard(@bend_degrees())

@@ -5,7 +5,7 @@ import ../words
 import ./controls { Controls }
 import ./review { Review }
 
-pub view Panel() {
+pub view Panel(on.round_end) {
   <section class="panel" aria-label="The drill">
     <div class="content">
       <hgroup>
@@ -19,12 +19,26 @@ pub view Panel() {
       </hgroup>
       if session.phase == :reviewing { <Review/> } else { <Controls/> }
     </div>
-    <MainButton/>
+    <MainButton on.round_end={on.round_end()}/>
   </section>
 }
 
 // The button changes its job as it's pressed, so a double click or a held key counts only once.
-view MainButton() {
+view MainButton(on.round_end) {
+  live ends_round = (session.turn + 1) % round_size == 0
+
+  fn go_on() {
+    match session.phase {
+      :choosing => session.start_roll()
+      :rolling if session.is_awaiting_call => session.straighten()
+      :rolling => session.finish_roll()
+      :reviewing => {
+        if @ends_round { on.round_end() }
+        session.deal()
+      }
+    }
+  }
+
   <button
     id="go"
     class="primary"
@@ -36,16 +50,8 @@ view MainButton() {
       :choosing => if session.steering is none { "Turn the wheel first" } else { "Roll back" }
       :rolling if session.is_awaiting_call => "Straighten now"
       :rolling => "Skip to the end"
+      :reviewing if @ends_round => "Finish the round"
       :reviewing => "Next situation"
     }
   </button>
-}
-
-fn go_on() {
-  match session.phase {
-    :choosing => session.start_roll()
-    :rolling if session.is_awaiting_call => session.straighten()
-    :rolling => session.finish_roll()
-    :reviewing => session.deal()
-  }
 }

@@ -1,0 +1,77 @@
+import test_tabs { BrowserTab, css, open_tab }
+import ../driving { roll, text_of }
+
+with test_tabs
+
+// A driver who steers the wrong way three times and straightens late once.
+pub fn play_a_round(tab: BrowserTab) {
+  rolls = [
+    ("½ turn right", 3),  // The cone box, the wrong way.
+    ("½ turn right", 7),  // Between two cars, too late.
+    ("¼ turn right", 2),  // The dock, mirrored.
+    ("½ turn left", 3),   // The cone box again, mirrored, and the wrong way again.
+    ("½ turn right", 4),  // Between two cars again, over the cab.
+    ("½ turn left", 4),   // The gateway, over the cab.
+    ("½ turn left", 3),   // The cone box again, with another bend.
+    ("1 turn left", 3),   // Between two trailers, mirrored.
+    ("½ turn right", 4),  // The far bay, mirrored, in the mirrors, the wrong way.
+    ("¼ turn left", 2),   // The workshop.
+  ]
+
+  for i, (steering, mark) in rolls {
+    roll(tab, steering, mark)
+    tab.click(if i == 9 { "Finish the round" } else { "Next situation" })
+  }
+}
+
+fn figures(tab: BrowserTab) -> Text { text_of(tab, ".figure") }
+
+test "a round ends with its findings, and the next round is counted apart" {
+  tab = open_tab("/")
+  play_a_round(tab)
+  expect text_of(tab, ".score") == "6 of 10 passed"
+  expect text_of(tab, ".habit") == "You tend to steer the wrong way."
+  expect figures(tab) == "3 | 0 | 1 | 0 | 0 | 4 of 7 | 2 of 2 | 0 of 1 | 3 of 4 | 3 of 6"
+  expect tab.attribute(css(".charts section:first-child .bar:first-of-type .fill"), "style")
+    == "width: 75%;"
+  expect text_of(tab, "tbody .badge")
+    .starts_with("Wrong way | Too late | Passed | Wrong way | Passed")
+
+  tab.click("Keep practicing")
+  expect text_of(tab, ".place").starts_with("Situation 1 of 10")
+  expect tab.name_of(css(".progress")) == "Round 2: 0 of 0 passed"
+  roll(tab, "1 turn right", 4)
+  tab.click("Findings")
+  expect text_of(tab, ".score") == "1 of 1 passed" and text_of(tab, ".habit") == "No mistakes."
+  tab.click("Last 11 rolls")
+  expect text_of(tab, ".score") == "7 of 11 passed"
+}
+
+test "one mistake isn't called a habit, and its roll is in the log" {
+  tab = open_tab("/")
+  tab.click("Findings")
+  expect tab.has_text(css(".empty"), "After a few rolls")
+  tab.press("escape")
+  roll(tab, "1 turn right", 8)
+  expect tab.count(css(".progress .failed")) == 1 and tab.count(css(".progress .passed")) == 0
+  tab.click("Findings")
+  expect text_of(tab, ".habit") == "No habit shows yet."
+  expect figures(tab) == "1 | 0 | 0 | 0 | 0 | 0 of 1 | not tried | not tried | not tried | 0 of 1"
+  expect text_of(tab, "tbody td")
+    == "The cone box | From above | 1 turn right for 8 m | Jackknifed | Wrong way"
+}
+
+test "starting over asks first" {
+  tab = open_tab("/")
+  roll(tab, "½ turn left", 3)
+  tab.click("Findings")
+  tab.click("Start over")
+  tab.click("Cancel")
+  expect text_of(tab, ".score") == "1 of 1 passed"
+  tab.click("Start over")
+  tab.click("Erase them")
+  tab.click("Keep practicing")
+  expect tab.is_visible("Turn the wheel first")
+  tab.reload()
+  expect text_of(tab, ".place") == "Situation 1 of 10"
+}
