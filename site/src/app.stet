@@ -1,5 +1,8 @@
+// The page's frame. The rules are in rules/, the state in session.stet and the views in screens/.
 import icons { Icon }
 import widgets/dialog
+import ./keys
+import ./screens/help { Help }
 import ./screens/panel { Panel }
 import ./screens/progress { Progress }
 import ./screens/report { Report }
@@ -10,24 +13,34 @@ import ./session
 claim before session.start_over() { dialog.confirm returned true }
 
 view Page() {
-  var shows_report = false
-
-  <div class="app dark">
-    <header>
-      <h1>"Backing the Trailer"</h1>
-      <Progress/>
-      <button
-        class="ghost"
-        aria-label="Findings"
-        disabled={session.phase == :rolling}
-        on.click={@shows_report = true}
-      >
-        <Icon name={icons.clipboard_list}/>
-        <span class="wide-only">"Findings"</span>
-      </button>
-    </header>
-    <main class="drill"><Stage/><Panel on.round_end={@shows_report = true}/></main>
-    if @shows_report { <Report on.close={@shows_report = false}/> }
+  <div class="app dark" on.keydown={keys.press(event)}>
+    <TopBar/>
+    <main class="drill"><Stage/><Panel/></main>
+    if session.sheet == :findings { <Report on.close={session.close_sheet()}/> }
+    if session.sheet == :help { <Help on.close={session.close_sheet()}/> }
     <dialog.ConfirmDialog/>
   </div>
+}
+
+view TopBar() {
+  live is_rolling = session.phase == :rolling
+
+  <header>
+    <img src="/icon.svg" alt="" width="26" height="26" class="wide-only"/>
+    <h1>"Backing the Trailer"</h1>
+    <Progress/>
+    <button
+      class="ghost"
+      aria-label="Findings"
+      disabled={@is_rolling}
+      on.click={session.open(:findings)}
+    >
+      <Icon name={icons.clipboard_list}/>
+      <span class="wide-only">"Findings"</span>
+    </button>
+    <button class="ghost" aria-label="Help" disabled={@is_rolling} on.click={session.open(:help)}>
+      <Icon name={icons.circle_question_mark}/>
+      <span class="wide-only">"Help"</span>
+    </button>
+  </header>
 }

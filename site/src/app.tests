@@ -121,3 +121,21 @@ test "a damaged save starts a new drill" {
   tab.reload()
   expect text_of(tab, ".place") == "Situation 1 of 10"
 }
+
+test "clicking and typing at random never breaks the page" {
+  set_time_limit(120s)
+  tab = open_tab("/")
+  tab.set_frame_rate(10)
+  tab.run_random_steps(120)
+}
+
+test "a phone shows the picture and every control at once, and nothing is cut off at the side" {
+  tab = open_tab("/")
+  tab.resize(375, 740)
+  tab.click("½ turn left")
+  (call, go) = (tab.bounding_box("I'll call it as it rolls"), tab.bounding_box("Roll back"))
+  expect call.y + call.height <= go.y and go.y + go.height <= 740.0
+  expect not tab.overflows_horizontally(css("html"))
+  roll(tab, "1 turn right", 8)
+  expect not tab.overflows_horizontally(css("html"))
+}

@@ -4,7 +4,7 @@ import ./rules/call { mark_after }
 import ./rules/card { Card, Viewpoint }
 import ./rules/choice { Choice, Mark, Steering, last_mark }
 import ./rules/diagnosis { diagnose }
-import ./rules/drill { Attempt, Drill }
+import ./rules/drill { Attempt, Drill, round_size }
 import ./rules/rig { steps_per_meter, turns_at }
 
 const meters_per_second = 2.0
@@ -22,6 +22,7 @@ var held: Deal? = none
 pub live turn: Size = @held?.turn else @drill.turn
 pub live card = @held?.card else @drill.current
 pub live situation = @card.situation()
+pub live ends_round = (@turn + 1) % round_size == 0
 
 // There's no steering until she has chosen some, so a stray press can't spend a turn.
 pub var steering: Steering? = none
@@ -57,6 +58,29 @@ pub live is_at_end = @position >= F64(@shown.last_step())
 pub live pose = @shown.pose_at(@position)
 pub live turns = turns_at(@shown.choice, @position.floor().to_int_clamped())
 
+pub type Sheet = findings | help
+pub var sheet: Sheet? = none
+
+// A roll doesn't wait, so nothing may cover it.
+pub fn open(sheet: Sheet) {
+  if @phase != :rolling { @sheet = sheet }
+}
+
+pub fn close_sheet() { @sheet = none }
+
+// What the main button does.
+pub fn go_on() {
+  match @phase {
+    :choosing => start_roll()
+    :rolling if @is_awaiting_call => straighten()
+    :rolling => finish_roll()
+    :reviewing => {
+      if @ends_round { open(:findings) }
+      deal()
+    }
+  }
+}
+
 pub fn steer(steering: Steering) {
   if @phase == :choosing { @steering = steering }
 }
@@ -65,7 +89,7 @@ pub fn plan(mark: Mark?) {
   if @phase == :choosing { @planned_mark = mark }
 }
 
-pub fn start_roll() {
+fn start_roll() {
   if @phase != :choosing or @steering is none { return }
   @held = Deal { turn: @turn, card: @card }
   @phase = :rolling
@@ -90,13 +114,13 @@ task play {
   finish_roll()
 }
 
-pub fn straighten() {
+fn straighten() {
   if @phase == :rolling and @mark is none {
     @called_mark = mark_after(@position.ceil().to_int_clamped(0, rig.last_step))
   }
 }
 
-pub fn finish_roll() {
+fn finish_roll() {
   if @phase != :rolling { return }
 
   // If she never called, she held the wheel for as long as the roll lasted, and no longer.
@@ -147,7 +171,7 @@ pub fn seek(step: Int) {
 }
 
 // Sets the card that's due.
-pub fn deal() {
+fn deal() {
   @held = none
   @steering = none
   @called_mark = none

@@ -69,19 +69,19 @@ pub fn explanation(choice: Choice, found: Diagnosis) -> Text {
 }
 
 pub table habit(fault: Fault) -> Str {
-  :wrong_way => "You tend to steer the wrong way."
-  :too_much => "You tend to steer too much."
-  :too_late => "You tend to straighten too late."
+  :wrong_way  => "You tend to steer the wrong way."
+  :too_much   => "You tend to steer too much."
+  :too_late   => "You tend to straighten too late."
   :too_little => "You tend to steer too little."
-  :too_early => "You tend to straighten too early."
+  :too_early  => "You tend to straighten too early."
 }
 
 pub table coaching(fault: Fault) -> Str {
-  :wrong_way => "Hold the bottom of the wheel, and move your hand the way you want the tail to go."
-  :too_much => "A bend grows by itself in reverse, so start with one step less than feels right."
-  :too_late => "The trailer goes on swinging after you straighten. Do it before things look right."
+  :wrong_way  => "Hold the bottom of the wheel, and move your hand the way you want the tail to go."
+  :too_much   => "A bend grows by itself in reverse, so start with one step less than feels right."
+  :too_late   => "The trailer goes on swinging after you straighten. Do it before things look right."
   :too_little => "The bigger the bend, the more wheel it takes just to stop it growing."
-  :too_early => "The trailer is slow to answer. Hold the wheel until you've seen the bend change."
+  :too_early  => "The trailer is slow to answer. Hold the wheel until you've seen the bend change."
 }
 
 pub table viewpoint_name(viewpoint: Viewpoint) -> Str {

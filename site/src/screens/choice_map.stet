@@ -57,6 +57,7 @@ view Cell(roll: Roll) {
     style.grid-row-end="span {if roll.choice.steering == :straight { last_mark } else { 1 }}"
     aria-label="{words.choice_name(roll.choice)}: {words.ending_name(roll.ending)}{if @is_hers { " (yours)" } else { "" }}"
     aria-pressed={roll.choice == session.shown.choice}
+    tabindex={if roll.choice == session.shown.choice { 0 } else { -1 }}
     on.click={session.compare(roll.choice)}
   >
     if @is_hers { "You" } else { <Symbol ending={roll.ending}/> }

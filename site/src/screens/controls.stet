@@ -11,7 +11,7 @@ pub view Controls() {
     "Reverse the trailer's striped tail into the green target, without hitting anything or jackknifing."
   </p>
   <Wheel turns={session.turns}/>
-  <fieldset disabled={@is_locked}>
+  <fieldset disabled={@is_locked} on.click={hand_on_focus(event)}>
     <legend>"Turn the wheel"</legend>
     <div class="steps">
       for steering in Steering.all {
@@ -29,7 +29,7 @@ pub view Controls() {
       <span>"Turns right"<Icon name={icons.rotate_cw}/></span>
     </div>
   </fieldset>
-  <fieldset disabled={@is_locked or session.steering == :straight}>
+  <fieldset disabled={@is_locked or session.steering == :straight} on.click={hand_on_focus(event)}>
     <legend>"Straighten it after"</legend>
     <div class="steps">
       for mark in 1..=last_mark {
@@ -42,6 +42,11 @@ pub view Controls() {
       "I'll call it as it rolls"
     </button>
   </fieldset>
+}
+
+// After a click with the pointer, Space should roll the rig and not press the same button again.
+fn hand_on_focus(event: PointerEvent) {
+  if event.click_count > 0 and not event.touch { Window.focus("go") }
 }
 
 // A whole turn leaves a wheel looking as it did, so an arc shows how far it has gone.

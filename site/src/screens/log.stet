@@ -1,6 +1,6 @@
 // The rolls behind the findings, as a table that can be sorted.
-import extra/data_table
 import fields
+import extra/data_table
 import ../rules/drill { Attempt }
 import ../words
 
@@ -26,12 +26,19 @@ pub view Log(attempts: List<Attempt>) {
     data_table.column("ending", "What happened"),
     data_table.column("finding", "Finding"),
   ]
-  live table = data_table.table(attempts.map(row_for), row => "{row.number}", @columns, is_paged: false)
+  live table =
+    data_table.table(attempts.map(row_for), row => "{row.number}", @columns, is_paged: false)
 
   <data_table.Table table={@table} label="Your rolls">
     view cell(row, field) {
       if field == "finding" {
-        <span class="badge" class.success={row.finding == "Passed"} class.danger={row.finding != "Passed"}>{row.finding}</span>
+        <span
+          class="badge"
+          class.success={row.finding == "Passed"}
+          class.danger={row.finding != "Passed"}
+        >
+          {row.finding}
+        </span>
       } else {
         "{@table.cell_text(row, field)}"
       }

@@ -5,7 +5,7 @@ import ../words
 import ./controls { Controls }
 import ./review { Review }
 
-pub view Panel(on.round_end) {
+pub view Panel() {
   <section class="panel" aria-label="The drill">
     <div class="content">
       <hgroup>
@@ -19,38 +19,25 @@ pub view Panel(on.round_end) {
       </hgroup>
       if session.phase == :reviewing { <Review/> } else { <Controls/> }
     </div>
-    <MainButton on.round_end={on.round_end()}/>
+    <MainButton/>
   </section>
 }
 
 // The button changes its job as it's pressed, so a double click or a held key counts only once.
-view MainButton(on.round_end) {
-  live ends_round = (session.turn + 1) % round_size == 0
-
-  fn go_on() {
-    match session.phase {
-      :choosing => session.start_roll()
-      :rolling if session.is_awaiting_call => session.straighten()
-      :rolling => session.finish_roll()
-      :reviewing => {
-        if @ends_round { on.round_end() }
-        session.deal()
-      }
-    }
-  }
-
+view MainButton() {
   <button
     id="go"
     class="primary"
+    autofocus
     aria-disabled={session.steering is none}
-    on.click={if event.click_count <= 1 { go_on() }}
+    on.click={if event.click_count <= 1 { session.go_on() }}
     on.keydown={if event.repeat and event.key == "Enter" { event.prevent_default() }}
   >
     match session.phase {
       :choosing => if session.steering is none { "Turn the wheel first" } else { "Roll back" }
       :rolling if session.is_awaiting_call => "Straighten now"
       :rolling => "Skip to the end"
-      :reviewing if @ends_round => "Finish the round"
+      :reviewing if session.ends_round => "Finish the round"
       :reviewing => "Next situation"
     }
   </button>

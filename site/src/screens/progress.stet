@@ -8,7 +8,11 @@ pub view Progress() {
   live attempts = session.drill.round(@round)
   live so_far = score(@attempts)
 
-  <div class="progress" role="img" aria-label="Round {@round + 1}: {@so_far.passed} of {@so_far.total} passed">
+  <div
+    class="progress"
+    role="img"
+    aria-label="Round {@round + 1}: {@so_far.passed} of {@so_far.total} passed"
+  >
     <span class="wide-only">"Round {@round + 1}"</span>
     for place in 0..round_size {
       passes = @attempts.get(place)?.passes()

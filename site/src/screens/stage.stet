@@ -10,7 +10,12 @@ import ../session
 import ../words
 
 pub view Stage() {
-  <section class="stage" aria-label="The yard">
+  // The tabs and the slider have their own use for the arrow keys.
+  <section
+    class="stage"
+    aria-label="The yard"
+    on.keydown={if event.key.starts_with("Arrow") { event.stop_propagation() }}
+  >
     if session.phase == :reviewing {
       <tabs.Tabs
         id="viewpoints"

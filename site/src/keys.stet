@@ -1,0 +1,50 @@
+// The keyboard. The arrows pick a choice before a roll, and one to compare with after it.
+import widgets/shortcuts { Command }
+import ./rules/choice { Choice, Steering, last_mark }
+import ./session
+
+pub type Action = left | right | earlier | later | call | go_on | replay | findings | help
+
+pub const commands: List<Command<Action>> = [
+  Command { id: :left, label: "Steer further left", keys: "left" },
+  Command { id: :right, label: "Steer further right", keys: "right" },
+  Command { id: :earlier, label: "Straighten earlier", keys: "up" },
+  Command { id: :later, label: "Straighten later", keys: "down" },
+  Command { id: :call, label: "Call it as it rolls", keys: "c" },
+  Command { id: :go_on, label: "Roll, straighten or go on", keys: "space" },
+  Command { id: :replay, label: "Replay", keys: "r" },
+  Command { id: :findings, label: "Findings", keys: "f" },
+  Command { id: :help, label: "Help", keys: "?" },
+]
+
+var listener = shortcuts.Listener()
+
+pub fn press(event: KeyEvent) {
+  // Space belongs to whichever control has the focus, if one does.
+  if event.key == " " and (event.repeat or not event.target_is_self) { return }
+  action = @listener.press(event, commands) else return
+  Window.focus("go")
+  match action {
+    :left => nudge(-1, 0)
+    :right => nudge(1, 0)
+    :earlier => nudge(0, -1)
+    :later => nudge(0, 1)
+    :call => session.plan(none)
+    :go_on => session.go_on()
+    :replay => session.play_or_pause()
+    :findings => session.open(:findings)
+    :help => session.open(:help)
+  }
+}
+
+fn nudge(steps: Int, meters: Int) {
+  from = session.shown.choice
+  steering = Steering.all[(Int(from.steering) + steps).clamp(0, Steering.all.size - 1)]
+  if session.phase == :reviewing {
+    session.compare(Choice(steering, (from.mark + meters).clamp(1, last_mark)))
+  } else if steps != 0 {
+    session.steer(steering)
+  } else {
+    session.plan(((session.planned_mark else last_mark) + meters).clamp(1, last_mark))
+  }
+}

@@ -1,0 +1,62 @@
+import test_tabs { BrowserTab, css, open_tab, role, wait }
+import ./driving { roll, text_of }
+
+with test_tabs
+
+fn press_all(tab: BrowserTab, keys: Str) {
+  for key in keys.split(' ') { tab.press(key) }
+}
+
+test "a whole turn can be taken from the keyboard" {
+  tab = open_tab("/")
+  press_all(tab, "left left up space space")
+  expect text_of(tab, ".verdict p") == "½ turn left for 3 m. Reached the target after 9.8 m."
+  press_all(tab, "left down")
+  expect text_of(tab, ".showing").starts_with("1 turn left for 4 m.")
+  tab.press("r")
+  wait(1s)
+  expect text_of(tab, "#reversed") == "2.0 m"
+  press_all(tab, "space space")
+  expect text_of(tab, ".place") == "Situation 2 of 10" and tab.is_visible("Turn the wheel first")
+}
+
+test "the arrows stop at the ends, and do nothing once the rig is rolling" {
+  tab = open_tab("/")
+  press_all(tab, "right right right right down down down down down space left up c f space")
+  expect text_of(tab, ".verdict p").starts_with("1 turn right for 8 m.")
+  expect tab.count(role(:dialog)) == 0
+}
+
+test "after choosing with the pointer, Space rolls and then straightens" {
+  tab = open_tab("/")
+  tab.click("½ turn left")
+  tab.click("I'll call it as it rolls")
+  tab.press("space")
+  wait(700ms)
+  press_all(tab, "space space")
+  expect text_of(tab, ".verdict p").starts_with("½ turn left for 2 m.")
+}
+
+test "Space works after a click on the picture, and on a control it presses that control" {
+  tab = open_tab("/")
+  tab.press_in("¼ turn left", "space")
+  expect tab.is_visible("Roll back")
+  tab.click(css(".viewpoint"))
+  tab.press("space")
+  expect tab.is_visible("Skip to the end")
+}
+
+test "the viewpoint tabs keep their arrow keys" {
+  tab = open_tab("/")
+  roll(tab, "½ turn left", 3)
+  tab.press_in("From above", "right")
+  expect tab.count(css(".over-cab")) == 1 and text_of(tab, ".showing") == ""
+}
+
+test "the help lists the keys, which are off while it's open" {
+  tab = open_tab("/")
+  press_all(tab, "? left")
+  expect tab.has_text(role(:dialog), "Steer further left")
+  tab.press("escape")
+  expect tab.is_visible("Turn the wheel first")
+}

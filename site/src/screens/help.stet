@@ -1,0 +1,39 @@
+import widgets/dialog
+import widgets/shortcuts
+import ../keys
+import ../rules/rig { jackknife_degrees }
+
+pub view Help(on.close) {
+  <dialog.Dialog class="help" aria-label="How it works" on.close={on.close()}>
+    <header>
+      <h2>"How it works"</h2>
+      <button class="primary" autofocus on.click={on.close()}>"Got it"</button>
+    </header>
+    <div class="parts">
+      <section>
+        <h3>"The drill"</h3>
+        <p>
+          "Turn the wheel, and say how far to reverse before it goes back to the center. The rig then "
+          "keeps rolling until it gets there, comes to grief or has gone 15 m."
+        </p>
+        <p>
+          "Any choice passes if the whole striped tail gets into the target, with no collision and no "
+          "bend of {jackknife_degrees}°. There's always at least one that does."
+        </p>
+        <h3>"Three things about trailers"</h3>
+        <ul>
+          <li>"Steer left, and the tail goes to your right."</li>
+          <li>"To take a bend out, steer toward the side that the trailer is on."</li>
+          <li>"A straight wheel doesn't hold a bend. In reverse, it grows by itself."</li>
+        </ul>
+        <p class="muted">
+          "This is a simple model for practice. Your own rig will answer differently."
+        </p>
+      </section>
+      <section>
+        <h3>"Keys"</h3>
+        <shortcuts.Sheet commands={keys.commands}/>
+      </section>
+    </div>
+  </dialog.Dialog>
+}
