@@ -75,6 +75,7 @@ pub fn go_on() {
     :rolling if @is_awaiting_call => straighten()
     :rolling => finish_roll()
     :reviewing => {
+      if settle.running { return }
       if @ends_round { open(:findings) }
       deal()
     }
@@ -111,7 +112,15 @@ task play {
   }
 
   @is_playing = false
+  if @phase == :rolling { settle() }
   finish_roll()
+}
+
+// A press that was meant to straighten can land just after a crash, and mustn't dismiss the result.
+action settle() {
+  restart if running
+
+  await sleep(600ms)
 }
 
 fn straighten() {

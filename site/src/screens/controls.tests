@@ -52,3 +52,14 @@ test "a straight wheel needs no call" {
   tab.click("Roll back")
   expect tab.is_visible("Skip to the end")
 }
+
+test "a call that comes just too late for a jackknife doesn't dismiss the result" {
+  tab = open_at(Card { layout: :workshop, bend: 1 })
+  roll_on_call(tab, "1 turn left")
+  wait(1900ms)
+  tab.press("space")
+  expect text_of(tab, ".verdict h3") == "Wrong way"
+  wait(1s)
+  tab.press("space")
+  expect text_of(tab, ".place") == "Situation 2 of 10"
+}
