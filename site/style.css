@@ -9,7 +9,7 @@
   --fail: #ff8266;
 }
 
-.app { display: grid; grid-template-rows: auto minmax(0, 1fr); height: 100dvh }
+.app { display: grid; grid-template: auto minmax(0, 1fr) / minmax(0, 1fr); height: 100dvh }
 
 .app > header {
   display: flex;
@@ -24,8 +24,12 @@
 .drill { display: grid; grid-template: minmax(0, 1fr) / minmax(0, 1fr) 24rem }
 
 @media (max-width: 760px) {
-  .app { display: block; height: auto }
   .app > header { gap: 0.25rem; min-height: 2.75rem; padding: 0 0.25rem 0 0.75rem }
   .app > header h1 { font-size: 1rem }
-  .drill { grid-template: max(18rem, 100svh - 25.5rem) auto / minmax(0, 1fr) }
+  .drill { grid-template-columns: minmax(0, 1fr) 20rem }
+}
+
+/* The panel scrolls by itself, so the picture stays in sight while she compares choices. */
+@media (max-width: 760px) and (orientation: portrait) {
+  .drill { grid-template: minmax(0, 1fr) min(23rem, 58dvh) / minmax(0, 1fr) }
 }

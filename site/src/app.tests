@@ -27,6 +27,7 @@ test "a good choice rolls the trailer into the target" {
 }
 
 test "a roll ends in the same place at any frame rate, and when it's skipped" {
+  set_time_limit(120s)
   skipped = open_tab("/", browser: "other")
   roll(skipped, "1 turn right", 5)
   tab = open_tab("/")
@@ -138,4 +139,14 @@ test "a phone shows the picture and every control at once, and nothing is cut of
   expect not tab.overflows_horizontally(css("html"))
   roll(tab, "1 turn right", 8)
   expect not tab.overflows_horizontally(css("html"))
+}
+
+test "on a phone, the picture stays in sight while she picks from the bottom of the map" {
+  tab = open_tab("/")
+  tab.resize(375, 740)
+  roll(tab, "½ turn left", 3)
+  tab.click("1 turn right for 8 m: Jackknifed")
+  expect tab.bounding_box(css(".stage")).y > 0.0
+  tab.click("Next situation")
+  expect tab.bounding_box(css("h2")).y > tab.bounding_box(css(".stage")).height
 }

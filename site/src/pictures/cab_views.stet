@@ -44,7 +44,7 @@ view Mirror(yard: Yard, pose: Pose, side: F64) {
       height={y * 2.0 + 28.0}
       rx="54"
     />
-    <text y={y - 36.0}>
+    <text y={70.0 - y}>
       if side < 0.0 { "Left mirror" } else { "Right mirror" }
     </text>
   </g>

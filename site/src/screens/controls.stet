@@ -11,17 +11,17 @@ pub view Controls() {
     "Reverse the trailer's striped tail into the green target, without hitting anything or jackknifing."
   </p>
   <Wheel turns={session.turns}/>
-  <fieldset disabled={@is_locked} on.click={hand_on_focus(event)}>
+  <fieldset disabled={@is_locked}>
     <legend>"Turn the wheel"</legend>
     <div class="steps">
       for steering in Steering.all {
-        <button
+        <Step
           aria-label={words.steering_name(steering)}
           aria-pressed={session.steering == steering}
-          on.click={session.steer(steering)}
+          on.pick={session.steer(steering)}
         >
           {words.amount(steering)}
-        </button>
+        </Step>
       }
     </div>
     <div class="ends" aria-hidden="true">
@@ -29,24 +29,32 @@ pub view Controls() {
       <span>"Turns right"<Icon name={icons.rotate_cw}/></span>
     </div>
   </fieldset>
-  <fieldset disabled={@is_locked or session.steering == :straight} on.click={hand_on_focus(event)}>
+  <fieldset disabled={@is_locked or session.steering == :straight}>
     <legend>"Straighten it after"</legend>
     <div class="steps">
       for mark in 1..=last_mark {
-        <button aria-pressed={session.mark == mark} on.click={session.plan(mark)}>
+        <Step aria-pressed={session.mark == mark} on.pick={session.plan(mark)}>
           "{mark}"<small>" m"</small>
-        </button>
+        </Step>
       }
     </div>
-    <button class="call" aria-pressed={session.planned_mark is none} on.click={session.plan(none)}>
+    <Step class="call" aria-pressed={session.planned_mark is none} on.pick={session.plan(none)}>
       "I'll call it as it rolls"
-    </button>
+    </Step>
   </fieldset>
 }
 
 // After a click with the pointer, Space should roll the rig and not press the same button again.
-fn hand_on_focus(event: PointerEvent) {
-  if event.click_count > 0 and not event.touch { Window.focus("go") }
+view Step(on.pick, children: view(), ...button) {
+  <button
+    on.click={
+      on.pick()
+      if event.click_count > 0 and not event.touch { Window.focus("go") }
+    }
+    ...
+  >
+    children()
+  </button>
 }
 
 // A whole turn leaves a wheel looking as it did, so an arc shows how far it has gone.

@@ -14,7 +14,7 @@ pub view Help(on.close) {
         <h3>"The drill"</h3>
         <p>
           "Turn the wheel, and say how far to reverse before it goes back to the center. The rig then "
-          "keeps rolling until it gets there, comes to grief or has gone 15 m."
+          "keeps rolling until it gets there, hits something, jackknifes or has gone 15 m."
         </p>
         <p>
           "Any choice passes if the whole striped tail gets into the target, with no collision and no "

@@ -8,10 +8,12 @@ h2 { margin: 0; font-size: 1.45rem }
 .returned { margin-left: 0.35rem; color: var(--signal); font-weight: 600 }
 
 #go { flex: none; height: 3.1rem; margin: 0.5rem 1.25rem 1.25rem; font-size: 1.05rem; font-weight: 700 }
+#go[aria-disabled="true"] { background: #24282e; color: #aeb6c0; opacity: 1 }
 
 @media (max-width: 760px) {
   .panel { border-left: 0 }
-  .content { gap: 0.5rem; padding: 0.6rem 0.75rem 0; overflow: visible }
-  h2 { font-size: 1.1rem }
-  #go { position: sticky; bottom: 0.5rem; height: 2.9rem; margin: 0.6rem 0.75rem }
+  .content { gap: 0.4rem; padding: 0.5rem 0.75rem 0.15rem }
+  hgroup { display: flex; flex-flow: row-reverse wrap; align-items: baseline; justify-content: space-between; column-gap: 0.5rem }
+  h2 { margin-right: auto; font-size: 1.1rem }
+  #go { height: 2.75rem; margin: 0.5rem 0.75rem }
 }

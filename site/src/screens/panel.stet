@@ -7,7 +7,8 @@ import ./review { Review }
 
 pub view Panel() {
   <section class="panel" aria-label="The drill">
-    <div class="content">
+    // The key scrolls the panel back to its top for each new situation and each result.
+    <div class="content" key={session.phase == :reviewing}>
       <hgroup>
         <p class="place">
           "Situation {session.turn % round_size + 1} of {round_size}"

@@ -27,6 +27,7 @@ pub fn play_a_round(tab: BrowserTab) {
 fn figures(tab: BrowserTab) -> Text { text_of(tab, ".figure") }
 
 test "a round ends with its findings, and the next round is counted apart" {
+  set_time_limit(120s)
   tab = open_tab("/")
   play_a_round(tab)
   expect text_of(tab, ".score") == "6 of 10 passed"

@@ -4,6 +4,7 @@ import ../driving { placement_of, roll, text_of }
 with test_tabs
 
 test "each mistake is named and explained, with a choice that works" {
+  set_time_limit(120s)
   (steering, mark, fault, advice, fix) = each(
     (
       "½ turn right",

@@ -7,7 +7,7 @@
   justify-content: space-between;
   gap: 0.5rem;
 }
-.dashboard > * { padding: 0.45rem 0.8rem; border-radius: var(--radius); background: rgb(14 17 21 / 0.85) }
+.dashboard > * { padding: 0.45rem 0.8rem; border-radius: var(--radius); background: var(--background) }
 
 .playback { display: flex; flex: 0 1 15rem; align-items: center; gap: 0.4rem; min-width: 0; padding-left: 0.4rem }
 .playback input { flex: 1; min-width: 0 }
@@ -23,7 +23,7 @@
   margin: 0;
   padding: 0.45rem 0.8rem;
   border-radius: var(--radius);
-  background: rgb(14 17 21 / 0.85);
+  background: var(--background);
   font-size: 0.8rem;
   list-style: none;
 }
@@ -43,7 +43,7 @@
   padding: 0 0.8rem;
   border: 0;
   border-radius: var(--radius);
-  background: rgb(14 17 21 / 0.85);
+  background: var(--background);
 }
 .viewpoint { font-weight: 600; line-height: 2.25rem }
 
