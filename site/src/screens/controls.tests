@@ -1,5 +1,5 @@
 import test_tabs { BrowserTab, css, open_tab, wait }
-import ../driving { open_at, placement_of, text_of }
+import ../driving { open_at, placement_of, start_roll, text_of }
 import ../rules/card { Card }
 
 with test_tabs
@@ -62,4 +62,12 @@ test "a call that comes just too late for a jackknife doesn't dismiss the result
   wait(1s)
   tab.press("space")
   expect text_of(tab, ".place") == "Situation 2 of 10"
+}
+
+test "the wheel is drawn turned counterclockwise for left, until it's straightened" {
+  tab = open_tab("/")
+  start_roll(tab, "¼ turn left", 1)
+  expect tab.attribute(css(".spinning"), "style") == "rotate: -90deg;"
+  wait(1s)
+  expect tab.attribute(css(".spinning"), "style") == "rotate: 0deg;"
 }

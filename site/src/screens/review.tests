@@ -89,3 +89,19 @@ test "a cell sits under its steering and beside its mark" {
   expect cell.x < column.x + column.width / 2.0 < cell.x + cell.width
   expect cell.y < row.y + row.height / 2.0 < cell.y + cell.height
 }
+
+test "the cone that was hit is ringed, and the twist that's promised is the one that comes" {
+  tab = open_tab("/")
+  roll(tab, "½ turn left", 6)
+  expect text_of(tab, ".advice .muted") == "It will come back from a harder viewpoint."
+
+  // This is the near cone on the right, 2.4 m across from the target's center and 1.3 m before it.
+  expect placement_of(tab, ".harm rect") == "translate(3.781 18.022) rotate(-18.00)"
+  for _ in 0..2 {
+    tab.click("Next situation")
+    roll(tab, "1 turn left", 8)
+  }
+
+  tab.click("Next situation")
+  expect text_of(tab, ".returned") == "Back again, from a harder viewpoint"
+}

@@ -1,6 +1,6 @@
-import test_tabs { BrowserTab, css, open_tab, wait }
+import test_tabs { BoundingBox, BrowserTab, css, open_tab, wait }
 import ../driving { open_at, roll, start_roll, text_of }
-import ../rules/card { Card }
+import ../rules/card { Card, Viewpoint }
 
 with test_tabs
 
@@ -64,4 +64,28 @@ test "a target on the driver's right shows in the right-hand mirror" {
   glass = tab.bounding_box(css(".mirror:last-of-type .housing"))
   expect glass.x > tab.bounding_box(css(".mirror:first-of-type .housing")).x
   expect glows.size > 0 and glows.all(glow => glow.overlaps(glass))
+}
+
+// The widest face of the target's glow, which is the only thing that's drawn half clear.
+fn glow(tab: BrowserTab, picture: Str) -> BoundingBox {
+  faces = tab.bounding_boxes(css(picture + ` polygon[fill$="/ 0.5)"]`))
+  faces.max_by(face => face.width.round().to_int_clamped()) else panic("the target isn't drawn")
+}
+
+test "over the cab, a target on her right is on the side that's marked as her right" {
+  tab = open_at(Card { layout: :car_bay, bend: 2, viewpoint: :cab })
+  tab.resize(1280, 800)
+  middle = tab.bounding_box(css(".stage")).width / 2.0
+  expect glow(tab, ".over-cab").x < middle
+  expect tab.bounding_box(css(".hand", text: "← Your right")).x < middle
+  expect tab.bounding_box(css(".hand", text: "Your left →")).x > middle
+}
+
+test "from the cab, the target comes closer as the rig rolls" {
+  (viewpoint, picture) =
+    each((Viewpoint.cab, ".over-cab"), (Viewpoint.mirrors, ".mirror:last-of-type"))
+  tab = open_at(Card { layout: :cone_box, viewpoint })
+  before = glow(tab, picture)
+  roll(tab, "½ turn left", 3)
+  expect glow(tab, picture).width > before.width * 1.15
 }
