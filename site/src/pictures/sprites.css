@@ -25,4 +25,9 @@
 .is-hedge { fill: #2c5434 }
 .ribs { stroke: rgb(20 30 45 / 0.16); stroke-dasharray: 0.08 0.62 }
 .ridge { stroke: #a9b9c8; stroke-width: 0.22 }
-.leaves { stroke: #3d6f43; stroke-width: 0.95; stroke-linecap: round; stroke-dasharray: 0 0.8 0 0.65 0 0.9 }
+.leaves {
+  stroke: #3d6f43;
+  stroke-width: 0.95;
+  stroke-linecap: round;
+  stroke-dasharray: 0 0.8 0 0.65 0 0.9;
+}

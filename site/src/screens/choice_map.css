@@ -9,7 +9,13 @@ h3 small { color: var(--muted-foreground); font-size: inherit; font-weight: 400 
   gap: 2px;
   max-height: 19rem;
 }
-.label { place-self: center; padding: 0 0.2rem; color: var(--muted-foreground); font-size: 0.75rem; white-space: nowrap }
+.label {
+  place-self: center;
+  padding: 0 0.2rem;
+  color: var(--muted-foreground);
+  font-size: 0.75rem;
+  white-space: nowrap;
+}
 
 .cell {
   display: grid;
@@ -28,8 +34,22 @@ h3 small { color: var(--muted-foreground); font-size: inherit; font-weight: 400 
 .cell.hers.passes { background: var(--pass); color: #032313 }
 .cell[aria-pressed="true"] { box-shadow: 0 0 0 2px white; z-index: 1 }
 
-.legend { display: flex; justify-content: center; gap: 0.9rem; margin: 0; padding: 0; list-style: none }
-.legend li { display: flex; align-items: center; gap: 0.2rem; margin: 0; color: var(--muted-foreground); font-size: 0.75rem }
+.legend {
+  display: flex;
+  justify-content: center;
+  gap: 0.9rem;
+  margin: 0;
+  padding: 0;
+  list-style: none;
+}
+.legend li {
+  display: flex;
+  align-items: center;
+  gap: 0.2rem;
+  margin: 0;
+  color: var(--muted-foreground);
+  font-size: 0.75rem;
+}
 .legend .passes { color: var(--pass) }
 
 .showing { min-height: 1lh; font-size: 0.8rem; text-align: center }

@@ -7,10 +7,20 @@ legend { margin-bottom: 0.5rem; padding: 0; font-weight: 600 }
 .steps button { gap: 0; height: 2.75rem; padding: 0; font-size: 1.15rem; white-space: pre }
 .steps small { color: inherit; font-size: 0.7rem; opacity: 0.75; translate: 0 0.15em }
 .call { width: 100%; margin-top: 4px }
-button[aria-pressed="true"] { border-color: var(--signal); background: var(--signal); color: #1b1600 }
+button[aria-pressed="true"] {
+  border-color: var(--signal);
+  background: var(--signal);
+  color: #1b1600;
+}
 
 .ends { display: flex; justify-content: space-between; margin-top: 0.4rem }
-.ends span { display: flex; align-items: center; gap: 0.35rem; color: var(--muted-foreground); font-size: 0.8rem }
+.ends span {
+  display: flex;
+  align-items: center;
+  gap: 0.35rem;
+  color: var(--muted-foreground);
+  font-size: 0.8rem;
+}
 
 .wheel { flex: 1 1 0; width: 100%; min-height: 4.5rem; max-height: 16rem; margin: auto 0 }
 .dial, .swept, .rim { fill: none }

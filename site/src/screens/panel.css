@@ -1,5 +1,18 @@
-.panel { display: flex; flex-direction: column; min-height: 0; border-left: 1px solid var(--border) }
-.content { display: flex; flex: 1; flex-direction: column; gap: 0.8rem; min-height: 0; padding: 1.25rem 1.25rem 0.5rem; overflow-y: auto }
+.panel {
+  display: flex;
+  flex-direction: column;
+  min-height: 0;
+  border-left: 1px solid var(--border);
+}
+.content {
+  display: flex;
+  flex: 1;
+  flex-direction: column;
+  gap: 0.8rem;
+  min-height: 0;
+  padding: 1.25rem 1.25rem 0.5rem;
+  overflow-y: auto;
+}
 
 hgroup { display: block }
 .content :global(p) { margin: 0 }
@@ -7,13 +20,25 @@ h2 { margin: 0; font-size: 1.45rem }
 .place { color: var(--muted-foreground); font-size: 0.8rem }
 .returned { margin-left: 0.35rem; color: var(--signal); font-weight: 600 }
 
-#go { flex: none; height: 3.1rem; margin: 0.5rem 1.25rem 1.25rem; font-size: 1.05rem; font-weight: 700 }
+#go {
+  flex: none;
+  height: 3.1rem;
+  margin: 0.5rem 1.25rem 1.25rem;
+  font-size: 1.05rem;
+  font-weight: 700;
+}
 #go[aria-disabled="true"] { background: #24282e; color: #aeb6c0; opacity: 1 }
 
 @media (max-width: 760px) {
   .panel { border-left: 0 }
   .content { gap: 0.4rem; padding: 0.5rem 0.75rem 0.15rem }
-  hgroup { display: flex; flex-flow: row-reverse wrap; align-items: baseline; justify-content: space-between; column-gap: 0.5rem }
+  hgroup {
+    display: flex;
+    flex-flow: row-reverse wrap;
+    align-items: baseline;
+    justify-content: space-between;
+    column-gap: 0.5rem;
+  }
   h2 { margin-right: auto; font-size: 1.1rem }
   #go { height: 2.75rem; margin: 0.5rem 0.75rem }
 }

@@ -1,5 +1,10 @@
 .progress { display: flex; flex: 1; align-items: center; justify-content: center; gap: 5px }
-span { margin-right: 0.5rem; color: var(--muted-foreground); font-size: 0.85rem; white-space: nowrap }
+span {
+  margin-right: 0.5rem;
+  color: var(--muted-foreground);
+  font-size: 0.85rem;
+  white-space: nowrap;
+}
 
 i { width: 1.4rem; height: 0.55rem; border-radius: 1rem; background: #343a42 }
 .current { background: var(--signal) }

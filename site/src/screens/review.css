@@ -1,4 +1,9 @@
-.verdict { --tone: var(--fail); padding: 0.6rem 0.85rem; border-radius: var(--radius); background: color-mix(in srgb, var(--tone) 14%, transparent) }
+.verdict {
+  --tone: var(--fail);
+  padding: 0.6rem 0.85rem;
+  border-radius: var(--radius);
+  background: color-mix(in srgb, var(--tone) 14%, transparent);
+}
 .verdict.passed { --tone: var(--pass) }
 .verdict h3 { margin: 0; color: var(--tone); font-size: 1.3rem }
 .verdict p { margin: 0; font-size: 0.85rem }

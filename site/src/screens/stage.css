@@ -7,15 +7,31 @@
   justify-content: space-between;
   gap: 0.5rem;
 }
-.dashboard > * { padding: 0.45rem 0.8rem; border-radius: var(--radius); background: var(--background) }
+.dashboard > * {
+  padding: 0.45rem 0.8rem;
+  border-radius: var(--radius);
+  background: var(--background);
+}
 
-.playback { display: flex; flex: 0 1 15rem; align-items: center; gap: 0.4rem; min-width: 0; padding-left: 0.4rem }
+.playback {
+  display: flex;
+  flex: 0 1 15rem;
+  align-items: center;
+  gap: 0.4rem;
+  min-width: 0;
+  padding-left: 0.4rem;
+}
 .playback input { flex: 1; min-width: 0 }
 
 .instruments { display: flex; gap: 1rem; margin: 0; white-space: nowrap }
 .instruments div { min-width: 4rem }
 .instruments dt { color: #aeb6c0; font-size: 0.72rem }
-.instruments dd { margin: 0; font-size: 1.1rem; font-weight: 600; font-variant-numeric: tabular-nums }
+.instruments dd {
+  margin: 0;
+  font-size: 1.1rem;
+  font-weight: 600;
+  font-variant-numeric: tabular-nums;
+}
 
 .key {
   position: absolute;
