@@ -6,6 +6,20 @@ test "every card has a situation, with the bend and the side that it says" {
   expect yard.target.frame.origin.x == side * card.layout.across
 }
 
+test "127 choices pass in all, and a mirrored situation has the same ones mirrored" {
+  var total = 0
+  for layout in Layout.all {
+    for bend in 0..3 {
+      answers = Card { layout, bend }.situation().answers()
+      mirrored = Card { layout, bend, is_mirrored: true }.situation().answers()
+      expect Set.of(mirrored) == Set.of(answers.map(answer => answer.mirrored()))
+      total += answers.size
+    }
+  }
+
+  expect total == 127
+}
+
 test "what passed with one bend never passes with the next" {
   card = Card { layout: each(Layout.all), bend: each(0..3) }
   before = card.situation().answers()

@@ -21,6 +21,17 @@ test "a call straightens at the next meter, and ends just as that choice does wh
   expect placement_of(tab, ".trailer") == "translate(-1.183 9.720) rotate(-16.41)"
 }
 
+test "a called roll that's watched stops while its tail is briefly in the target" {
+  tab = open_at(Card { layout: :car_bay, is_mirrored: true })
+  roll_on_call(tab, "½ turn left")
+  wait(2750ms)
+  expect text_of(tab, "#reversed") == "5.5 m"
+  tab.click("Straighten now")
+  wait(5s)
+  expect text_of(tab, ".verdict p") == "½ turn left for 6 m. Reached the target after 9.8 m."
+  expect placement_of(tab, ".trailer") == "translate(-0.239 9.803) rotate(1.60)"
+}
+
 test "without a call the wheel straightens at the last mark, and an earlier call is forgotten" {
   tab = open_at(Card { layout: :cone_box })
   roll_on_call(tab, "¼ turn left")

@@ -1,5 +1,6 @@
 import test_tabs { css, open_tab, wait }
-import ../driving { placement_of, roll, text_of }
+import ../driving { open_at, placement_of, roll, text_of }
+import ../rules/card { Card }
 
 with test_tabs
 
@@ -104,4 +105,32 @@ test "the cone that was hit is ringed, and the twist that's promised is the one 
 
   tab.click("Next situation")
   expect text_of(tab, ".returned") == "Back again, from a harder viewpoint"
+}
+
+// The tail stays inside for 3 to 6 cm in each of these.
+test "a roll passes however briefly its tail is in the target, and doesn't come back" {
+  (card, steering, mark, distance, passing) = each(
+    (Card { layout: :car_bay }, "½ turn right", 6, "9.8 m", 6),
+    (Card { layout: :car_bay, bend: 1 }, "¼ turn left", 7, "10.3 m", 9),
+    (Card { layout: :gateway }, "½ turn left", 6, "11.2 m", 5),
+    (Card { layout: :lane, bend: 1 }, "¼ turn left", 4, "10.3 m", 6),
+  )
+  tab = open_at(card)
+  roll(tab, steering, mark)
+  expect text_of(tab, ".verdict h3") == "Passed"
+  expect text_of(tab, ".verdict p")
+    == "{steering} for {mark} m. Reached the target after {distance}."
+  expect tab.is_visible("{passing} of 49 choices pass. Pick one to compare.")
+  expect tab.count(css(".cell.passes")) == passing
+  expect tab.name_of(css(".progress")) == "Round 1: 1 of 1 passed"
+  expect tab.stored(:local, "drill") is some(saved) and not saved.contains("twist")
+}
+
+test "a choice that's only briefly in the target is offered as what works" {
+  tab = open_at(Card { layout: :car_bay })
+  roll(tab, "½ turn right", 7)
+  expect text_of(tab, ".verdict p") == "½ turn right for 7 m. Hit a car after 11.8 m."
+  expect text_of(tab, ".verdict h3") == "Too late"
+  expect tab.has_text(css(".advice"), "straightened 1 m too late")
+  expect text_of(tab, ".fix") == "Watch what works: ½ turn right for 6 m"
 }
