@@ -1,0 +1,138 @@
+// A rig moves smoothly, and the judge only looks at it step by step. The claims speak of those same
+// steps, so these tests check that nothing that lasts a centimeter can fall between two of them.
+import math { pi }
+import ./choice { Choice, offered }
+import ./geometry { Frame, Point, Rectangle }
+import ./layout { Layout }
+import ./rig { Pose, steps_per_meter }
+import ./yard { Ending, Obstacle, Roll, Yard }
+
+type Millimeters = Int where 500 <= it <= 5000
+
+const far_away = Rectangle { frame: Frame { origin: Point { y: 99.0 } }, width: 4.0, length: 3.0 }
+
+// Whether a roll stops at this distance or in the centimeter after it, give or take 0.2 mm.
+fn stops_at(roll: Roll, meters: F64) -> Bool {
+  -0.0002 <= F64(roll.last_step()) / F64(steps_per_meter) - meters <= 0.0102
+}
+
+test "a tail that's in the target for 11 mm passes, wherever that happens" (at: Millimeters) {
+  meters = F64(at) / 1000.0
+
+  // The tail is 1 m long, and its middle starts 10 m behind the hitch.
+  frame = Frame { origin: Point { y: 10.0 + meters + 0.0055 } }
+  target = Rectangle { frame, width: 4.0, length: 1.011 }
+  roll = Yard { start: Pose {}, target, obstacles: [] }.roll(Choice(:straight, 1))
+  expect roll.passes() and stops_at(roll, meters)
+}
+
+test "a post that the cab brushes for 12 mm is hit, wherever that happens" (at: Millimeters) {
+  // At a full turn the hitch follows a circle. The cab's outer corner sweeps over this post from
+  // 8.3 mm before the drawn distance until 3.6 mm after it.
+  (meters, radius) = (F64(at) / 1000.0, 3.7 / (20.0).to_radians().tan())
+  truck = Frame { origin: Point { x: radius }, heading: -meters / radius }.shifted(-radius, 0.0)
+  post = Rectangle { frame: truck.shifted(-1.25 + 0.004, -4.9 + 0.004), width: 0.0, length: 0.0 }
+  obstacles: List<Obstacle> = [Obstacle { thing: :cone, outline: post }]
+  roll = Yard { start: Pose {}, target: far_away, obstacles }.roll(Choice(:full_right, 8))
+  expect roll.ending == :collided(:cone) and stops_at(roll, meters - 0.0083)
+}
+
+test "a jackknife is found within a centimeter, wherever it happens" (at: Millimeters) {
+  // With a straight wheel, tan(bend / 2) grows by e in each 7.5 meters.
+  meters = F64(at) / 1000.0
+  start = Pose { truck: 2.0 * ((30.0).to_radians().tan() / (meters / 7.5).exp()).atan() }
+  roll = Yard { start, target: far_away, obstacles: [] }.roll(Choice(:straight, 1))
+  expect roll.ending == :jackknifed and stops_at(roll, meters)
+}
+
+test "every roll in the drill ends as it would if it were watched all the way" {
+  set_time_limit(120s)
+  layout = each(Layout.all)
+  yard = layout.yard(each(layout.bends))
+  for choice in offered() {
+    (ending, meters) = watch(yard, choice)
+    roll = yard.roll(choice)
+    expect (choice, roll.ending) == (choice, ending)
+    expect stops_at(roll, meters)
+  }
+}
+
+// A model of a roll that has no fixed step. It measures how near the rig is to each way of ending,
+// and moves by half of that, down to 0.1 mm. No part of the rig goes twice as fast as the hitch.
+fn watch(yard: Yard, choice: Choice) -> (Ending, F64) {
+  target = slab(yard.target)
+  obstacles = yard.obstacles.map(it => (it.thing, slab(it.outline)))
+  var pose = yard.start, meters = 0.0
+  loop {
+    (truck, trailer) = (slab(pose.truck_outline()), slab(pose.trailer_outline()))
+    var room = 0.1
+    for (thing, obstacle) in obstacles {
+      room = min(room, min(gap(obstacle, truck), gap(obstacle, trailer)))
+      if room <= 0.0 { return (:collided(thing), meters) }
+    }
+
+    room = min(room, pi / 3.0 - (pose.truck - pose.trailer).abs())
+    if room <= 0.0 { return (:jackknifed, meters) }
+    room = min(room, overhang(slab(pose.tail()), target))
+    if room <= 0.0 { return (:reached, meters) }
+    if meters >= 15.0 { return (:missed, meters) }
+
+    is_held = meters < F64(choice.mark)
+    next = min(meters + max(room / 2.0, 0.0001), if is_held { F64(choice.mark) } else { 15.0 })
+    pose = backed(pose, if is_held { choice.steering.turns } else { 0.0 }, next - meters)
+    meters = next
+  }
+}
+
+// The equations of motion, by the fourth-order Runge-Kutta method. A tail can enter the target at
+// such a shallow angle that a rougher one is a millimeter out.
+fn backed(pose: Pose, turns: F64, meters: F64) -> Pose {
+  truck = pose.truck - meters * (turns * 20.0).to_radians().tan() / 3.7
+  halfway = (pose.truck + truck) / 2.0
+  first = (pose.trailer - pose.truck).sin() * meters / 7.5
+  second = (pose.trailer + first / 2.0 - halfway).sin() * meters / 7.5
+  third = (pose.trailer + second / 2.0 - halfway).sin() * meters / 7.5
+  fourth = (pose.trailer + third - truck).sin() * meters / 7.5
+  ahead = Frame { heading: pose.truck }.forward()
+    + Frame { heading: halfway }.forward() * 4.0
+    + Frame { heading: truck }.forward()
+  Pose {
+    hitch: pose.hitch - ahead * (meters / 6.0),
+    truck,
+    trailer: pose.trailer + (first + 2.0 * second + 2.0 * third + fourth) / 6.0,
+  }
+}
+
+// A rectangle, with its two directions worked out.
+data Slab { center: Point, across: Point, along: Point, width: F64, length: F64 }
+
+fn slab(box: Rectangle) -> Slab {
+  (center, across, along) = (box.frame.origin, box.frame.rightward(), box.frame.forward())
+  Slab { center, across, along, width: box.width, length: box.length }
+}
+
+// How far it sticks out from its center in a direction.
+fn Slab.extent(self, direction: Point) -> F64 {
+  (@across.dot(direction).abs() * @width + @along.dot(direction).abs() * @length) / 2.0
+}
+
+// The two are at least this far apart, and touch if it isn't positive.
+fn gap(a: Slab, b: Slab) -> F64 {
+  var widest = -1.0
+  for direction in [a.across, a.along, b.across, b.along] {
+    apart = (a.center - b.center).dot(direction).abs()
+    widest = max(widest, apart - a.extent(direction) - b.extent(direction))
+    if widest > 0.1 { break }
+  }
+
+  widest
+}
+
+// How far the tail sticks out of the target.
+fn overhang(tail: Slab, target: Slab) -> F64 {
+  offset = tail.center - target.center
+  max(
+    offset.dot(target.across).abs() + tail.extent(target.across) - target.width / 2.0,
+    offset.dot(target.along).abs() + tail.extent(target.along) - target.length / 2.0,
+  )
+}
