@@ -22,8 +22,8 @@ test "a good choice rolls the trailer into the target" {
   wait(4s)
   expect text_of(tab, ".verdict h3") == "Passed"
   expect text_of(tab, ".verdict p") == "½ turn left for 3 m. Reached the target after 9.8 m."
-  expect placement_of(tab, ".trailer") == "translate(-1.183 9.720) rotate(-16.41)"
-  expect placement_of(tab, ".truck") == "translate(-1.183 9.720) rotate(8.19)"
+  expect placement_of(tab, ".trailer") == "translate(-1.179 9.691) rotate(-16.32)"
+  expect placement_of(tab, ".truck") == "translate(-1.179 9.691) rotate(8.19)"
 }
 
 test "a roll ends in the same place at any frame rate, and when it's skipped" {

@@ -48,7 +48,10 @@ pub view Ghost(roll: Roll) {
 }
 
 view Track(roll: Roll) {
-  live points = roll.path.map(pose => pose.tail().frame.origin)
+  live points = List.filled_by(
+    roll.last_tenth() + 1,
+    tenth => roll.path[roll.step_at(tenth)].tail().frame.origin,
+  )
   live end = roll.end().tail().frame.origin
 
   <g class="track" class.passes={roll.passes()}>

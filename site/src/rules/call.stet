@@ -22,4 +22,4 @@ pub proof fn keeps_the_past(start: Pose, steering: Steering, call: Size, step: S
   if step > 0 { keeps_the_past(start, steering, call, step - 1) }
 }
 
-expect [0, 10, 11, 70, 71, 150].map(step => mark_after(step)) == [1, 1, 2, 7, 8, 8]
+expect [0, 100, 101, 700, 701, 1500].map(step => mark_after(step)) == [1, 1, 2, 7, 8, 8]

@@ -37,8 +37,8 @@ test "steering is too much when only a straight wheel passes" {
 
 // How far a choice has swung the trailer after 9 meters, compared with not steering.
 fn push(start: Pose, choice: Choice) -> F64 {
-  steered = rig.path(start, choice)[90]
-  unsteered = rig.path(start, Choice(:straight, 1))[90]
+  steered = rig.path(start, choice)[900]
+  unsteered = rig.path(start, Choice(:straight, 1))[900]
   steered.trailer - unsteered.trailer
 }
 

@@ -54,6 +54,23 @@ fn edges_cross(first: Rectangle, second: Rectangle) -> Bool {
   false
 }
 
+test "a rectangle's bounds just hold its corners" (numbers: [u8; 5]) {
+  box = scattered(numbers, 0.137)
+  var corners = Bounds { left: 99.0, right: -99.0, top: 99.0, bottom: -99.0 }
+  for corner in box.corners() {
+    corners = Bounds {
+      left: min(corners.left, corner.x),
+      right: max(corners.right, corner.x),
+      top: min(corners.top, corner.y),
+      bottom: max(corners.bottom, corner.y),
+    }
+  }
+
+  bounds = box.bounds()
+  expect bounds.left.is_near(corners.left, 1e-9) and bounds.right.is_near(corners.right, 1e-9)
+  expect bounds.top.is_near(corners.top, 1e-9) and bounds.bottom.is_near(corners.bottom, 1e-9)
+}
+
 test "rectangles touch when their edges cross or one is in the other" (a: [u8; 5], b: [u8; 5]) {
   (first, second) = (scattered(a, 0.137), scattered(b, 0.771))
   is_nested = first.has(second.frame.origin) or second.has(first.frame.origin)

@@ -9,7 +9,7 @@ test "every layout has answers at each of its bends, but too few to guess" {
 
 test "a mirrored yard ends every mirrored choice in the same way" {
   layout = each(Layout.all)
-  yard = layout.yard(layout.bends[0])
+  yard = layout.yard(each(layout.bends))
   mirrored = yard.mirrored()
   for choice in offered() {
     (roll, twin) = (yard.roll(choice), mirrored.roll(choice.mirrored()))

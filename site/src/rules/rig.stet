@@ -20,9 +20,10 @@ pub const tail_length = 1.0
 pub const jackknife_degrees = 60.0
 const wheel_degrees_per_turn = 20.0
 
-// The rig moves in equal steps, so that a path never depends on a clock or a frame rate.
-pub const steps_per_meter = 10
-pub const last_step = 150
+// The rig moves in equal steps, so that a path never depends on a clock or a frame rate. It's
+// judged at each of them, so anything that lasts for less than a step can go unseen.
+pub const steps_per_meter = 100
+pub const last_step = 1500
 
 // `truck` and `trailer` are headings.
 pub data Pose { hitch: Point = Point {}, truck: F64 = 0.0, trailer: F64 = 0.0 }

@@ -1,8 +1,8 @@
 // The ground that a rig reverses over, and the judge of how each roll ends.
 import json { Json }
 import ./choice { Choice }
-import ./geometry { Rectangle }
-import ./rig { Pose, last_step, pose_after }
+import ./geometry { Bounds, Rectangle }
+import ./rig { Pose, last_step, pose_after, steps_per_meter }
 
 pub type Thing = car | cone | parked_trailer | wall | building | hedge
 pub Thing is Json
@@ -31,6 +31,12 @@ pub data Roll { choice: Choice, path: List<Pose>, ending: Ending } where path.si
 pub fn Roll.passes(self) -> Bool { @ending == :reached }
 pub fn Roll.last_step(self) -> Int { @path.size - 1 }
 pub fn Roll.end(self) -> Pose { @path[@last_step()] }
+
+// A track is drawn, and a replay is scrubbed, by tenths of a meter. The last one may be cut short.
+pub const steps_per_tenth = steps_per_meter / 10
+
+pub fn Roll.last_tenth(self) -> Int { @last_step().ceil_div(steps_per_tenth) }
+pub fn Roll.step_at(self, tenth: Int) -> Int { min(tenth * steps_per_tenth, @last_step()) }
 
 // For drawing, the pose at any point between two steps.
 pub fn Roll.pose_at(self, position: F64) -> Pose {
@@ -63,11 +69,20 @@ spec fn goes_on(yard: Yard, pose: Pose) -> Bool {
 }
 
 // Why the rig has to stop here, if it does. Harm comes first, so a crash in the target is a crash.
-fn Yard.stop_at(self, pose: Pose) -> Ending? {
+// `bounds` are those of the obstacles, which are worked out once for a whole roll.
+fn Yard.stop_at(self, pose: Pose, bounds: [Bounds]) -> Ending? {
+  proved require bounds.size == @obstacles.size
+  proved require every i, box in bounds { identical(box, @obstacles[i].outline.bounds()) }
+
   claim (result is none) == goes_on(self, pose)
   claim (result == some(:reached)) == (is_safe(self, pose) and @target.encloses(pose.tail()))
 
-  if @obstacles.first_where(it => it.is_hit_by(pose)) is some(hit) { return :collided(hit.thing) }
+  (trailer, truck) = (pose.trailer_outline().bounds(), pose.truck_outline().bounds())
+  for i, box in bounds {
+    if box.is_apart_from(trailer) and box.is_apart_from(truck) { continue }
+    if @obstacles[i].is_hit_by(pose) { return :collided(@obstacles[i].thing) }
+  }
+
   if pose.is_jackknifed() { return :jackknifed }
   if @target.encloses(pose.tail()) { return :reached }
   none
@@ -87,10 +102,11 @@ pub fn Yard.roll(self, choice: Choice) -> Roll {
   }
 
   path = rig.path(@start, choice)
+  bounds = @obstacles.map(it => it.outline.bounds())
   for step, pose in path {
     invariant every earlier in 0..step { goes_on(self, pose_after(@start, choice, earlier)) }
 
-    ending = @stop_at(pose) else continue
+    ending = @stop_at(pose, bounds) else continue
     prove (ending == :reached) == arrives_safely(self, choice, step)
     return Roll { choice, path: path[..step + 1], ending }
   }

@@ -4,9 +4,10 @@ fn patch(x: F64, y: F64, width: F64, length: F64) -> Rectangle {
   Rectangle { frame: Frame { origin: Point { x, y } }, width, length }
 }
 
-// The tail starts from 9.5 to 10.5 meters down, and this target begins at 18.55.
+// The tail starts from 9.5 to 10.5 meters down, and this target begins at 18.555. That's between
+// two steps, so that rounding doesn't decide when the tail is in.
 pub fn straight_yard(obstacles: List<Obstacle> = []) -> Yard {
-  Yard { start: Pose {}, target: patch(0.0, 20.05, 4.0, 3.0), obstacles }
+  Yard { start: Pose {}, target: patch(0.0, 20.055, 4.0, 3.0), obstacles }
 }
 
 pub fn cone_at(x: F64, y: F64) -> Obstacle {
@@ -17,12 +18,12 @@ const straight_back = Choice(:straight, 1)
 
 test "a roll stops as soon as the whole tail is in the target" {
   roll = straight_yard().roll(straight_back)
-  expect roll.ending == :reached and roll.last_step() == 91
+  expect roll.ending == :reached and roll.last_step() == 906
 }
 
 test "a cone is hit by the trailer's corner, and missed from two centimeters further out" {
-  roll = straight_yard(obstacles: [cone_at(1.49, 15.0)]).roll(straight_back)
-  expect roll.ending == :collided(:cone) and roll.last_step() == 43
+  roll = straight_yard(obstacles: [cone_at(1.49, 15.005)]).roll(straight_back)
+  expect roll.ending == :collided(:cone) and roll.last_step() == 426
   expect straight_yard(obstacles: [cone_at(1.51, 15.0)]).roll(straight_back).passes()
 }
 
@@ -34,22 +35,22 @@ test "the cab swings out, and can hit something too" {
 }
 
 test "hitting something on the very step that reaches the target isn't a pass" {
-  roll = straight_yard(obstacles: [cone_at(0.0, 19.8)]).roll(straight_back)
-  expect roll.ending == :collided(:cone) and roll.last_step() == 91
+  roll = straight_yard(obstacles: [cone_at(0.0, 19.805)]).roll(straight_back)
+  expect roll.ending == :collided(:cone) and roll.last_step() == 906
 }
 
 test "a full turn that's held jackknifes" {
   roll = straight_yard().roll(Choice(:full_left, 8))
-  expect roll.ending == :jackknifed and 60.0 <= roll.end().bend_degrees() < 61.0
+  expect roll.ending == :jackknifed and 60.0 <= roll.end().bend_degrees() < 60.2
 }
 
 test "a roll that meets nothing ends after 15 meters as a miss" {
   roll = straight_yard().roll(Choice(:quarter_left, 4))
-  expect roll.ending == :missed and roll.last_step() == 150
+  expect roll.ending == :missed and roll.last_step() == 1500
 }
 
 test "a pose between two steps lies between them, and one past the end is the end" {
   roll = straight_yard().roll(straight_back)
-  expect roll.pose_at(12.25).hitch.y.is_near(1.225, 1e-9)
-  expect roll.pose_at(91.5) == roll.end()
+  expect roll.pose_at(122.25).hitch.y.is_near(1.2225, 1e-9)
+  expect roll.pose_at(906.5) == roll.end()
 }

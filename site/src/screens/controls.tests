@@ -18,7 +18,7 @@ test "a call straightens at the next meter, and ends just as that choice does wh
   expect text_of(tab, ".meter.mark") == "3"
   wait(5s)
   expect text_of(tab, ".verdict p") == "½ turn left for 3 m. Reached the target after 9.8 m."
-  expect placement_of(tab, ".trailer") == "translate(-1.183 9.720) rotate(-16.41)"
+  expect placement_of(tab, ".trailer") == "translate(-1.179 9.691) rotate(-16.32)"
 }
 
 test "a called roll that's watched stops while its tail is briefly in the target" {

@@ -47,9 +47,9 @@ test "picking another choice shows where it ends, with hers in outline, and does
   saved = tab.stored(:local, "drill")
   expect text_of(tab, ".key li") == "Your roll | ¼ turn left for 8 m | The other choices"
   tab.click("½ turn left for 3 m: Reached the target")
-  expect placement_of(tab, ".trailer") == "translate(-1.183 9.720) rotate(-16.41)"
+  expect placement_of(tab, ".trailer") == "translate(-1.179 9.691) rotate(-16.32)"
   track = tab.attribute(css(".bold polyline"), "points") else panic("there's no track")
-  expect track.starts_with("0.00,10.00 ") and track.ends_with(" 1.64,19.31")
+  expect track.starts_with("0.00,10.00 ") and track.ends_with(" 1.63,19.29")
   expect text_of(tab, ".key li") == "½ turn left for 3 m | Your roll | The other choices"
   expect tab.count(css(".ghost rect")) == 1 and tab.count(css(".ghost.passes")) == 0
   expect tab.count(css(".harm")) == 0
@@ -72,6 +72,22 @@ test "a replay can be paused and scrubbed, and doesn't run on into the next situ
   tab.click("Next situation")
   wait(1s)
   expect text_of(tab, "#reversed") == "0.0 m" and text_of(tab, "#bend") == "10° right"
+}
+
+test "the slider and the track go by tenths of a meter, and still reach the very end of a roll" {
+  tab = open_at(Card { layout: :car_bay, bend: 1 })
+  roll(tab, "¼ turn left", 7)
+  end = placement_of(tab, ".trailer")
+
+  // This roll ends after 10.31 m, which is just into its 104th tenth.
+  expect tab.value("Point in the roll") == "104"
+  expect tab.attribute("Point in the roll", "max") == "104"
+  track = tab.attribute(css(".bold polyline"), "points") else panic("there's no track")
+  expect track.split(' ').list().size == 105
+  tab.type("Point in the roll", "103")
+  expect placement_of(tab, ".trailer") != end
+  tab.type("Point in the roll", "104")
+  expect placement_of(tab, ".trailer") == end
 }
 
 test "the ruler picks out the mark" {

@@ -6,6 +6,7 @@ import ../pictures/plan { Plan }
 import ../pictures/tracks { BoldTrack, Fan, Ghost, Harm, Ruler }
 import ../rules/card { Viewpoint }
 import ../rules/choice { Choice }
+import ../rules/yard { steps_per_tenth }
 import ../session
 import ../words
 
@@ -101,6 +102,10 @@ view Instruments() {
 }
 
 view Playback() {
+  live last = session.shown.last_tenth()
+  live nearest = (session.position / F64(steps_per_tenth)).round().to_int_clamped()
+  live tenth = if session.is_at_end { @last } else { @nearest }
+
   <div class="playback">
     <button
       class="icon ghost"
@@ -114,9 +119,9 @@ view Playback() {
       aria-label="Point in the roll"
       aria-valuetext={words.distance(session.position)}
       min="0"
-      max={session.shown.last_step()}
-      value={session.position.round().to_int_clamped()}
-      on.input={session.seek(value)}
+      max={@last}
+      value={@tenth}
+      on.input={session.seek(session.shown.step_at(value))}
     />
   </div>
 }
