@@ -62,6 +62,22 @@ test "one mistake isn't called a habit, and its roll is in the log" {
     == "The cone box | From above | 1 turn right for 8 m | Jackknifed | Wrong way"
 }
 
+test "a saved roll keeps the verdict that it was given, though that choice would pass today" {
+  tab = open_tab("/")
+  card = `{"layout":"car_bay","bend":0,"is_mirrored":false,"viewpoint":"above"}`
+  saved = `{"turn":1,"current":CARD,"next":CARD,"later":CARD,"new_cards":3,"attempts":[`
+    + `{"turn":0,"card":CARD,"choice":{"steering":"half_right","mark":6},`
+    + `"ending":{"collided":"hedge"},"fault":"too_late"}]}`
+  tab.store(:local, "drill", saved.replace("CARD", card))
+  tab.reload()
+  roll(tab, "½ turn right", 6)
+  tab.click("Findings")
+  expect text_of(tab, ".score") == "1 of 2 passed"
+  expect text_of(tab, "tbody td")
+    == "Between two cars | From above | ½ turn right for 6 m | Hit a hedge | Too late | "
+      + "Between two cars | From above | ½ turn right for 6 m | Reached the target | Passed"
+}
+
 test "starting over asks first" {
   tab = open_tab("/")
   roll(tab, "½ turn left", 3)
