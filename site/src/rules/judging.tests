@@ -57,6 +57,17 @@ test "every roll in the drill ends as it would if it were watched all the way" {
   }
 }
 
+test "a post is hit from a millimeter inside any edge of the rig, and not from one outside" {
+  truck = each(-0.6, 0.3, 1.2)
+  pose = Pose { hitch: Point { x: 3.0, y: 5.0 }, truck, trailer: 0.3 }
+  parts = [truck_of(pose), trailer_of(pose)]
+  for place in parts.flat_map(part => part.rim(-0.001) + part.rim(0.001)) {
+    post = Rectangle { frame: Frame { origin: place }, width: 0.0, length: 0.0 }
+    is_under = parts.any(part => gap(part, slab(post)) <= 0.0)
+    expect (place, Obstacle { thing: :cone, outline: post }.is_hit_by(pose)) == (place, is_under)
+  }
+}
+
 // A model of a roll that has no fixed step. It measures how near the rig is to each way of ending,
 // and moves by half of that, down to 0.1 mm. No part of the rig goes twice as fast as the hitch.
 fn watch(yard: Yard, choice: Choice) -> (Ending, F64) {
@@ -64,7 +75,7 @@ fn watch(yard: Yard, choice: Choice) -> (Ending, F64) {
   obstacles = yard.obstacles.map(it => (it.thing, slab(it.outline)))
   var pose = yard.start, meters = 0.0
   loop {
-    (truck, trailer) = (slab(pose.truck_outline()), slab(pose.trailer_outline()))
+    (truck, trailer) = (truck_of(pose), trailer_of(pose))
     var room = 0.1
     for (thing, obstacle) in obstacles {
       room = min(room, min(gap(obstacle, truck), gap(obstacle, trailer)))
@@ -73,7 +84,7 @@ fn watch(yard: Yard, choice: Choice) -> (Ending, F64) {
 
     room = min(room, pi / 3.0 - (pose.truck - pose.trailer).abs())
     if room <= 0.0 { return (:jackknifed, meters) }
-    room = min(room, overhang(slab(pose.tail()), target))
+    room = min(room, overhang(tail_of(pose), target))
     if room <= 0.0 { return (:reached, meters) }
     if meters >= 15.0 { return (:missed, meters) }
 
@@ -93,9 +104,7 @@ fn backed(pose: Pose, turns: F64, meters: F64) -> Pose {
   second = (pose.trailer + first / 2.0 - halfway).sin() * meters / 7.5
   third = (pose.trailer + second / 2.0 - halfway).sin() * meters / 7.5
   fourth = (pose.trailer + third - truck).sin() * meters / 7.5
-  ahead = Frame { heading: pose.truck }.forward()
-    + Frame { heading: halfway }.forward() * 4.0
-    + Frame { heading: truck }.forward()
+  ahead = facing(pose.truck) + facing(halfway) * 4.0 + facing(truck)
   Pose {
     hitch: pose.hitch - ahead * (meters / 6.0),
     truck,
@@ -106,9 +115,38 @@ fn backed(pose: Pose, turns: F64, meters: F64) -> Pose {
 // A rectangle, with its two directions worked out.
 data Slab { center: Point, across: Point, along: Point, width: F64, length: F64 }
 
+fn facing(heading: F64) -> Point { Point { x: heading.sin(), y: -heading.cos() } }
+
 fn slab(box: Rectangle) -> Slab {
-  (center, across, along) = (box.frame.origin, box.frame.rightward(), box.frame.forward())
-  Slab { center, across, along, width: box.width, length: box.length }
+  (across, along) = (facing(box.frame.heading + pi / 2.0), facing(box.frame.heading))
+  Slab { center: box.frame.origin, across, along, width: box.width, length: box.length }
+}
+
+// The model has its own figures for the rig. If it took them from rig.stet, a slip there would be
+// in both.
+fn truck_of(pose: Pose) -> Slab { rig_part(pose.hitch, pose.truck, 4.9, -0.8) }
+fn trailer_of(pose: Pose) -> Slab { rig_part(pose.hitch, pose.trailer, 1.0, -10.5) }
+fn tail_of(pose: Pose) -> Slab { rig_part(pose.hitch, pose.trailer, -9.5, -10.5) }
+
+// `front` and `back` are meters ahead of the hitch.
+fn rig_part(hitch: Point, heading: F64, front: F64, back: F64) -> Slab {
+  (across, along) = (facing(heading + pi / 2.0), facing(heading))
+  center = hitch + along * ((front + back) / 2.0)
+  Slab { center, across, along, width: 2.5, length: front - back }
+}
+
+// Points all the way around it, corners included, that lie this far outside.
+fn Slab.rim(self, margin: F64) -> List<Point> {
+  (across, along) = (@across * (@width / 2.0 + margin), @along * (@length / 2.0 + margin))
+  var points = List<Point>()
+  for tenths in -10..=10 {
+    for side in [-1.0, 1.0] {
+      points.push(@center + across * side + along * (F64(tenths) / 10.0))
+      points.push(@center + along * side + across * (F64(tenths) / 10.0))
+    }
+  }
+
+  points
 }
 
 // How far it sticks out from its center in a direction.

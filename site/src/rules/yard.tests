@@ -34,6 +34,14 @@ test "the cab swings out, and can hit something too" {
   expect not yard.obstacles[0].outline.touches(roll.end().trailer_outline())
 }
 
+test "in a sharp bend, the trailer's front corner sticks out beside the truck and can hit" {
+  start = Pose { truck: (50.0).to_radians() }
+  cone = cone_at(-1.45, -1.2)
+  roll = Yard { ..straight_yard(obstacles: [cone]), start }.roll(straight_back)
+  expect roll.ending == :collided(:cone) and roll.last_step() == 0
+  expect not cone.outline.touches(start.truck_outline())
+}
+
 test "hitting something on the very step that reaches the target isn't a pass" {
   roll = straight_yard(obstacles: [cone_at(0.0, 19.805)]).roll(straight_back)
   expect roll.ending == :collided(:cone) and roll.last_step() == 906
