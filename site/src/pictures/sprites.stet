@@ -70,6 +70,7 @@ view Trailer() {
   />
 }
 
+// It's judged to its corners, so rounder ones would leave a gap in the picture of a hit.
 view Car(color: Color) {
   <rect
     class="car"
@@ -77,7 +78,7 @@ view Car(color: Color) {
     y="-2.15"
     width="1.8"
     height="4.3"
-    rx="0.5"
+    rx="0.15"
     fill="rgb({color.red} {color.green} {color.blue})"
   />
   <path class="glass" d="M -0.76 -0.8 q 0.76 -0.45 1.52 0 v 2.4 q -0.76 0.35 -1.52 0 z"/>

@@ -1,4 +1,5 @@
 import ./choice { Choice, offered }
+import ./geometry { Rectangle }
 import ./situation
 
 test "every layout has answers at each of its bends, but too few to guess" {
@@ -41,4 +42,28 @@ test "no one choice gets through more than a quarter of the situations" {
   both_ways = yards + yards.map(yard => yard.mirrored())
   choice = each(offered())
   expect both_ways.count(yard => yard.roll(choice).passes()) * 4 <= both_ways.size
+}
+
+// The truck is judged as a plain box. In the picture it has door mirrors, a rounded nose and a
+// narrow chassis.
+test "whether a choice passes never hangs on the truck's exact shape" {
+  set_time_limit(120s)
+  layout = each(Layout.all)
+  yard = layout.yard(each(layout.bends))
+  for choice in offered() {
+    roll = yard.roll(choice)
+    if roll.passes() {
+      for pose in roll.path {
+        with_mirrors = Rectangle { ..pose.truck_outline(), width: 3.24 }
+        expect not yard.obstacles.any(it => it.outline.touches(with_mirrors))
+      }
+    } else if roll.ending is :collided(_) {
+      // It would still fail if only the trailer could hit anything.
+      for pose in rig.path(yard.start, choice) {
+        trailer = pose.trailer_outline()
+        if pose.is_jackknifed() or yard.obstacles.any(it => it.outline.touches(trailer)) { break }
+        expect not yard.target.encloses(pose.tail())
+      }
+    }
+  }
 }

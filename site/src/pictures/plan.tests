@@ -1,0 +1,87 @@
+// She decides by the picture, so these measure what the browser draws against what's judged.
+import test_tabs { BrowserTab, css }
+import ../driving { open_at, roll }
+import ../rules/card { Card }
+import ../rules/choice { Choice }
+import ../rules/geometry { Bounds, Rectangle }
+import ../rules/layout { Layout }
+import ../rules/yard { Thing }
+
+with test_tabs
+
+// The upright box around each match, in the yard's meters. The asphalt is 34 m wide, and its middle
+// is the origin.
+fn drawn(tab: BrowserTab, selector: Str) -> List<Bounds> {
+  ground = tab.bounding_box(css(".asphalt"))
+  (x, y) = (ground.x + ground.width / 2.0, ground.y + ground.height / 2.0)
+  pixels = ground.width / 34.0
+  tab.bounding_boxes(css(selector)).map(box => Bounds {
+    left: (box.x - x) / pixels,
+    right: (box.x + box.width - x) / pixels,
+    top: (box.y - y) / pixels,
+    bottom: (box.y + box.height - y) / pixels,
+  })
+}
+
+// Each match has to be within a centimeter of its outline.
+fn expect_drawn(tab: BrowserTab, selector: Str, outlines: [Rectangle]) {
+  boxes = drawn(tab, selector)
+  expect (selector, boxes.size) == (selector, outlines.size)
+  for i, box in boxes {
+    judged = outlines[i].bounds()
+    across = max((box.left - judged.left).abs(), (box.right - judged.right).abs())
+    down = max((box.top - judged.top).abs(), (box.bottom - judged.bottom).abs())
+    expect (selector, max(across, down)) < (selector, 0.01)
+  }
+}
+
+fn expect_rig_at(tab: BrowserTab, pose: Pose) {
+  for selector in [".trailer", ".deck"] { expect_drawn(tab, selector, [pose.trailer_outline()]) }
+  for selector in [".tail", ".tail-stripes"] { expect_drawn(tab, selector, [pose.tail()]) }
+
+  // The door mirrors stick out by 37 cm, and the chassis is narrower than the cab. layout.tests
+  // shows that neither decides whether a choice passes.
+  expect_drawn(tab, ".truck", [Rectangle { ..pose.truck_outline(), width: 3.24 }])
+  expect_drawn(tab, ".cab", [pose.truck_section(-4.9, -2.5)])
+  expect_drawn(tab, ".chassis", [Rectangle { ..pose.truck_section(-3.0, 0.8), width: 1.1 }])
+}
+
+test "the rig is drawn as it's judged, at the start, at the end and for another choice" {
+  set_time_limit(120s)
+  card = each(Card { layout: :cone_box }, Card { layout: :dock, bend: 1, is_mirrored: true })
+  situation = card.situation()
+  tab = open_at(card)
+  expect_rig_at(tab, situation.yard.start)
+
+  roll(tab, "1 turn left", 2)
+  hers = situation.roll(Choice(:full_left, 2))
+  expect_rig_at(tab, hers.end())
+
+  tab.click(css(`.cell[aria-label^="½ turn right for 5 m"]`))
+  expect_rig_at(tab, situation.roll(Choice(:half_right, 5)).end())
+  expect_drawn(tab, ".ghost rect", [hers.end().trailer_outline()])
+}
+
+test "the target and every obstacle are drawn as they're judged, each as what it is" {
+  set_time_limit(120s)
+  layout = each(Layout.all)
+  card = Card { layout, is_mirrored: Int(layout) % 2 == 1 }
+  yard = card.situation().yard
+  tab = open_at(card)
+  expect_drawn(tab, ".target", [yard.target])
+  for thing in Thing.all {
+    selector = if thing == :car { ".obstacle .car" } else { ".is-{thing.name}" }
+    outlines = yard.obstacles.filter(it => it.thing == thing).map(it => it.outline)
+    expect tab.count(css(selector)) == outlines.size
+    if not outlines.is_empty() { expect_drawn(tab, selector, outlines) }
+  }
+}
+
+// Corners are judged square. One that's rounded by 15 cm falls about 6 cm short of that.
+test "no corner of the trailer, the target or an obstacle is rounded by more than 15 cm" {
+  tab = open_at(Card { layout: :dock })
+  shapes = `.plan :is(.deck, .tail, .target, .car, [class^="is-"])`
+  slight = `:not([rx]), [rx="0.1"], [rx="0.15"]`
+  expect tab.count(css(shapes)) == 25
+  expect tab.count(css("{shapes}:not({slight}), {shapes}[ry]")) == 0
+}
