@@ -1,6 +1,8 @@
 import test_tabs { BoundingBox, BrowserTab, css, open_tab, wait }
 import ../driving { open_at, roll, start_roll, text_of }
+import ../pictures/scene { Polygon, Scene, door_mirror, mirror_reach, over_cab, over_cab_reach }
 import ../rules/card { Card, Viewpoint }
+import ../rules/choice { Choice }
 
 with test_tabs
 
@@ -88,4 +90,29 @@ test "from the cab, the target comes closer as the rig rolls" {
   before = glow(tab, picture)
   roll(tab, "½ turn left", 3)
   expect glow(tab, picture).width > before.width * 1.15
+}
+
+// Every tenth polygon is read back, and has to be within the page's rounding.
+fn expect_painted(tab: BrowserTab, picture: Str, polygons: [Polygon]) {
+  expect tab.count(css("{picture} polygon")) == polygons.size
+  for i in 0..polygons.size by 10 {
+    points = tab.attribute(css("{picture} polygon:nth-of-type({i + 1})"), "points") else ""
+    drawn = points.replace(",", " ").words().list().filter_map(word => word.to_float())
+    painted = polygons[i].points.flat_map(point => [point.x, point.y])
+    expect drawn.size == painted.size
+    for at, number in drawn { expect number.is_near(painted[at], 0.051) }
+  }
+}
+
+test "the views from the cab show her own yard, with the rig where the judge stopped it" {
+  card = Card { layout: :dock, is_mirrored: true, viewpoint: :cab }
+  situation = card.situation()
+  (scene, end) = (Scene(situation.yard), situation.roll(Choice(:half_right, 2)).end())
+  tab = open_at(card)
+  roll(tab, "½ turn right", 2)
+  expect_painted(tab, ".over-cab", scene.paint(end, over_cab(end), over_cab_reach * 4.0))
+  tab.click("In the mirrors")
+  for (picture, side) in [(".mirror:first-of-type", -1.0), (".mirror:last-of-type", 1.0)] {
+    expect_painted(tab, picture, scene.paint(end, door_mirror(end, side), mirror_reach))
+  }
 }
