@@ -75,6 +75,16 @@ test "a call that comes just too late for a jackknife doesn't dismiss the result
   expect text_of(tab, ".place") == "Situation 2 of 10"
 }
 
+test "the buttons that steer left are on the left, over the words that say so" {
+  tab = open_tab("/")
+  left = tab.bounding_box(css(".ends span", text: "Turns left"))
+  right = tab.bounding_box(css(".ends span", text: "Turns right"))
+  middle = tab.bounding_box("Straight").x
+  expect left.x < middle and tab.bounding_box("¼ turn left").x < middle
+  expect right.x > middle and tab.bounding_box("¼ turn right").x > middle
+  expect text_of(tab, "fieldset:first-of-type button") == "1 | ½ | ¼ | 0 | ¼ | ½ | 1"
+}
+
 test "the wheel is drawn turned counterclockwise for left, until it's straightened" {
   tab = open_tab("/")
   start_roll(tab, "¼ turn left", 1)

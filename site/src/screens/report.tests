@@ -32,6 +32,7 @@ test "a round ends with its findings, and the next round is counted apart" {
   play_a_round(tab)
   expect text_of(tab, ".score") == "6 of 10 passed"
   expect text_of(tab, ".habit") == "You tend to steer the wrong way."
+  expect text_of(tab, ".habit + p").starts_with("Hold the bottom of the wheel, and move your hand")
   expect figures(tab) == "3 | 0 | 1 | 0 | 0 | 4 of 7 | 2 of 2 | 0 of 1 | 3 of 4 | 3 of 6"
   expect tab.attribute(css(".charts section:first-child .bar:first-of-type .fill"), "style")
     == "width: 75%;"

@@ -1,0 +1,150 @@
+// Advice that's the wrong way round would teach her a bad habit. So where a sentence says what the
+// rig does, these tests read it, do as it says and see what happens.
+import ./rules/choice { offered }
+import ./rules/diagnosis { diagnose }
+import ./rules/layout { Layout }
+import ./rules/rig { Pose }
+import ./rules/situation
+
+// The words between two phrases of a sentence.
+pub fn between(sentence: Str, opening: Str, closing: Str) -> Text {
+  rest = sentence.cut_text(opening).1 else panic("it doesn't have the opening words")
+  (found, some(_)) = rest.cut_text(closing) else panic("it doesn't have the closing words")
+  found
+}
+
+// The steering whose button has this label.
+pub fn steering_called(label: Str) -> Steering {
+  Steering.all.first_where(it => steering_name(it) == label) else panic("there's no such button")
+}
+
+// Which side of the driver the tail has gone to, after a straight rig has reversed with this wheel.
+pub fn tail_goes(steering: Steering) -> Str {
+  end = rig.path(Pose {}, Choice(steering, 4))[800]
+  if end.tail().frame.origin.x > 0.0 { "right" } else { "left" }
+}
+
+pub fn bend_after(degrees: F64, choice: Choice, meters: Int) -> F64 {
+  rig.path(Pose { truck: degrees.to_radians() }, choice)[meters * steps_per_meter].bend_degrees()
+}
+
+test "holding the wheel where the coaching says, the tail goes the way that her hand does" {
+  way = each("left", "right")
+  grip = between(
+    coaching(:wrong_way),
+    "Hold the ",
+    " of the wheel, and move your hand the way you want the tail to go.",
+  )
+
+  // A turn to the right is clockwise, which takes the top of the wheel right and the bottom left.
+  is_clockwise = match grip[..] {
+    "top" => way == "right"
+    "bottom" => way == "left"
+    else => panic("that's no place to hold a wheel")
+  }
+
+  steering = steering_called(if is_clockwise { "¼ turn right" } else { "¼ turn left" })
+  expect (steering.turns > 0.0) == is_clockwise
+  expect tail_goes(steering) == way
+}
+
+test "the rest of the coaching pushes against the habit, and what it says of the rig is so" {
+  expect coaching(:too_much)
+    == "A bend grows by itself in reverse, so start with one step less than feels right."
+  expect bend_after(5.0, Choice(:straight, 1), 4) > 8.0
+
+  expect coaching(:too_late)
+    == "The trailer goes on swinging after you straighten. Do it before things look right."
+  early = Choice(:half_left, 2)
+  expect bend_after(0.0, early, 6) > bend_after(0.0, early, 2) + 3.0
+
+  expect coaching(:too_little)
+    == "The bigger the bend, the more wheel it takes just to stop it growing."
+  (quarter, half) = (Choice(:quarter_right, 8), Choice(:half_right, 8))
+  expect bend_after(8.0, quarter, 2) < 8.0
+  expect bend_after(18.0, quarter, 2) > 18.0 and bend_after(18.0, half, 2) < 18.0
+
+  expect coaching(:too_early)
+    == "The trailer is slow to answer. Hold the wheel until you've seen the bend change."
+  after_a_meter = rig.path(Pose {}, half)[steps_per_meter]
+  expect after_a_meter.trailer.abs() * 10.0 < after_a_meter.truck.abs()
+}
+
+test "in every situation, the explanation of each mistake is true of the choices that pass" {
+  layout = each(Layout.all)
+  yard = layout.yard(each(layout.bends))
+  answers = (situation.checked(yard) else panic("there's no answer")).answers()
+  for choice in offered() {
+    found = diagnose(choice, answers) else continue
+    expect is_true_of(explanation(choice, found), choice, answers)
+  }
+}
+
+// This goes by the words alone, and doesn't look at the diagnosis.
+fn is_true_of(advice: Str, hers: Choice, answers: [Choice]) -> Bool {
+  turns = hers.steering.turns
+  her_way = answers.filter(it => it.steering.turns * turns > 0.0).map(it => it.steering.turns.abs())
+  if advice.starts_with("In reverse") {
+    way = if turns > 0.0 { "right" } else { "left" }
+    return her_way.is_empty()
+      and between(advice, "steering ", " sends") == way
+      and between(advice, "sends the tail to your ", ".") == tail_goes(hers.steering)
+      and between(advice, "No turn to the ", " works here.") == way
+  }
+
+  if advice.starts_with("The steering was good") {
+    meters = between(advice, "you straightened ", " m ").to_int() else return false
+    mark = if advice.ends_with("m too late.") { hers.mark - meters } else { hers.mark + meters }
+    return answers.any(it => it.steering == hers.steering and it.mark == mark)
+  }
+
+  match advice {
+    "The direction was good, but that was more wheel than the trailer needed." =>
+      her_way.any(amount => amount < turns.abs())
+    "The direction was good, but the trailer needed more wheel." =>
+      her_way.any(amount => amount > turns.abs())
+    "The trailer was already on its way in." => answers.has(Choice(:straight, 1))
+    "The trailer won't get there by itself." => turns == 0.0 and not answers.has(hers)
+    else => false
+  }
+}
+
+test "she's told that the trailer was on its way in when only a straight wheel passes" {
+  hers = Choice(:half_left, 3)
+  found = diagnose(hers, [Choice(:straight, 1)]) else panic("it doesn't pass")
+  expect explanation(hers, found) == "The trailer was already on its way in."
+}
+
+test "each steering is named for how far the wheel goes round, and which way" {
+  expect Steering.all.map(it => (it.turns, steering_name(it), short_steering_name(it))) == [
+    (-1.0, "1 turn left", "1 L"),
+    (-0.5, "½ turn left", "½ L"),
+    (-0.25, "¼ turn left", "¼ L"),
+    (0.0, "Straight", "0"),
+    (0.25, "¼ turn right", "¼ R"),
+    (0.5, "½ turn right", "½ R"),
+    (1.0, "1 turn right", "1 R"),
+  ]
+}
+
+test "each mistake, each habit and each thing that can be hit goes by its own name" {
+  for fault in Fault.all {
+    name = fault.name.replace("_", " ")
+    expect fault_name(fault).lower_ascii() == name and habit(fault).ends_with(" {name}.")
+  }
+
+  for thing in Thing.all {
+    expect ending_name(:collided(thing)) == "Hit a {thing.name.replace("_", " ")}"
+  }
+}
+
+test "a miss is called a miss, with no distance" {
+  expect outcome(Roll { choice: Choice(:straight, 1), path: [Pose {}], ending: :missed })
+    == "Missed the target"
+}
+
+test twist_name {
+  :mirrored    => "mirrored"
+  :new_bend    => "with a different bend"
+  :harder_view => "from a harder viewpoint"
+}
