@@ -68,6 +68,25 @@ spec fn goes_on(yard: Yard, pose: Pose) -> Bool {
   is_safe(yard, pose) and not yard.target.encloses(pose.tail())
 }
 
+// What each ending tells her about the place where the rig stopped. A hit comes before a jackknife.
+spec fn is_rightly_named(yard: Yard, pose: Pose, ending: Ending) -> Bool {
+  match ending {
+    :reached => is_safe(yard, pose) and yard.target.encloses(pose.tail())
+    :collided(thing) => any it in yard.obstacles { it.thing == thing and it.is_hit_by(pose) }
+    :jackknifed => pose.is_jackknifed() and every it in yard.obstacles { not it.is_hit_by(pose) }
+    :missed => goes_on(yard, pose)
+  }
+}
+
+// Nothing stops this choice before `stop`, and the ending names what's so there. It's only a miss
+// once the rig has gone the whole 15 m, in steps of 1 cm.
+pub spec fn ends_at(yard: Yard, choice: Choice, stop: Int, ending: Ending) -> Bool {
+  0 <= stop <= 15 * 100
+    and (ending != :missed or stop == 15 * 100)
+    and is_rightly_named(yard, pose_after(yard.start, choice, stop), ending)
+    and every step in 0..stop { goes_on(yard, pose_after(yard.start, choice, step)) }
+}
+
 // Why the rig has to stop here, if it does. Harm comes first, so a crash in the target is a crash.
 // `bounds` are those of the obstacles, which are worked out once for a whole roll.
 fn Yard.stop_at(self, pose: Pose, bounds: [Bounds]) -> Ending? {
@@ -76,6 +95,7 @@ fn Yard.stop_at(self, pose: Pose, bounds: [Bounds]) -> Ending? {
 
   claim (result is none) == goes_on(self, pose)
   claim (result == some(:reached)) == (is_safe(self, pose) and @target.encloses(pose.tail()))
+  claim if result is some(ending) { is_rightly_named(self, pose, ending) }
 
   (trailer, truck) = (pose.trailer_outline().bounds(), pose.truck_outline().bounds())
   for i, box in bounds {
@@ -91,6 +111,7 @@ fn Yard.stop_at(self, pose: Pose, bounds: [Bounds]) -> Ending? {
 pub fn Yard.roll(self, choice: Choice) -> Roll {
   claim result.choice == choice
   claim result.passes() == succeeds_in(self, choice)
+  claim ends_at(self, choice, result.last_step(), result.ending)
 
   // The yard decides where a path stops, and never where it goes.
   claim every step, pose in result.path { identical(pose, pose_after(@start, choice, step)) }
@@ -99,6 +120,11 @@ pub fn Yard.roll(self, choice: Choice) -> Roll {
   claim every step in 0..result.last_step() { is_safe(self, result.path[step]) }
   claim if result.passes() {
     is_safe(self, result.end()) and @target.encloses(result.end().tail())
+  }
+
+  // Nobody is told that they hit something that isn't touching the rig where it's shown to stop.
+  claim if result.ending is :collided(thing) {
+    any it in @obstacles { it.thing == thing and it.is_hit_by(result.end()) }
   }
 
   path = rig.path(@start, choice)

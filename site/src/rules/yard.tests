@@ -52,6 +52,13 @@ test "a full turn that's held jackknifes" {
   expect roll.ending == :jackknifed and 60.0 <= roll.end().bend_degrees() < 60.2
 }
 
+test "the thing that's named is the one that's hit, and a hit comes before a jackknife" {
+  car = Obstacle { ..cone_at(0.0, 10.0), thing: :car }
+  yard = straight_yard(obstacles: [cone_at(9.0, 10.0), car, cone_at(-9.0, 10.0)])
+  folded = Yard { ..yard, start: Pose { truck: each(0.0, 1.2) } }
+  expect folded.roll(straight_back).ending == :collided(:car)
+}
+
 test "a roll that meets nothing ends after 15 meters as a miss" {
   roll = straight_yard().roll(Choice(:quarter_left, 4))
   expect roll.ending == :missed and roll.last_step() == 1500
