@@ -42,10 +42,19 @@ pub fn Drill.record(edit self, attempt: Attempt) -> Bool {
   claim if result and attempt.passes() { @later.twist is none }
   claim if result and not attempt.passes() { is_return_of(@later, attempt.card) }
 
+  // The latest 100 are kept, unchanged and in order.
+  spec all = old @attempts + [attempt]
+  claim if result { @attempts == all[max(all.size - 100, 0)..] }
+
+  // She never loses an earlier roll while there's room for it.
+  claim if old @attempts.size < 100 {
+    every i, earlier in old @attempts { @attempts.get(i) == earlier }
+  }
+
   if attempt.turn != @turn or attempt.card != @current { return false }
   @turn += 1
   @attempts.push(attempt)
-  if @attempts.size > kept_attempts { _ = @attempts.remove(0) }
+  if @attempts.size > kept_attempts { @attempts.remove_range(0, @attempts.size - kept_attempts) }
   @current = @next
   @next = @later
   if attempt.fault is some(fault) {

@@ -42,6 +42,14 @@ test "only the latest hundred attempts are kept, and rounds still line up" {
   expect drill.round(11).size == 10
 }
 
+test "a save that has more than a hundred attempts is cut to the latest at the next roll" {
+  full = drill_after(List.filled(100, Fault.too_much).map(fault => some(fault)))
+  var drill = Drill { ..full, attempts: full.attempts[..5] + full.attempts }
+  attempt = attempt_at(drill, none)
+  expect drill.record(attempt)
+  expect drill.attempts == full.attempts[1..] + [attempt]
+}
+
 test "a drill reads back as it was saved" (faults: List<Fault?>) {
   drill = drill_after(faults)
   expect json.try_decode<Drill>(json.encode(drill)) == drill
