@@ -1,37 +1,28 @@
 // The page's state, as the driver goes from choosing to rolling to looking back at the roll.
 import storage
-import ./rules/call { mark_after }
-import ./rules/card { Card, Viewpoint }
-import ./rules/choice { Choice, Mark, Steering, last_mark }
+import ./rules/card { Viewpoint }
+import ./rules/choice { Choice, Mark, Steering }
 import ./rules/diagnosis { diagnose }
 import ./rules/drill { Attempt, Drill, round_size }
+import ./rules/drive { Drive }
 import ./rules/rig { steps_per_meter, turns_at }
 
 const meters_per_second = 2.0
 
-pub type Phase = choosing | rolling | reviewing
-
-// The card on the screen stays there after the drill has moved on, until she asks for the next.
-data Deal { turn: Size, card: Card }
-
 live saved = storage.slot("drill", Drill(), on.outside_change: if @phase == :choosing { deal() })
 pub live drill = @saved.value
 
-pub var phase = Phase.choosing
-var held: Deal? = none
-pub live turn: Size = @held?.turn else @drill.turn
-pub live card = @held?.card else @drill.current
+var drive = Drive()
+pub live phase = @drive.phase
+pub live turn: Size = @drive.deal(@drill).turn
+pub live card = @drive.deal(@drill).card
 pub live situation = @card.situation()
 pub live ends_round = (@turn + 1) % round_size == 0
 
-// There's no steering until she has chosen some, so a stray press can't spend a turn.
-pub var steering: Steering? = none
-
-// With no planned mark, she calls it as the rig rolls.
-pub var planned_mark: Mark? = 4
-var called_mark: Mark? = none
-pub live mark = if @planned_mark is none { @called_mark } else { @planned_mark }
-pub live choice = Choice(@steering else :straight, @mark else last_mark)
+pub live steering = @drive.steering
+pub live planned_mark = @drive.planned_mark
+pub live mark = @drive.mark()
+pub live choice = @drive.choice()
 pub live is_awaiting_call = @phase == :rolling and @mark is none and @turns != 0.0
 
 pub live roll = @situation.roll(@choice)
@@ -40,9 +31,7 @@ pub live diagnosis = diagnose(@choice, @situation.answers())
 // False if another tab answered this card while it was rolling here.
 pub var was_counted = true
 
-// The picture shows her own roll, unless she has picked another to compare it with.
-var compared: Choice? = none
-pub live shown = @situation.roll(@compared else @choice)
+pub live shown = @situation.roll(@drive.shown())
 
 // The roll that's drawn in outline is hers while she looks at another, and otherwise the fix.
 pub live outlined = if @shown.choice != @choice { some(@choice) } else { @diagnosis?.fix }
@@ -82,19 +71,12 @@ pub fn go_on() {
   }
 }
 
-pub fn steer(steering: Steering) {
-  if @phase == :choosing { @steering = steering }
-}
+pub fn steer(steering: Steering) { @drive.steer(steering) }
 
-pub fn plan(mark: Mark?) {
-  if @phase == :choosing { @planned_mark = mark }
-}
+pub fn plan(mark: Mark?) { @drive.plan(mark) }
 
 fn start_roll() {
-  if @phase != :choosing or @steering is none { return }
-  @held = Deal { turn: @turn, card: @card }
-  @phase = :rolling
-  @is_playing = true
+  if @drive.start(@drill) { @is_playing = true }
 }
 
 task play {
@@ -124,24 +106,16 @@ action settle() {
 }
 
 fn straighten() {
-  if @phase == :rolling and @mark is none {
-    @called_mark = mark_after(@position.ceil().to_int_clamped(0, rig.last_step))
-  }
+  @drive.straighten(@position.ceil().to_int_clamped(0, rig.last_step))
 }
 
 fn finish_roll() {
-  if @phase != :rolling { return }
-
-  // If she never called, she held the wheel for as long as the roll lasted, and no longer.
-  @position = F64(@roll.last_step())
-  straighten()
-
-  (ending, fault) = (@roll.ending, @diagnosis?.fault)
-  attempt = Attempt { turn: @turn, card: @card, choice: @choice, ending, fault }
-  @was_counted = @saved.change(drill => drill.record(attempt))
-  @phase = :reviewing
-  compare(@choice)
+  attempt = @drive.finish(@situation) else return
+  @was_counted = save(attempt)
+  seek(@shown.last_step())
 }
+
+fn save(attempt: Attempt) -> Bool { @saved.change(drill => drill.record(attempt)) }
 
 // After a moment to see how the roll ended, she's shown the comparison, which is drawn from above.
 task reveal_comparison {
@@ -157,8 +131,7 @@ pub fn look_from(viewpoint: Viewpoint) {
 
 // Shows where another choice would have ended.
 pub fn compare(other: Choice) {
-  if @phase != :reviewing { return }
-  @compared = other
+  @drive.compare(other)
   seek(@shown.last_step())
 }
 
@@ -181,14 +154,10 @@ pub fn seek(step: Int) {
 
 // Sets the card that's due.
 fn deal() {
-  @held = none
-  @steering = none
-  @called_mark = none
-  @compared = none
+  @drive.clear()
   @chosen_viewpoint = none
   @position = 0.0
   @is_playing = false
-  @phase = :choosing
 }
 
 pub fn start_over() {

@@ -1,0 +1,36 @@
+import ./drill { drill_after }
+
+fn rolling(steering: Steering, mark: Mark?) -> Drive {
+  var drive = Drive()
+  drive.steer(steering)
+  drive.plan(mark)
+  expect drive.start(Drill())
+  drive
+}
+
+test "the attempt is at the card that she set off on, though the drill has moved on since" {
+  var drive = rolling(:half_right, 3)
+  card = Drill().current
+  expect drive.deal(drill_after([none, none])) == Deal { turn: 0, card }
+  attempt = drive.finish(card.situation()) else panic("it was rolling")
+  expect (attempt.turn, attempt.card, attempt.choice) == (0, card, Choice(:half_right, 3))
+  expect attempt.fault == :wrong_way
+}
+
+test "a roll is finished once, and looking at another choice leaves hers as it was" {
+  var drive = rolling(:half_left, 3)
+  situation = Drill().current.situation()
+  expect drive.finish(situation)?.ending == :reached
+  drive.compare(Choice(:full_right, 8))
+  expect drive.shown() == Choice(:full_right, 8) and drive.choice() == Choice(:half_left, 3)
+  expect drive.finish(situation) is none
+}
+
+test "only her first call counts, and the next card keeps nothing but her plan" {
+  var drive = rolling(:half_left, none)
+  drive.straighten(120)
+  drive.straighten(450)
+  expect drive.choice() == Choice(:half_left, 2)
+  drive.clear()
+  expect drive == Drive { planned_mark: none }
+}
