@@ -4,6 +4,7 @@ import random
 import ./diagnosis { Fault }
 import ./layout { Layout }
 import ./situation { Situation }
+import ./yard { Yard }
 
 // These go from the most helpful to the least.
 pub type Viewpoint = above | cab | mirrors
@@ -30,11 +31,16 @@ pub fn Card.bend_degrees(self) -> Int { @layout.bends[@bend] }
 
 pub fn Card.is_target_on_right(self) -> Bool { (@layout.across > 0.0) != @is_mirrored }
 
+pub fn Card.yard(self) -> Yard {
+  yard = @layout.yard(@bend_degrees())
+  if @is_mirrored { yard.mirrored() } else { yard }
+}
+
 // There are few enough cards that a test has checked every one.
 pub fn Card.situation(self) -> Situation {
-  yard = @layout.yard(@bend_degrees())
-  situation.checked(if @is_mirrored { yard.mirrored() } else { yard })
-    else panic("this card has no answer")
+  claim identical(result.yard, @yard())
+
+  situation.checked(@yard()) else panic("this card has no answer")
 }
 
 // New cards go through the layouts in order, with another bend each time around. The harder
