@@ -2,6 +2,8 @@
 import icons { Icon }
 import widgets/dialog
 import ./keys
+import ./rules/drill { Drill }
+import ./rules/drive { Drive }
 import ./screens/help { Help }
 import ./screens/panel { Panel }
 import ./screens/progress { Progress }
@@ -11,6 +13,13 @@ import ./session
 
 // Progress is only ever erased after she has said yes.
 claim before session.start_over() { dialog.confirm returned true }
+
+// All that's ever recorded is the attempt that a roll has just ended with.
+claim before Drill.record(_, attempt) { Drive.finish returned some(attempt) }
+claim never uses Drive.finish except [session.finish_roll]
+
+// There's no other way to change what's saved.
+claim never uses Storage.set except [session.save, session.start_over]
 
 view Page() {
   <div class="app dark" on.keydown={keys.press(event)}>

@@ -19,10 +19,14 @@ pub const commands: List<Command<Action>> = [
 
 var listener = shortcuts.Listener()
 
-pub fn press(event: KeyEvent) {
+fn action_for(event: KeyEvent) -> Action? {
   // Space belongs to whichever control has the focus, if one does.
-  if event.key == " " and (event.repeat or not event.target_is_self) { return }
-  action = @listener.press(event, commands) else return
+  if event.key == " " and (event.repeat or not event.target_is_self) { return none }
+  @listener.press(event, commands)
+}
+
+pub fn press(event: KeyEvent) {
+  action = action_for(event) else return
   Window.focus("go")
   match action {
     :left => nudge(-1, 0)

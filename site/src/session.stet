@@ -109,13 +109,20 @@ fn straighten() {
   @drive.straighten(@position.ceil().to_int_clamped(0, rig.last_step))
 }
 
+// A replay ends here too, with nothing to save.
 fn finish_roll() {
+  claim if old @drive.phase == :rolling { save called }
+
   attempt = @drive.finish(@situation) else return
   @was_counted = save(attempt)
   seek(@shown.last_step())
 }
 
-fn save(attempt: Attempt) -> Bool { @saved.change(drill => drill.record(attempt)) }
+fn save(attempt: Attempt) -> Bool {
+  claim Drill.record(attempt: attempt) returned result
+
+  @saved.change(drill => drill.record(attempt))
+}
 
 // After a moment to see how the roll ended, she's shown the comparison, which is drawn from above.
 task reveal_comparison {
@@ -126,27 +133,37 @@ task reveal_comparison {
 }
 
 pub fn look_from(viewpoint: Viewpoint) {
+  claim never uses Storage.set
+
   if @phase == :reviewing { @chosen_viewpoint = viewpoint }
 }
 
 // Shows where another choice would have ended.
 pub fn compare(other: Choice) {
+  claim never uses Storage.set
+
   @drive.compare(other)
   seek(@shown.last_step())
 }
 
 pub fn watch(other: Choice) {
+  claim never uses Storage.set
+
   compare(other)
   play_or_pause()
 }
 
 pub fn play_or_pause() {
+  claim never uses Storage.set
+
   if @phase != :reviewing { return }
   if @is_at_end { @position = 0.0 }
   @is_playing = not @is_playing
 }
 
 pub fn seek(step: Int) {
+  claim never uses Storage.set
+
   if @phase != :reviewing { return }
   @is_playing = false
   @position = F64(step)
