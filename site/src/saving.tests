@@ -1,0 +1,93 @@
+// The claims say what's handed over to be saved. These tests read back what was, and compare it
+// with what she pressed and what the screen told her.
+import json
+import test_tabs { BrowserTab, css, open_tab, wait }
+import ./driving { start_roll, text_of }
+import ./rules/choice { Choice }
+import ./rules/diagnosis { Fault }
+import ./rules/drill { Drill }
+import ./rules/yard { Ending }
+import ./words
+
+with test_tabs
+
+type Key = left | right | up | down | c | r
+type Keys = List<Key> where it.size <= 4
+
+// She presses some keys while the rig rolls, and some more once it has stopped.
+data Go { choice: Choice, while_rolling: Keys, afterward: Keys }
+type Goes = List<Go> where 1 <= it.size <= 2
+
+fn stored_drill(tab: BrowserTab) -> Drill {
+  text = tab.stored(:local, "drill") else return Drill()
+  json.try_decode<Drill>(text) else panic("the save can't be read")
+}
+
+test "each roll adds just itself to the save, whatever else she presses" (goes: Goes) {
+  tab = open_tab("/")
+  tab.set_frame_rate(10)
+  for go in goes {
+    before = stored_drill(tab)
+    expect text_of(tab, "h2") == before.current.layout.title
+    tab.click(words.steering_name(go.choice.steering))
+    if go.choice.steering != :straight { tab.click("{go.choice.mark} m") }
+    tab.click("Roll back")
+    for key in go.while_rolling { tab.press(key.name) }
+    wait(200ms)
+    expect stored_drill(tab) == before
+
+    tab.click("Skip to the end")
+    after = stored_drill(tab)
+    attempt = after.attempts.last() else panic("nothing was saved")
+    expect after.attempts == before.attempts + [attempt]
+    expect (attempt.turn, attempt.card, attempt.choice) == (before.turn, before.current, go.choice)
+    expect attempt.ending == attempt.card.yard().roll(go.choice).ending
+
+    for key in go.afterward { tab.press(key.name) }
+    wait(200ms)
+    expect stored_drill(tab) == after
+    expect text_of(tab, ".verdict h3") == (attempt.fault.map(words.fault_name) else "Passed")
+    expect text_of(tab, ".verdict p")
+      .starts_with("{words.choice_name(go.choice)}. {words.ending_name(attempt.ending)}")
+    tab.click("Next situation")
+  }
+}
+
+test "a roll that's called, or never called, is saved with the mark that it comes to" {
+  // The call comes after 1.4 m. With none, the rig jackknifes after 6.8 m.
+  (calls, mark) = each((true, 2), (false, 7))
+  tab = open_tab("/")
+  tab.click("1 turn right")
+  tab.click("I'll call it as it rolls")
+  tab.click("Roll back")
+  wait(700ms)
+  if calls { tab.click("Straighten now") }
+  wait(8s)
+  expect stored_drill(tab).attempts.map(it => it.choice) == [Choice(:full_right, mark)]
+  expect text_of(tab, ".verdict p").starts_with("1 turn right for {mark} m.")
+}
+
+test "watching what works to its end, from any viewpoint, doesn't turn a mistake into a pass" {
+  tab = open_tab("/")
+  tab.set_frame_rate(4)
+  start_roll(tab, "½ turn right", 3)
+  wait(20s)
+  saved = stored_drill(tab)
+  expect saved.attempts.map(it => it.fault) == [some(Fault.wrong_way)]
+  tab.click(each("From above", "In the mirrors"))
+  tab.click(css(".fix"))
+  wait(20s)
+  expect text_of(tab, "#reversed") == "9.8 m"
+  expect stored_drill(tab) == saved and tab.count(css(".alert")) == 0
+}
+
+test "of three tabs that roll at once, the save has the roll that ended first, and only that" {
+  tabs = [open_tab("/"), open_tab("/"), open_tab("/")]
+  start_roll(tabs[0], "½ turn left", 3)
+  start_roll(tabs[1], "1 turn right", 8)
+  start_roll(tabs[2], "¼ turn left", 2)
+  wait(9s)
+  expect stored_drill(tabs[0]).attempts.map(it => (it.choice, it.ending))
+    == [(Choice(:full_right, 8), Ending.jackknifed)]
+  expect tabs.map(tab => tab.count(css(".alert"))) == [1, 0, 1]
+}
