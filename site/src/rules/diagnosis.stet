@@ -25,6 +25,23 @@ pub fn diagnose(choice: Choice, answers: [Choice]) -> Diagnosis? {
 
   claim if result is some(it) { is_cured(choice, it.fault, it.fix) }
 
+  // If her own steering passes with a mark that's within 2 m of hers, it's put down to timing.
+  claim if result is some(it) {
+    every answer in answers {
+      if answer.steering == choice.steering and (answer.mark - choice.mark).abs() <= 2 {
+        it.fault is :too_late | :too_early
+      }
+    }
+  }
+
+  // Unless she went the wrong way, no answer that's on her side or straight is nearer than the fix.
+  claim if result is some(it) and it.fault != :wrong_way {
+    every answer in answers {
+      answer.steering.notch * choice.steering.notch < 0
+        or half_meters_apart(choice, it.fix) <= half_meters_apart(choice, answer)
+    }
+  }
+
   if answers.has(choice) { return none }
   opposite = answers.filter(answer => are_opposite(answer, choice))
   if not opposite.is_empty() and not answers.any(answer => are_same_way(answer, choice)) {
@@ -48,6 +65,10 @@ spec fn is_cured(choice: Choice, fault: Fault, fix: Choice) -> Bool {
   }
 }
 
+spec fn half_meters_apart(a: Choice, b: Choice) -> Int {
+  5 * (a.steering.notch - b.steering.notch).abs() + 2 * (a.mark - b.mark).abs()
+}
+
 fn are_opposite(a: Choice, b: Choice) -> Bool { a.steering.notch * b.steering.notch < 0 }
 fn are_same_way(a: Choice, b: Choice) -> Bool { a.steering.notch * b.steering.notch > 0 }
 
@@ -64,6 +85,9 @@ fn difference(choice: Choice, fix: Choice) -> Fault {
 fn nearest(choice: Choice, answers: [Choice]) -> Choice {
   require answers.size > 0
   claim answers.has(result)
+  claim every answer in answers {
+    half_meters_apart(choice, result) <= half_meters_apart(choice, answer)
+  }
 
   answers.min_by(answer => {
     steps = (answer.steering.notch - choice.steering.notch).abs()
