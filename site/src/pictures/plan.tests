@@ -62,13 +62,19 @@ test "the rig is drawn as it's judged, at the start, at the end and for another 
   expect_drawn(tab, ".ghost rect", [hers.end().trailer_outline()])
 }
 
-test "the target and every obstacle are drawn as they're judged, each as what it is" {
+test "the target is in sight, and it and every obstacle are drawn as they're judged" {
   set_time_limit(120s)
   layout = each(Layout.all)
   card = Card { layout, is_mirrored: Int(layout) % 2 == 1 }
   yard = card.situation().yard
   tab = open_at(card)
   expect_drawn(tab, ".target", [yard.target])
+  stage = drawn(tab, ".stage")[0]
+  for box in drawn(tab, ".plan :is(.target, .truck, .trailer)") {
+    expect stage.left < box.left and box.right < stage.right
+    expect stage.top < box.top and box.bottom < stage.bottom
+  }
+
   for thing in Thing.all {
     selector = if thing == :car { ".obstacle .car" } else { ".is-{thing.name}" }
     outlines = yard.obstacles.filter(it => it.thing == thing).map(it => it.outline)

@@ -1,6 +1,7 @@
-import test_tabs { css, open_tab, wait }
+import test_tabs { BrowserTab, css, open_tab, wait }
 import ../driving { open_at, placement_of, roll, text_of }
 import ../rules/card { Card }
+import ../rules/choice { offered }
 
 with test_tabs
 
@@ -39,6 +40,34 @@ test "the map and the tracks show which choices pass, and only after the roll" {
   expect tab.count(css(".fan .track")) == 49 and tab.count(css(".fan .passes")) == 8
   expect tab.name_of(css(".hers")) == "1 turn right for 8 m: Jackknifed (yours)"
   expect tab.count(css("circle.harm")) == 1
+}
+
+test "each cell has its own choice's ending, in words, in color and by the legend's symbol" {
+  card = Card { layout: :cone_box }
+  tab = open_at(card)
+  roll(tab, "1 turn right", 8)
+  for choice in offered() {
+    ending = card.yard().roll(choice).ending
+    cell = `.cell[aria-label^="` + "{words.choice_name(choice)}: {words.ending_name(ending)}" + `"]`
+    expect tab.count(css(cell)) == 1
+    expect (tab.count(css("{cell}.passes")) == 1) == (ending == :reached)
+    if tab.count(css("{cell}.hers")) == 1 { continue }
+    meaning = match ending {
+      :reached => "Passes"
+      :collided(_) => "Hits"
+      :jackknifed => "Jackknifes"
+      :missed => "Misses"
+    }
+
+    place = tab.texts(css(".legend li")).find(meaning) else panic("it isn't in the legend")
+    expect symbol(tab, cell) == symbol(tab, ".legend li:nth-child({place + 1})")
+  }
+
+  expect Set.of([1, 2, 3, 4].map(n => symbol(tab, ".legend li:nth-child({n})"))).size == 4
+}
+
+fn symbol(tab: BrowserTab, selector: Str) -> Text {
+  tab.attribute(css("{selector} path:first-of-type"), "d") else panic("it has no symbol")
 }
 
 test "picking another choice shows where it ends, with hers in outline, and doesn't count" {
@@ -95,6 +124,15 @@ test "the ruler picks out the mark" {
   tab.click("¼ turn left")
   tab.click("6 m")
   expect text_of(tab, ".meter.mark") == "6"
+}
+
+test "the ruler's numbers are meters reversed, counted from beside the front wheel" {
+  tab = open_tab("/")
+  tab.click("Straight")
+  for (meter, y) in [(0, "-3.70"), (3, "-0.70"), (8, "4.30")] {
+    expect tab.attribute(css(".meter", text: "{meter}"), "transform")
+      == "translate(2.90 {y}) scale(0.05)"
+  }
 }
 
 test "a cell sits under its steering and beside its mark" {

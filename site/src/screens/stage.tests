@@ -65,6 +65,7 @@ test "a target on the driver's right shows in the right-hand mirror" {
   glows = tab.bounding_boxes(css(`.mirror:last-of-type polygon[fill$="/ 0.5)"]`))
   glass = tab.bounding_box(css(".mirror:last-of-type .housing"))
   expect glass.x > tab.bounding_box(css(".mirror:first-of-type .housing")).x
+  expect text_of(tab, ".mirror text") == "Left mirror | Right mirror"
   expect glows.size > 0 and glows.all(glow => glow.overlaps(glass))
 }
 
