@@ -133,6 +133,8 @@ pub fn Yard.roll(self, choice: Choice) -> Roll {
     invariant every earlier in 0..step { goes_on(self, pose_after(@start, choice, earlier)) }
 
     ending = @stop_at(pose, bounds) else continue
+
+    // Nothing stopped the rig sooner, so this step decides whether the choice succeeds.
     prove (ending == :reached) == arrives_safely(self, choice, step)
     return Roll { choice, path: path[..step + 1], ending }
   }
