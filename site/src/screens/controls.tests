@@ -92,3 +92,15 @@ test "the wheel is drawn turned counterclockwise for left, until it's straighten
   wait(1s)
   expect tab.attribute(css(".spinning"), "style") == "rotate: 0deg;"
 }
+
+test "a call at 3.8 m passes, though the key only comes up after 4 m" {
+  tab = open_tab("/")
+  roll_on_call(tab, "½ turn left")
+  wait(1900ms)
+  expect text_of(tab, "#reversed") == "3.8 m"
+  tab.key_down("space")
+  wait(150ms)
+  tab.key_up("space")
+  wait(5s)
+  expect text_of(tab, ".verdict p").starts_with("½ turn left for 4 m. Reached the target")
+}
