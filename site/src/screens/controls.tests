@@ -104,3 +104,53 @@ test "a call at 3.8 m passes, though the key only comes up after 4 m" {
   wait(5s)
   expect text_of(tab, ".verdict p").starts_with("½ turn left for 4 m. Reached the target")
 }
+
+type Press = space | enter | space_with_no_focus | mouse | finger
+
+fn press_for(tab: BrowserTab, press: Press, time: Duration) {
+  key = if press == :enter { "enter" } else { "space" }
+  if press == :space_with_no_focus { tab.click(css("h1")) }
+  match press {
+    :mouse => {
+      tab.hover(css("#go"))
+      tab.pointer_down()
+    }
+    :finger => tab.finger_down(css("#go"), 20.0, 20.0)
+    else => tab.key_down(key)
+  }
+
+  wait(time)
+  match press {
+    :mouse => tab.pointer_up()
+    :finger => tab.finger_up()
+    else => tab.key_up(key)
+  }
+}
+
+test "however she calls, it counts from the start of her press, and its end does nothing" {
+  set_time_limit(120s)
+  press = each(Press.all)
+
+  // The rig does 2 m a second, so each press goes on past the next mark.
+  (delay, length, mark) = each((400ms, 200ms, 1), (1400ms, 1s, 3))
+  tab = open_tab("/")
+  tab.set_frame_rate(10)
+  roll_on_call(tab, "½ turn left")
+  wait(delay)
+  press_for(tab, press, length)
+  expect text_of(tab, ".meter.mark") == "{mark}" and text_of(tab, "#go") == "Skip to the end"
+
+  // Her next press is a new one.
+  press_for(tab, press, 100ms)
+  expect text_of(tab, ".verdict p").starts_with("½ turn left for {mark} m.")
+}
+
+test "a double click on Roll back isn't a call, and nor is the mouse's other button" {
+  tab = open_tab("/")
+  tab.click("½ turn left")
+  tab.click("I'll call it as it rolls")
+  tab.double_click("Roll back")
+  wait(1s)
+  tab.right_click("Straighten now")
+  expect text_of(tab, "#go") == "Straighten now"
+}
