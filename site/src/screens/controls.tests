@@ -123,7 +123,10 @@ fn press_for(tab: BrowserTab, press: Press, time: Duration) {
   match press {
     :mouse => tab.pointer_up()
     :finger => tab.finger_up()
-    else => tab.key_up(key)
+    else => {
+      if time > 500ms { tab.key_repeat(key) }
+      tab.key_up(key)
+    }
   }
 }
 

@@ -1,5 +1,6 @@
 // The column beside the picture. Its one main button stays in place, and so keeps the focus.
 import ../rules/drill { round_size }
+import ../rules/rig { steps_per_meter }
 import ../session
 import ../words
 import ./controls { Controls }
@@ -24,15 +25,37 @@ pub view Panel() {
   </section>
 }
 
+// In the first half meter, a press may be the second half of a double click on "Roll back".
+const steps_in_double_click = F64(steps_per_meter) / 2.0
+
 // The button changes its job as it's pressed, so a double click or a held key counts only once.
+// A click only comes when she lets go, which is too late for a call, so that's taken as she presses.
 view MainButton() {
+  var has_pointer_called = false
+
   <button
     id="go"
     class="primary"
     autofocus
     aria-disabled={session.steering is none}
-    on.click={if event.click_count <= 1 { session.go_on() }}
-    on.keydown={if event.repeat and event.key == "Enter" { event.prevent_default() }}
+    on.pointerdown={
+      @has_pointer_called = event.button == 0
+        and session.is_awaiting_call
+        and session.position > steps_in_double_click
+      if @has_pointer_called { session.go_on() }
+    }
+    on.click={
+      is_by_key = event.click_count == 0
+      if is_by_key or (event.click_count == 1 and not @has_pointer_called) { session.go_on() }
+    }
+    on.keydown={
+      if event.repeat and event.key is "Enter" | " " {
+        event.prevent_default()
+      } else if event.key == " " and session.is_awaiting_call {
+        event.prevent_default()
+        session.go_on()
+      }
+    }
   >
     match session.phase {
       :choosing => if session.steering is none { "Turn the wheel first" } else { "Roll back" }
