@@ -4,10 +4,11 @@ import test_tabs { BrowserTab, css, open_tab }
 import ./rules/card { Card }
 
 // Opens the page on a saved drill in which this card is due.
-pub fn open_at(card: Card) -> BrowserTab {
+pub fn open_at(card: Card, turn: Int = 0) -> BrowserTab {
   tab = open_tab("/")
   saved = json.fill(
-    `{"turn":0,"current":?,"next":?,"later":?,"new_cards":3,"attempts":[]}`,
+    `{"turn":?,"current":?,"next":?,"later":?,"new_cards":3,"attempts":[]}`,
+    turn,
     card,
     card,
     card,

@@ -1,5 +1,6 @@
 import test_tabs { BrowserTab, css, open_tab, role, wait }
-import ./driving { roll, text_of }
+import ./driving { open_at, roll, text_of }
+import ./rules/card { Card }
 
 with test_tabs
 
@@ -59,4 +60,14 @@ test "the help lists the keys, which are off while it's open" {
   expect tab.has_text(role(:dialog), "Steer further left")
   tab.press("escape")
   expect tab.is_visible("Turn the wheel first")
+}
+
+test "Space that's held to finish the round doesn't close the findings as well" {
+  tab = open_at(Card { layout: :cone_box }, turn: 9)
+  roll(tab, "½ turn left", 3)
+  tab.click(css("h1"))
+  tab.key_down("space")
+  tab.key_repeat("space")
+  tab.key_up("space")
+  expect tab.count(role(:dialog)) == 1
 }
