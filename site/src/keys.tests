@@ -71,3 +71,27 @@ test "Space that's held to finish the round doesn't close the findings as well" 
   tab.key_up("space")
   expect tab.count(role(:dialog)) == 1
 }
+
+test "a key that's held does just what a tap does, at each step of a turn" {
+  set_time_limit(120s)
+  (key, is_focused) = each(("space", false), ("space", true), ("enter", true))
+  tab = open_at(Card { layout: :cone_box }, turn: 9)
+  tab.set_frame_rate(10)
+  press_all(tab, "left c")
+  for label in ["Straighten now", "Skip to the end", "Finish the round", "Turn the wheel first"] {
+    if not is_focused { tab.click(css("h1")) }
+    hold(tab, key)
+    expect text_of(tab, "#go") == label
+  }
+
+  expect tab.count(role(:dialog)) == 1
+  hold(tab, key)
+  expect tab.count(role(:dialog)) == 0
+}
+
+fn hold(tab: BrowserTab, key: Str) {
+  tab.key_down(key)
+  for _ in 0..2 { tab.key_repeat(key) }
+  tab.key_up(key)
+  wait(600ms)
+}
