@@ -41,6 +41,11 @@ pub fn press(event: KeyEvent) {
   }
 }
 
+// For a button that can get the focus while a key is down, and would take its repeats for a press.
+pub fn ignore_if_held(event: KeyEvent) {
+  if event.repeat and event.key is "Enter" | " " { event.prevent_default() }
+}
+
 fn nudge(steps: Int, meters: Int) {
   from = session.shown.choice
   steering = Steering.all[(Int(from.steering) + steps).clamp(0, Steering.all.size - 1)]

@@ -1,4 +1,5 @@
 // The column beside the picture. Its one main button stays in place, and so keeps the focus.
+import ../keys
 import ../rules/drill { round_size }
 import ../rules/rig { steps_per_meter }
 import ../session
@@ -29,7 +30,8 @@ pub view Panel() {
 const steps_in_double_click = F64(steps_per_meter) / 2.0
 
 // The button changes its job as it's pressed, so a double click or a held key counts only once.
-// A click only comes when she lets go, which is too late for a call, so that's taken as she presses.
+// A click only comes when she lets go, which is too late for a call, so that's taken as she
+// presses.
 view MainButton() {
   var has_pointer_called = false
 
@@ -39,9 +41,8 @@ view MainButton() {
     autofocus
     aria-disabled={session.steering is none}
     on.pointerdown={
-      @has_pointer_called = event.button == 0
-        and session.is_awaiting_call
-        and session.position > steps_in_double_click
+      @has_pointer_called =
+        event.button == 0 and session.is_awaiting_call and session.position > steps_in_double_click
       if @has_pointer_called { session.go_on() }
     }
     on.click={
@@ -49,9 +50,8 @@ view MainButton() {
       if is_by_key or (event.click_count == 1 and not @has_pointer_called) { session.go_on() }
     }
     on.keydown={
-      if event.repeat and event.key is "Enter" | " " {
-        event.prevent_default()
-      } else if event.key == " " and session.is_awaiting_call {
+      keys.ignore_if_held(event)
+      if event.key == " " and not event.repeat and session.is_awaiting_call {
         event.prevent_default()
         session.go_on()
       }

@@ -1,6 +1,7 @@
 // The findings: which mistake she makes most, and from where.
 import widgets/dialog
 import widgets/tabs
+import ../keys
 import ../rules/card { Viewpoint }
 import ../rules/diagnosis { Fault }
 import ../rules/drill { Attempt, round_size }
@@ -20,7 +21,14 @@ pub view Report(on.close) {
   <dialog.Dialog class="report" aria-label="Your findings" on.close={on.close()}>
     <header>
       <h2>"Your findings"</h2>
-      <button class="primary" autofocus on.click={on.close()}>"Keep practicing"</button>
+      <button
+        class="primary"
+        autofocus
+        on.click={on.close()}
+        on.keydown={keys.ignore_if_held(event)}
+      >
+        "Keep practicing"
+      </button>
     </header>
     if @all.is_empty() {
       <p class="empty">
