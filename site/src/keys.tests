@@ -95,3 +95,11 @@ fn hold(tab: BrowserTab, key: Str) {
   tab.key_up(key)
   wait(600ms)
 }
+
+test "the arrows still compare choices after she has clicked the picture of her roll" {
+  tab = open_tab("/")
+  roll(tab, "½ turn left", 3)
+  tab.click(css(".plan"))
+  tab.press("down")
+  expect text_of(tab, ".showing").starts_with("½ turn left for 4 m.")
+}
