@@ -103,3 +103,26 @@ test "the arrows still compare choices after she has clicked the picture of her 
   tab.press("down")
   expect text_of(tab, ".showing").starts_with("½ turn left for 4 m.")
 }
+
+test "after a roll, a key works wherever the focus is, unless a control there has a use for it" {
+  set_time_limit(120s)
+  (place, keeps_arrows, keeps_space) = each(
+    (".plan", false, false),
+    (".key", false, false),
+    (".instruments", false, false),
+    (".verdict", false, false),
+    ("h1", false, false),
+    (".playback button", false, true),
+    (".hers", false, true),
+    (".playback input", true, true),
+    (".viewpoints :first-child", true, true),
+  )
+  tab = open_tab("/")
+  roll(tab, "½ turn left", 3)
+  tab.click(css(place))
+  tab.press("left")
+  expect (text_of(tab, ".showing") == "") == keeps_arrows
+  tab.click(css(place))
+  tab.press("space")
+  expect (text_of(tab, ".place") == "Situation 1 of 10") == keeps_space
+}
