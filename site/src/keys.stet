@@ -41,6 +41,11 @@ pub fn press(event: KeyEvent) {
   }
 }
 
+// For a control that has its own use for the arrow keys.
+pub fn keep_arrows(event: KeyEvent) {
+  if event.key.starts_with("Arrow") { event.stop_propagation() }
+}
+
 // For a button that can get the focus while a key is down, and would take its repeats for a press.
 pub fn ignore_if_held(event: KeyEvent) {
   if event.repeat and event.key is "Enter" | " " { event.prevent_default() }

@@ -1,6 +1,7 @@
 // The picture, and the instruments that sit on it.
 import icons { Icon }
 import widgets/tabs
+import ../keys
 import ../pictures/cab_views { Mirrors, OverCab }
 import ../pictures/plan { Plan }
 import ../pictures/tracks { BoldTrack, Fan, Ghost, Harm, Ruler }
@@ -11,12 +12,7 @@ import ../session
 import ../words
 
 pub view Stage() {
-  // The tabs and the slider have their own use for the arrow keys.
-  <section
-    class="stage"
-    aria-label="The yard"
-    on.keydown={if event.key.starts_with("Arrow") { event.stop_propagation() }}
-  >
+  <section class="stage" aria-label="The yard">
     if session.phase == :reviewing {
       <tabs.Tabs
         id="viewpoints"
@@ -25,10 +21,15 @@ pub view Stage() {
         items={Viewpoint.all}
         selected={session.viewpoint}
         on.select={session.look_from(value)}
+        on.keydown={keys.keep_arrows(event)}
       >
         view label(viewpoint) { {words.viewpoint_name(viewpoint)} }
       </tabs.Tabs>
-      <tabs.Panel id="viewpoints" class="frame"><Picture/></tabs.Panel>
+
+      // The picture can take the focus, but isn't a control that Space would press.
+      <tabs.Panel id="viewpoints" class="frame" on.keydown.space={keys.press(event)}>
+        <Picture/>
+      </tabs.Panel>
     } else {
       <p class="viewpoint">{words.viewpoint_name(session.viewpoint)}</p>
       <Picture/>
@@ -122,6 +123,7 @@ view Playback() {
       max={@last}
       value={@tenth}
       on.input={session.seek(session.shown.step_at(value))}
+      on.keydown={keys.keep_arrows(event)}
     />
   </div>
 }
