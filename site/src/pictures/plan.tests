@@ -3,7 +3,7 @@ import test_tabs { BrowserTab, css }
 import ../driving { open_at, roll }
 import ../rules/card { Card }
 import ../rules/choice { Choice }
-import ../rules/geometry { Bounds, Rectangle }
+import ../rules/geometry { Bounds, Point, Rectangle }
 import ../rules/layout { Layout }
 import ../rules/yard { Thing }
 
@@ -90,4 +90,30 @@ test "no corner of the trailer, the target or an obstacle is rounded by more tha
   slight = `:not([rx]), [rx="0.1"], [rx="0.15"]`
   expect tab.count(css(shapes)) == 25
   expect tab.count(css("{shapes}:not({slight}), {shapes}[ry]")) == 0
+}
+
+// The truck's rectangular parts, measured where its hitch is at the origin and it faces up.
+fn truck_from_above() -> List<Bounds> { drawn(open_at(Card { layout: :cone_box }), ".truck rect") }
+
+// Whether the trailer or one of the truck's parts comes within 4 cm of the outline.
+fn seems_to_touch(pose: Pose, truck: [Bounds], outline: Rectangle) -> Bool {
+  near = Rectangle { ..outline, width: outline.width + 0.08, length: outline.length + 0.08 }
+  near.touches(pose.trailer_outline()) or truck.any(part => near.touches(placed(part, pose)))
+}
+
+fn placed(part: Bounds, pose: Pose) -> Rectangle {
+  middle = Point { x: part.left + part.right, y: part.top + part.bottom } / 2.0
+  Rectangle {
+    frame: pose.truck_frame().shifted(middle.x, middle.y),
+    width: part.right - part.left,
+    length: part.bottom - part.top,
+  }
+}
+
+test "when the back of the truck hits the dock's parked trailer, the picture shows it touching" {
+  yard = Card { layout: :dock }.yard()
+  hers = yard.roll(Choice(:quarter_left, 6))
+  expect hers.ending == :collided(:parked_trailer)
+  parked = yard.obstacles.first_where(it => it.thing == :parked_trailer) else panic("there's one")
+  expect seems_to_touch(hers.end(), truck_from_above(), parked.outline)
 }
