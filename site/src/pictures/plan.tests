@@ -5,7 +5,8 @@ import ../rules/card { Card }
 import ../rules/choice { Choice }
 import ../rules/geometry { Bounds, Point, Rectangle }
 import ../rules/layout { Layout }
-import ../rules/yard { Thing }
+import ../rules/yard { Roll, Thing }
+import ./models
 
 with test_tabs
 
@@ -116,4 +117,43 @@ test "when the back of the truck hits the dock's parked trailer, the picture sho
   expect hers.ending == :collided(:parked_trailer)
   parked = yard.obstacles.first_where(it => it.thing == :parked_trailer) else panic("there's one")
   expect seems_to_touch(hers.end(), truck_from_above(), parked.outline)
+}
+
+fn truck_in_perspective() -> List<Bounds> {
+  (models.cab + models.chassis).map(it => Bounds {
+    left: it.low.x,
+    right: it.high.x,
+    top: it.low.y,
+    bottom: it.high.y,
+  })
+}
+
+test "every hit in the drill is drawn touching, and the truck is never drawn through anything" {
+  set_time_limit(120s)
+  trucks = [truck_from_above(), truck_in_perspective()]
+  var misleading = List<(Layout, Int, Choice)>()
+  for layout in Layout.all {
+    for bend in 0..3 {
+      situation = Card { layout, bend }.situation()
+      for hers in situation.rolls {
+        if trucks.all(truck => is_drawn_truly(situation.yard, hers, truck)) { continue }
+        misleading.push((layout, bend, hers.choice))
+      }
+    }
+  }
+
+  expect misleading == []
+}
+
+fn is_drawn_truly(yard: Yard, hers: Roll, truck: [Bounds]) -> Bool {
+  for tenth in 0..hers.last_tenth() {
+    pose = hers.path[hers.step_at(tenth)]
+    around = Rectangle { ..pose.truck_outline(), width: 4.0 }
+    for it in yard.obstacles.filter(it => it.outline.touches(around)) {
+      if truck.any(part => it.outline.touches(placed(part, pose))) { return false }
+    }
+  }
+
+  :collided(thing) = hers.ending else return true
+  yard.obstacles.any(it => it.thing == thing and seems_to_touch(hers.end(), truck, it.outline))
 }
