@@ -27,6 +27,7 @@ pub const cab: List<Solid> = [
 
 pub const chassis: List<Solid> = both_sides(0.9, 1.22).map(x => wheel(x, 0.0, 0.0, 0.48, rubber))
   + both_sides(0.9, 1.22).map(x => block(x, (-2.4, -1.1), (0.35, 0.9), steel))
+  + both_sides(0.9, 1.22).map(x => block(x, (0.6, rig.truck_back), (0.3, 0.9), steel))
   + [block(centered(1.6), (cab_back, rig.truck_back), (0.4, 0.95), iron)]
 
 pub const trailer: List<Solid> = deck(1.1, 2) + deck(2.65, 0) + trailer_frame()

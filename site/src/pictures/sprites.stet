@@ -30,11 +30,13 @@ pub view Rig(pose: Pose, turns: F64) {
   <g class="trailer" transform={placement(pose.trailer_frame())}><Trailer/></g>
 }
 
+// The mudguards behind the wheels show the rear corners, which can hit things in a sharp bend.
 view Truck(turns: F64) {
   <rect class="chassis" x="-0.55" y="-3" width="1.1" height="3.8"/>
   for side in [-1, 1] {
     <g transform="scale({side} 1)">
       <rect class="tire" x="0.62" y="-0.55" width="0.63" height="1.1" rx="0.12"/>
+      <rect class="steel" x="0.55" y="0.6" width="0.7" height="0.2"/>
       <rect class="steel" x="0.58" y="-2.3" width="0.55" height="1.2" rx="0.2"/>
       <rect class="tire" x="1.2" y="-4.55" width="0.42" height="0.14" rx="0.06"/>
     </g>
