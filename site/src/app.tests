@@ -150,3 +150,17 @@ test "on a phone, the picture stays in sight while she picks from the bottom of 
   tab.click("Next situation")
   expect tab.bounding_box(css("h2")).y > tab.bounding_box(css(".stage")).height
 }
+
+test "on a phone that's held sideways, the slider doesn't cover the target" {
+  tab = open_tab("/")
+  tab.resize(844, 390)
+  roll(tab, "½ turn left", 3)
+  expect not tab.bounding_box(css(".playback")).overlaps(tab.bounding_box(css(".target")))
+}
+
+test "on a narrow phone, Help isn't pushed off the side" {
+  tab = open_tab("/")
+  tab.resize(320, 568)
+  help = tab.bounding_box("Help")
+  expect help.x + help.width <= 320.0
+}
