@@ -1,5 +1,7 @@
-import test_tabs { css, open_tab, wait }
-import ./driving { placement_of, roll, start_roll, text_of }
+import test_tabs { BrowserTab, css, open_tab, wait }
+import ./driving { open_at, placement_of, roll, start_roll, text_of }
+import ./rules/card { Card }
+import ./rules/layout { Layout }
 
 with test_tabs
 
@@ -163,4 +165,39 @@ test "on a narrow phone, Help isn't pushed off the side" {
   tab.resize(320, 568)
   help = tab.bounding_box("Help")
   expect help.x + help.width <= 320.0
+}
+
+test "at any common size, the page fits, the wheel's buttons show and nothing covers the target" {
+  set_time_limit(120s)
+
+  // These targets are the furthest to each side, and the furthest back.
+  (layout, is_mirrored) =
+    each((Layout.workshop, false), (Layout.workshop, true), (Layout.far_bay, true))
+  tab = open_at(Card { layout, is_mirrored })
+  upright = [(320, 568), (360, 640), (375, 667), (390, 844), (600, 960), (768, 1024)]
+  sizes = upright + upright.map(size => (size.1, size.0)) + [(800, 600), (932, 430), (1366, 650)]
+  var problems = List<Text>()
+  for is_over in [false, true] {
+    if is_over { roll(tab, "½ turn left", 3) }
+    for (width, height) in sizes {
+      tab.resize(width, height)
+      for problem in layout_problems(tab, is_over) { problems.push("{width}x{height} {problem}") }
+    }
+  }
+
+  expect problems == []
+}
+
+fn layout_problems(tab: BrowserTab, is_over: Bool) -> List<Str> {
+  var problems = List<Str>()
+  if tab.overflows_horizontally(css("html")) { problems.push("is too wide") }
+  target = tab.bounding_box(css(".target"))
+  labels = tab.bounding_boxes(css(".dashboard > *, .viewpoint, .viewpoints, .key"))
+  if labels.any(label => label.overlaps(target)) { problems.push("covers the target") }
+  if not is_over {
+    (straight, panel) = (tab.bounding_box("Straight"), tab.bounding_box(css(".content")))
+    if straight.y + straight.height > panel.y + panel.height { problems.push("hides the wheel") }
+  }
+
+  problems
 }
