@@ -23,10 +23,10 @@
 
 .drill { display: grid; grid-template: minmax(0, 1fr) / minmax(0, 1fr) 24rem }
 
-@media (max-width: 760px) {
+@media (max-width: 760px), (max-height: 500px) {
   .app > header { gap: 0.25rem; min-height: 2.75rem; padding: 0 0.25rem 0 0.75rem }
   .app > header h1 { font-size: 1rem }
-  .drill { grid-template-columns: minmax(0, 1fr) 20rem }
+  .drill { grid-template-columns: minmax(0, 1fr) min(20rem, 50%) }
 }
 
 /* The panel scrolls by itself, so the picture stays in sight while she compares choices. */

@@ -174,7 +174,7 @@ test "at any common size, the page fits, the wheel's buttons show and nothing co
   (layout, is_mirrored) =
     each((Layout.workshop, false), (Layout.workshop, true), (Layout.far_bay, true))
   tab = open_at(Card { layout, is_mirrored })
-  upright = [(320, 568), (360, 640), (375, 667), (390, 844), (600, 960), (768, 1024)]
+  upright = [(320, 568), (360, 640), (360, 800), (375, 667), (390, 844), (600, 960), (768, 1024)]
   sizes = upright + upright.map(size => (size.1, size.0)) + [(800, 600), (932, 430), (1366, 650)]
   var problems = List<Text>()
   for is_over in [false, true] {

@@ -1,4 +1,5 @@
-.plan { display: block; width: 100%; height: 100% }
+/* The ground runs on into the footroom, which keeps the target clear of the stage's instruments. */
+.plan { display: block; width: 100%; height: calc(100% - var(--footroom)); overflow: visible }
 .grass { fill: #55784a }
 .asphalt { fill: #555c66 }
 .joints { fill: none; stroke: #4b525b; stroke-width: 0.07 }

@@ -35,7 +35,7 @@ button[aria-pressed="true"] {
   .spinning, .swept { transition: rotate 0.3s, stroke-dashoffset 0.3s }
 }
 
-@media (max-width: 760px) {
+@media (max-width: 760px), (max-height: 500px) {
   .wheel { display: none }
   .task { font-size: 0.85rem }
   legend { margin-bottom: 0.25rem; font-size: 0.85rem }

@@ -14,6 +14,6 @@ i { width: 1.4rem; height: 0.55rem; border-radius: 1rem; background: #343a42 }
 .failed { border: 2px solid var(--fail); background: none }
 
 @media (max-width: 760px) {
-  .progress { gap: 2px }
+  .progress { gap: 2px; min-width: 0 }
   i { width: 0.55rem }
 }

@@ -1,4 +1,11 @@
-.stage { position: relative; min-width: 0; min-height: 0; overflow: hidden; background: #14171c }
+.stage {
+  position: relative;
+  min-width: 0;
+  min-height: 0;
+  overflow: clip;
+  background: #14171c;
+  container-type: inline-size;
+}
 
 .dashboard {
   position: absolute;
@@ -49,7 +56,7 @@
 .key .dashes::before { height: 0.65rem; border: 2px dashed var(--tone) }
 .key .thin::before { border-top: 1px solid #b9aeb0 }
 
-.frame { position: absolute; inset: 0; margin: 0; padding: 0 }
+.frame { --footroom: 2.25rem; position: absolute; inset: 0; margin: 0; padding: 0 }
 
 .viewpoint, .viewpoints {
   position: absolute;
@@ -67,7 +74,7 @@
   .key { top: 3.5rem; padding: 0.25rem 0.5rem; font-size: 0.7rem }
 }
 
-@media (max-width: 760px) {
+@media (max-width: 760px), (max-height: 500px) {
   .viewpoint, .viewpoints { inset: 0.4rem auto auto 0.4rem; font-size: 0.8rem }
   .viewpoint { line-height: 1.75rem }
   .key { display: none }
@@ -76,4 +83,9 @@
   .instruments { flex-direction: column; gap: 0 }
   .instruments dd { font-size: 0.9rem }
   .playback { flex-basis: 7.5rem; padding-left: 0; pointer-events: auto }
+
+  /* These are small enough to sit on either side of the target. */
+  @container (min-width: 23rem) {
+    .frame { --footroom: 0rem }
+  }
 }
