@@ -2,7 +2,8 @@
 // with what she pressed and what the screen told her.
 import json
 import test_tabs { BrowserTab, css, open_tab, wait }
-import ./driving { start_roll, text_of }
+import ./driving { open_at, roll, start_roll, text_of }
+import ./rules/card { Card }
 import ./rules/choice { Choice }
 import ./rules/diagnosis { Fault }
 import ./rules/drill { Drill }
@@ -90,4 +91,10 @@ test "of three tabs that roll at once, the save has the roll that ended first, a
   expect stored_drill(tabs[0]).attempts.map(it => (it.choice, it.ending))
     == [(Choice(:full_right, 8), Ending.jackknifed)]
   expect tabs.map(tab => tab.count(css(".alert"))) == [1, 0, 1]
+}
+
+test "a save whose turn can't go any higher starts a new drill" {
+  tab = open_at(Card { layout: :dock }, turn: 1 << 56)
+  roll(tab, "½ turn left", 3)
+  expect stored_drill(tab).attempts.map(it => (it.turn, it.card)) == [(0, Drill().current)]
 }
