@@ -98,3 +98,32 @@ test "a save whose turn can't go any higher starts a new drill" {
   roll(tab, "½ turn left", 3)
   expect stored_drill(tab).attempts.map(it => (it.turn, it.card)) == [(0, Drill().current)]
 }
+
+test "whatever happens to a number in the save, her next rolls are judged and saved" {
+  set_time_limit(120s)
+  card = `{"layout":"dock","bend":0}`
+  sound = `{"turn":1,"current":CARD,"next":CARD,"later":CARD,"new_cards":4,"attempts":[`
+    + `{"turn":0,"card":CARD,"choice":{"steering":"half_left","mark":2},"ending":"reached"}]}`
+  (field, number) = each((`"turn":`, 1), (`"new_cards":`, 4), (`"turn":`, 0), (`"mark":`, 2))
+  damage = each(-1, 1 << 56, (1 << 56) - 1)
+  expect json.try_decode<Drill>(sound.replace("CARD", card)) is not none
+  tab = open_tab("/")
+  damaged = sound.replace("{field}{number}", "{field}{damage}")
+  tab.store(:local, "drill", damaged.replace("CARD", card))
+
+  // She passes, so that new cards are counted too.
+  for _ in 0..2 {
+    fix = answer_to(text_of(tab, "h2"))
+    roll(tab, words.steering_name(fix.steering), fix.mark)
+    expect text_of(tab, ".verdict h3") == "Passed" and tab.count(css(".alert")) == 0
+    tab.click("Next situation")
+  }
+
+  expect stored_drill(tab).attempts.size >= 2
+}
+
+table answer_to(title: Str) -> Choice {
+  "The cone box"     => Choice(:half_left, 3)
+  "Between two cars" => Choice(:half_right, 3)
+  else               => Choice(:half_left, 1)
+}
