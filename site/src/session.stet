@@ -3,13 +3,19 @@ import storage
 import ./rules/card { Viewpoint }
 import ./rules/choice { Choice, Mark, Steering }
 import ./rules/diagnosis { diagnose }
-import ./rules/drill { Attempt, Drill, round_size }
+import ./rules/drill { Attempt, Drill, from_saved, round_size }
 import ./rules/drive { Drive }
 import ./rules/rig { steps_per_meter, turns_at }
 
 const meters_per_second = 2.0
 
-live saved = storage.slot("drill", Drill(), on.outside_change: if @phase == :choosing { deal() })
+live saved = storage.slot(
+  "drill",
+  Drill(),
+  from_text: from_saved,
+  on.outside_change: if @phase == :choosing { deal() },
+)
+
 pub live drill = @saved.value
 
 var drive = Drive()

@@ -32,6 +32,16 @@ pub fn Drill.new() -> Drill {
   Drill { turn: 0, current: fresh(0), next: fresh(1), later: fresh(2), new_cards: 3, attempts: [] }
 }
 
+// A roll a second would take thirty years to count this high, so a save that has is damaged.
+const highest_count = 1_000_000_000
+
+// Returns none for a damaged save, including one whose counts would soon overflow.
+pub fn from_saved(text: Str) -> Drill? {
+  drill = try json.try_decode<Drill>(text)
+  if max(drill.turn, drill.new_cards) > highest_count { return none }
+  drill
+}
+
 // Returns false, and counts nothing, if the attempt isn't at the card that's due. That happens when
 // another tab has answered it first.
 pub fn Drill.record(edit self, attempt: Attempt) -> Bool {

@@ -52,5 +52,5 @@ test "a save that has more than a hundred attempts is cut to the latest at the n
 
 test "a drill reads back as it was saved" (faults: List<Fault?>) {
   drill = drill_after(faults)
-  expect json.try_decode<Drill>(json.encode(drill)) == drill
+  expect from_saved(json.encode(drill)) == drill
 }
