@@ -42,7 +42,11 @@ pub fn Choice.new(steering: Steering, mark: Mark) -> Choice {
   Choice { steering, mark: if steering == :straight { 1 } else { mark } }
 }
 
-pub fn Choice.mirrored(self) -> Choice { Choice(@steering.mirrored(), @mark) }
+pub fn Choice.mirrored(self) -> Choice {
+  claim result.steering.notch == -@steering.notch and result.mark == @mark
+
+  Choice(@steering.mirrored(), @mark)
+}
 
 // Every choice that the page offers, from left to right and then from early to late.
 pub fn offered() -> List<Choice> {

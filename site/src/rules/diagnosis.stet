@@ -42,6 +42,15 @@ pub fn diagnose(choice: Choice, answers: [Choice]) -> Diagnosis? {
     }
   }
 
+  // If she did, no answer on the other side is nearer to the mirror image of her choice.
+  claim if result is some(it) and it.fault == :wrong_way {
+    every answer in answers {
+      answer.steering.notch * choice.steering.notch >= 0
+        or half_meters_apart(choice.mirrored(), it.fix)
+          <= half_meters_apart(choice.mirrored(), answer)
+    }
+  }
+
   if answers.has(choice) { return none }
   opposite = answers.filter(answer => are_opposite(answer, choice))
   if not opposite.is_empty() and not answers.any(answer => are_same_way(answer, choice)) {
