@@ -6,7 +6,7 @@ import ./driving { open_at, roll, start_roll, text_of }
 import ./rules/card { Card }
 import ./rules/choice { Choice }
 import ./rules/diagnosis { Fault }
-import ./rules/drill { Drill }
+import ./rules/drill { Drill, drill_after }
 import ./rules/yard { Ending }
 import ./words
 
@@ -52,6 +52,17 @@ test "each roll adds just itself to the save, whatever else she presses" (goes: 
       .starts_with("{words.choice_name(go.choice)}. {words.ending_name(attempt.ending)}")
     tab.click("Next situation")
   }
+}
+
+test "late in a drill, and once the save is full, a roll is recorded and nothing else changes" {
+  set_time_limit(120s)
+  var drill = drill_after(List.filled(each(12, 99, 100), some(Fault.too_much)))
+  tab = open_tab("/")
+  tab.store(:local, "drill", json.encode(drill))
+  roll(tab, "½ turn left", 3)
+  saved = stored_drill(tab)
+  expect drill.record(saved.attempts.last() else panic("nothing was saved"))
+  expect saved == drill
 }
 
 test "a roll that's called, or never called, is saved with the mark that it comes to" {

@@ -35,6 +35,11 @@ test "the twist suits the fault" {
   expect Card { ..card, viewpoint: :mirrors }.returned(:too_late).twist == :new_bend
 }
 
+test "too little is treated as too much is, and too early as too late, on any card" (card: Card) {
+  expect card.returned(:too_little) == card.returned(:too_much)
+  expect card.returned(:too_early) == card.returned(:too_late)
+}
+
 test "24 new cards cover every layout at every bend, on both sides" {
   cards = List.filled_by(24, number => fresh(number))
   expect Set.of(cards.map(card => (card.layout, card.bend))).size == 24
