@@ -18,10 +18,31 @@ It's written in Stet, whose pages are experimental. It needs Node 22.15 or later
 only been tried in Chromium. The rig is a simple model whose tires never slip, and it hasn't been
 compared with a real transporter.
 
+## Questions for the owner
+
+1. **Should being very late count as "Too late"?** Where less wheel would also have passed, being
+   3 m or more late is usually named "Too much". That's 87 of the 182 failing choices that an earlier
+   mark would have saved, so a driver who is always very late can be told that she steers too much.
+   The alternative is to name timing whenever her own steering passes at some mark.
+2. **Should a call straighten at once?** It waits for the next whole meter, so that her roll is one
+   of the 49 choices. A call at 4.1 m is therefore judged as 5 m, though the button says "Straighten
+   now". The alternative is finer marks, or a roll of her own that's judged apart from the map.
+3. **Should the angle matter at the target?** Five of the 127 passing choices arrive bent by more
+   than 45°, and the worst by 52°. The brief passes them. The alternative is a limit on the final
+   bend.
+4. **Should a reload in the middle of a roll count?** It sets the same situation again and records
+   nothing, so she can keep a mistake out of her findings. The alternative is to save a planned roll
+   as it sets off.
+5. **Should she be told about a damaged save?** A new drill starts without a word. The browser keeps
+   the old text under "drill.unread", but the page doesn't offer it.
+
 ## What the brief left open
 
 - **Straightening** puts the steering wheel back in the center. It doesn't line the truck up with
   the trailer, so a bend goes on growing afterward.
+- **A call** is taken as she presses, and straightens the wheel at the next whole meter. With no
+  call, it straightens at 8 m. In the first half meter, the second half of a double click isn't a
+  call.
 - **The target is reached** when the trailer's last meter is wholly inside it, at any angle. A
   **jackknife** is a bend of 60°. A roll ends after 15 m at the most.
 - **A roll is judged at every centimeter** of reversing, and stops as soon as it reaches the target,
@@ -32,7 +53,7 @@ compared with a real transporter.
   the hitch to 0.8 m behind it, and the trailer from 1 m ahead to 10.5 m behind. The pictures show
   those same outlines, with two exceptions. Corners are drawn slightly round, which can leave a gap
   of about 6 cm at a hit. And the truck is drawn with door mirrors, a round nose and a narrow
-  chassis, none of which decides whether a choice passes.
+  chassis, none of which decides how a roll in the drill ends.
 - **A hit comes before a jackknife** if both happen in the same centimeter.
 - **"From the cab's direction"** is two viewpoints: looking back over the cab, and the mirrors.
 - **A mistake is named** by comparing it with the nearest choice that passes. Where either less
@@ -49,13 +70,13 @@ compared with a real transporter.
 | Every situation has an answer among the offered choices. | A yard can't become a situation unless an offered choice passes in it. That's checked each time one is set. | That the check never refuses one of the drill's own yards. The test tries all 48. |
 | Any choice that reaches the target without a collision or jackknife passes. | A choice passes if and only if its tail is in the target at one of the roll's steps, with no collision or jackknife at any step up to then. | That the steps are 1 cm apart and cover 15 m. That nothing falls between them in the drill's yards, where every roll is compared with a model that has no fixed step, or with its mirror image. The geometry of touching and being inside, and that no miss would pass by rolling further. |
 | A failure is rightly named. | A roll stops at the first step where there's a reason to. "Hit" names a kind of thing that the rig touches there. "Jackknifed" means that it's bent too far and touches nothing. "Missed" means that nothing stopped it in all 1,500 steps. | The geometry, the 60°, and the words and symbols that the page uses for each ending. |
-| The same start and steering always give the same path. | A path depends on the start and the choice alone, and the yard only decides where it stops. Calling the mark during a roll doesn't change the part that's been driven. | That the rig moves as a real one's equations say, and that the picture ends in the same place at different frame rates. |
-| A mishandled situation returns, changed. | Recording a mistake puts the same layout third in line, either mirrored, differently bent or from a harder viewpoint. Recording any attempt moves the line up by one. | That a new bend needs a new answer, and that the line survives a reload. |
-| The finding is fair. | A pass gets no fault. "Wrong way" is given just when no choice on her side passes and one on the other side does. The suggested choice passes, and differs from hers in the way that's named. Unless she went the wrong way, it's the nearest that doesn't steer to the other side, and being up to 2 m out counts as timing. A habit is a mistake that she has made at least twice, and no less than any other. | Which choice is suggested after the wrong way, and that the finding matches what the trailer really did. |
-| What's saved is the roll that she drove. | Once the rig sets off, its card, its steering and any mark that she has given stay fixed until she moves on. The attempt has that card and choice, and the verdict that they earn, which is also true of the roll that she watched. Every roll that ends is handed over to be recorded, and nothing else ever is. | That the buttons and keys pass on what she pressed, that the screen gives the same verdict as the save, and that the browser then holds it. Of several tabs on one card, only the first to finish counts. |
+| The same start and steering always give the same path. | A path depends on the start and the choice alone, and the yard only decides where it stops. Calling the mark during a roll doesn't change the part that's been driven. | That the rig moves as a real one's equations say, that a call is taken where the rig is as she presses, and that the picture ends in the same place at different frame rates. |
+| A mishandled situation returns, changed. | Recording a mistake puts the same layout third in line, either mirrored, differently bent or from a harder viewpoint. Recording any attempt moves the line up by one. | Which twist goes with which mistake, that the page shows the twist, that a new bend needs a new answer, and that the line survives a reload. |
+| The finding is fair. | A pass gets no fault. "Wrong way" is given just when no choice on her side passes and one on the other side does. The suggested choice passes, and differs from hers in the way that's named. After the wrong way, it's the one on the other side that's nearest to the mirror image of hers. Otherwise it's the nearest that doesn't steer to the other side, and being up to 2 m out counts as timing. A habit is a mistake that she has made at least twice, and no less than any other. | That the finding matches what the trailer really did. |
+| What's saved is the roll that she drove. | Once the rig sets off, its card, its steering and any mark that she has given stay fixed until the page clears them for another card. The attempt has that card and choice, and the verdict that they earn, which is also true of the roll that she watched. Every roll that's given a verdict is handed over to be recorded, and nothing else ever is. | That the buttons and keys pass on what she pressed, that a roll gets its verdict when the rig stops and isn't cleared before then, that the screen gives the same verdict as the save, and that the browser then holds it. Of several tabs on one card, only the first to finish counts. |
 | Looking at other choices saves nothing. | Comparing, replaying, scrubbing and changing the viewpoint can't write to the storage. A roll gives its attempt just once, so a replay that runs to its end has none to record. | |
 | The latest 100 rolls are kept. | Recording a roll adds it to the earlier ones, and keeps the latest 100 unchanged and in order. Only saving a roll and starting over write to the storage, and starting over needs her yes. | That saving does no more than record the roll, and that the save reads back. A damaged one starts a new drill. |
-| What she sees is what's judged. | Until a roll is over, the roll that's picked to be drawn is her own. | All of the drawing. The rig, the target and every obstacle are measured against their outlines, to 1 cm from above in Chromium, and to 3 cm in the models that are seen from the cab. |
+| What she sees is what's judged. | Until a roll is over, the roll that's picked to be drawn is her own. | All of the drawing. The rig, the target and every obstacle are measured against their outlines, to 1 cm from above in Chromium, and to 3 cm in the models that are seen from the cab. Every hit by the truck is drawn touching, to 4 cm. |
 | The advice is true of the rig. | Nothing. | The tests do what the coaching and the help say, and see where the trailer goes. The explanation of every mistake in the unmirrored yards is checked against the choices that pass. |
 
 **Where the proofs stop.** They take the rig's motion and outlines, touching, being inside and each
@@ -64,13 +85,13 @@ model with no fixed step has its own figures for the rig and its own geometry. T
 page assume that Stet's runtime for pages, which is experimental, behaves as it's described.
 
 **Checked at run time.** A card is checked to have an answer each time it's set. A save is checked
-as it's read, so that it only has choices that are offered, and a fault for just the rolls that
-failed.
+as it's read, so that it only has choices that are offered, a fault for just the rolls that failed,
+and a turn and a count of new cards that are at most a billion.
 
 Nothing that the page draws or says is proved. Page tests read back its figures, verdicts and
-drawings, and cover the keyboard, several tabs at once, damaged or full storage and a phone's screen.
-Other tests check that every target can be seen over the cab, and at least half of it in the
-mirrors.
+drawings, and cover the keyboard, several tabs at once, damaged or full storage and screens from 320
+pixels wide, upright and sideways. Other tests check that every target can be seen over the cab, and
+at least half of it in the mirrors.
 
 ## The code
 

@@ -30,8 +30,7 @@ pub view Panel() {
 const steps_in_double_click = F64(steps_per_meter) / 2.0
 
 // The button changes its job as it's pressed, so a double click or a held key counts only once.
-// A click only comes when she lets go, which is too late for a call, so that's taken as she
-// presses.
+// A call is taken as she presses, since a click only comes when she lets go.
 view MainButton() {
   var has_pointer_called = false
 
