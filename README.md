@@ -18,33 +18,16 @@ It's written in Stet, whose pages are experimental. It needs Node 22.15 or later
 only been tried in Chromium. The rig is a simple model whose tires never slip, and it hasn't been
 compared with a real transporter.
 
-## Questions for the owner
-
-1. **Should being very late count as "Too late"?** Where less wheel would also have passed, being
-   3 m or more late is usually named "Too much". That's 87 of the 182 failing choices that an earlier
-   mark would have saved, so a driver who is always very late can be told that she steers too much.
-   The alternative is to name timing whenever her own steering passes at some mark.
-2. **Should a call straighten at once?** It waits for the next whole meter, so that her roll is one
-   of the 49 choices. A call at 4.1 m is therefore judged as 5 m, though the button says "Straighten
-   now". The alternative is finer marks, or a roll of her own that's judged apart from the map.
-3. **Should the angle matter at the target?** Five of the 127 passing choices arrive bent by more
-   than 45°, and the worst by 52°. The brief passes them. The alternative is a limit on the final
-   bend.
-4. **Should a reload in the middle of a roll count?** It sets the same situation again and records
-   nothing, so she can keep a mistake out of her findings. The alternative is to save a planned roll
-   as it sets off.
-5. **Should she be told about a damaged save?** A new drill starts without a word. The browser keeps
-   the old text under "drill.unread", but the page doesn't offer it.
-
-## What the brief left open
+## Rules that the brief doesn't give
 
 - **Straightening** puts the steering wheel back in the center. It doesn't line the truck up with
   the trailer, so a bend goes on growing afterward.
-- **A call** is taken as she presses, and straightens the wheel at the next whole meter. With no
-  call, it straightens at 8 m. In the first half meter, the second half of a double click isn't a
-  call.
-- **The target is reached** when the trailer's last meter is wholly inside it, at any angle. A
-  **jackknife** is a bend of 60°. A roll ends after 15 m at the most.
+- **A call** straightens the wheel at the next whole meter, so that her roll is one of the 49
+  choices. The button names that mark, from "Straighten at 1 m" to "Straighten at 8 m", and she gets
+  the one that it names as she presses. With no call, the wheel straightens at 8 m. In the first half
+  meter, the second half of a double click isn't a call. A second click after that is one.
+- **The target is reached** when the trailer's last meter is wholly inside it, at any angle and with
+  any bend short of a jackknife. A **jackknife** is a bend of 60°. A roll ends after 15 m at the most.
 - **A roll is judged at every centimeter** of reversing, and stops as soon as it reaches the target,
   touches something or jackknifes. So an arrival or a touch that lasts less than 1 cm can go unseen,
   and harm in the same centimeter as the arrival counts first. Neither changes a verdict in the
@@ -59,9 +42,21 @@ compared with a real transporter.
 - **A mistake is named** by comparing it with the nearest choice that passes. Where either less
   wheel or an earlier mark would do, being up to 2 m out counts as timing. "Too little" and "too
   early" are named too, so that those mistakes aren't forced into one of the brief's three.
+- **One roll can't always tell the amount of steering from its timing,** so a driver who is very
+  late can be told "Too much". Where the other cure works too, the explanation says so. That doesn't
+  change the finding, "Watch what works", the way the situation returns or what's saved.
+  - After "Too much" or "Too little", it gives the mark nearest to hers at which her own steering
+    passes, and the earlier on a tie.
+  - After "Too late" or "Too early", it gives the turn to the same side, nearest to hers, that passes
+    at her own mark, and the smaller on a tie. A straight wheel is on neither side.
+  - Nothing is added after a pass or "Wrong way".
 - **A mishandled situation returns** after two others, until it's passed. The wrong way brings it
   back mirrored, the wrong amount with another bend, and bad timing from a harder viewpoint. It gets
   another twist if it has just had that one, or if it's already in the mirrors.
+- **A reload in the middle of a roll** records nothing, and sets the same situation again.
+- **A save that can't be read** starts a new drill, with a notice that says so. The notice takes no
+  focus and covers nothing, and it goes once a roll is saved or she starts over. The old text isn't
+  offered.
 
 ## The rules, and how each is kept
 
