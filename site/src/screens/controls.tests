@@ -105,6 +105,19 @@ test "a call at 3.8 m passes, though the key only comes up after 4 m" {
   expect text_of(tab, ".verdict p").starts_with("½ turn left for 4 m. Reached the target")
 }
 
+test "at 4.1 m the button says that a call will straighten at 5 m, and it does" {
+  tab = open_tab("/")
+  roll_on_call(tab, "½ turn left")
+  wait(2050ms)
+  expect text_of(tab, "#reversed") == "4.1 m"
+  expect text_of(tab, "#go") == "Straighten at 5 m"
+  tab.click("Straighten at 5 m")
+  tab.click("Skip to the end")
+  expect text_of(tab, ".verdict p").starts_with("½ turn left for 5 m. Hit a cone")
+  expect text_of(tab, ".verdict h3") == "Too late"
+  expect text_of(tab, ".fix") == "Watch what works: ½ turn left for 4 m"
+}
+
 type Press = space | enter | space_with_no_focus | mouse | finger
 
 fn press_for(tab: BrowserTab, press: Press, time: Duration) {
