@@ -1,6 +1,7 @@
 import test_tabs { BrowserTab, css, open_tab, wait }
 import ../driving { open_at, placement_of, start_roll, text_of }
 import ../rules/card { Card }
+import ../words { between }
 
 with test_tabs
 
@@ -116,6 +117,30 @@ test "at 4.1 m the button says that a call will straighten at 5 m, and it does" 
   expect text_of(tab, ".verdict p").starts_with("½ turn left for 5 m. Hit a cone")
   expect text_of(tab, ".verdict h3") == "Too late"
   expect text_of(tab, ".fix") == "Watch what works: ½ turn left for 4 m"
+}
+
+test "on each side of every mark, the wheel straightens just where the button said it would" {
+  set_time_limit(120s)
+  mark = each(1..=8)
+  tab = open_tab("/")
+  tab.set_frame_rate(10)
+  roll_on_call(tab, "¼ turn left")
+
+  // The rig does 20 cm in each frame, so she calls 80 cm or 20 cm before the mark.
+  lead = each(400ms, 100ms)
+  wait(500ms * mark - lead)
+  expect text_of(tab, "#go") == "Straighten at {mark} m"
+  tab.press("space")
+  wait(lead - 100ms)
+  expect text_of(tab, "#reversed") == "{mark - 1}.8 m" and front_wheel_degrees(tab) == "-5"
+  wait(200ms)
+  expect text_of(tab, "#reversed") == "{mark}.2 m" and front_wheel_degrees(tab) == "0"
+  tab.click("Skip to the end")
+  expect text_of(tab, ".verdict p").starts_with("¼ turn left for {mark} m.")
+}
+
+fn front_wheel_degrees(tab: BrowserTab) -> Text {
+  between(placement_of(tab, ".front-wheel:last-of-type"), "rotate(", ")")
 }
 
 type Press = space | enter | space_with_no_focus | mouse | finger
