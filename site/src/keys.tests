@@ -78,7 +78,12 @@ test "a key that's held does just what a tap does, at each step of a turn" {
   tab = open_at(Card { layout: :cone_box }, turn: 9)
   tab.set_frame_rate(10)
   press_all(tab, "left c")
-  for label in ["Straighten now", "Skip to the end", "Finish the round", "Turn the wheel first"] {
+  for label in [
+    "Straighten at 2 m",
+    "Skip to the end",
+    "Finish the round",
+    "Turn the wheel first",
+  ] {
     if not is_focused { tab.click(css("h1")) }
     hold(tab, key)
     expect text_of(tab, "#go") == label

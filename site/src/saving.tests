@@ -73,7 +73,7 @@ test "a roll that's called, or never called, is saved with the mark that it come
   tab.click("I'll call it as it rolls")
   tab.click("Roll back")
   wait(700ms)
-  if calls { tab.click("Straighten now") }
+  if calls { tab.click("Straighten at 2 m") }
   wait(8s)
   expect stored_drill(tab).attempts.map(it => it.choice) == [Choice(:full_right, mark)]
   expect text_of(tab, ".verdict p").starts_with("1 turn right for {mark} m.")

@@ -1,5 +1,6 @@
 // The page's state, as the driver goes from choosing to rolling to looking back at the roll.
 import storage
+import ./rules/call { mark_after }
 import ./rules/card { Viewpoint }
 import ./rules/choice { Choice, Mark, Steering }
 import ./rules/diagnosis { diagnose }
@@ -30,6 +31,10 @@ pub live planned_mark = @drive.planned_mark
 pub live mark = @drive.mark()
 pub live choice = @drive.choice()
 pub live is_awaiting_call = @phase == :rolling and @mark is none and @turns != 0.0
+
+// Where a call would be made if she pressed now, and where it would straighten the wheel.
+live call_step: Size = @position.ceil().to_int_clamped(0, rig.last_step)
+pub live call_mark = mark_after(@call_step)
 
 pub live roll = @situation.roll(@choice)
 pub live diagnosis = diagnose(@choice, @situation.answers())
@@ -112,7 +117,11 @@ action settle() {
 }
 
 fn straighten() {
-  @drive.straighten(@position.ceil().to_int_clamped(0, rig.last_step))
+  claim if old @drive.phase == :rolling and old @drive.mark() is none {
+    @drive.mark() == old @call_mark
+  }
+
+  @drive.straighten(@call_step)
 }
 
 // A replay ends here too, with nothing to save.

@@ -15,7 +15,7 @@ test "a call straightens at the next meter, and ends just as that choice does wh
   tab = open_tab("/")
   roll_on_call(tab, "½ turn left")
   wait(1200ms)
-  tab.click("Straighten now")
+  tab.click("Straighten at 3 m")
   expect text_of(tab, ".meter.mark") == "3"
   wait(5s)
   expect text_of(tab, ".verdict p") == "½ turn left for 3 m. Reached the target after 9.8 m."
@@ -27,7 +27,7 @@ test "a called roll that's watched stops while its tail is briefly in the target
   roll_on_call(tab, "½ turn left")
   wait(2750ms)
   expect text_of(tab, "#reversed") == "5.5 m"
-  tab.click("Straighten now")
+  tab.click("Straighten at 6 m")
   wait(5s)
   expect text_of(tab, ".verdict p") == "½ turn left for 6 m. Reached the target after 9.8 m."
   expect placement_of(tab, ".trailer") == "translate(-0.239 9.803) rotate(1.60)"
@@ -36,16 +36,16 @@ test "a called roll that's watched stops while its tail is briefly in the target
 test "without a call the wheel straightens at the last mark, and an earlier call is forgotten" {
   tab = open_at(Card { layout: :cone_box })
   roll_on_call(tab, "¼ turn left")
-  tab.click("Straighten now")
+  tab.click("Straighten at 1 m")
   tab.click("Skip to the end")
   expect text_of(tab, ".verdict p").starts_with("¼ turn left for 1 m.")
   tab.click("Next situation")
   tab.click("¼ turn left")
   tab.click("Roll back")
   wait(3900ms)
-  expect tab.is_visible("Straighten now")
+  expect tab.is_visible("Straighten at 8 m")
   wait(200ms)
-  expect not tab.is_visible("Straighten now")
+  expect text_of(tab, "#go") == "Skip to the end"
   wait(3s)
   expect text_of(tab, ".verdict p").starts_with("¼ turn left for 8 m. Reached")
 }
@@ -97,8 +97,10 @@ test "the wheel is drawn turned counterclockwise for left, until it's straighten
 test "a call at 3.8 m passes, though the key only comes up after 4 m" {
   tab = open_tab("/")
   roll_on_call(tab, "½ turn left")
-  wait(1900ms)
-  expect text_of(tab, "#reversed") == "3.8 m"
+  wait(150ms)
+  expect text_of(tab, "#reversed") == "0.3 m" and text_of(tab, "#go") == "Straighten at 1 m"
+  wait(1750ms)
+  expect text_of(tab, "#reversed") == "3.8 m" and text_of(tab, "#go") == "Straighten at 4 m"
   tab.key_down("space")
   wait(150ms)
   tab.key_up("space")
@@ -191,7 +193,7 @@ test "a double click on Roll back isn't a call, and nor is the mouse's other but
   tab.click("½ turn left")
   tab.click("I'll call it as it rolls")
   tab.double_click("Roll back")
-  wait(1s)
-  tab.right_click("Straighten now")
-  expect text_of(tab, "#go") == "Straighten now"
+  wait(1200ms)
+  tab.right_click("Straighten at 3 m")
+  expect text_of(tab, "#go") == "Straighten at 3 m"
 }

@@ -1,6 +1,7 @@
 import widgets/dialog
 import widgets/shortcuts
 import ../keys
+import ../rules/choice { last_mark }
 import ../rules/rig { jackknife_degrees }
 
 pub view Help(on.close) {
@@ -15,6 +16,10 @@ pub view Help(on.close) {
         <p>
           "Turn the wheel, and say how far to reverse before it goes back to the center. The rig then "
           "keeps rolling until it gets there, hits something, jackknifes or has gone 15 m."
+        </p>
+        <p>
+          "You can also call it as the rig rolls. A call takes effect at the next whole meter. With "
+          "no call, the wheel straightens at {last_mark} m."
         </p>
         <p>
           "Any choice passes if the whole striped tail gets into the target, with no collision and no "

@@ -29,3 +29,11 @@ test "the help gives the limits that a roll is judged by" {
   expect between(help, "has gone ", " m.").to_int() == rig.last_step / rig.steps_per_meter
   expect between(help, "no bend of ", "°") == "60"
 }
+
+test "the help says that a call waits, and what happens with none" {
+  tab = open_tab("/")
+  tab.click("Help")
+  help = text_of(tab, ".help p")
+  expect help.contains("A call takes effect at the next whole meter.")
+  expect help.contains("With no call, the wheel straightens at 8 m.")
+}

@@ -58,7 +58,7 @@ view MainButton() {
   >
     match session.phase {
       :choosing => if session.steering is none { "Turn the wheel first" } else { "Roll back" }
-      :rolling if session.is_awaiting_call => "Straighten now"
+      :rolling if session.is_awaiting_call => "Straighten at {session.call_mark} m"
       :rolling => "Skip to the end"
       :reviewing if session.ends_round => "Finish the round"
       :reviewing => "Next situation"
