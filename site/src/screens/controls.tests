@@ -170,6 +170,18 @@ fn press_for(tab: BrowserTab, press: Press, time: Duration) {
   }
 }
 
+test "a click that begins at 0.3 m straightens at 1 m, though it only ends after that" {
+  tab = open_tab("/")
+  tab.click("1 turn left")
+  tab.click("I'll call it as it rolls")
+  tab.press("space")
+  wait(150ms)
+  expect text_of(tab, "#go") == "Straighten at 1 m"
+  press_for(tab, :mouse, 400ms)
+  tab.click("Skip to the end")
+  expect text_of(tab, ".verdict p").starts_with("1 turn left for 1 m. Reached the target")
+}
+
 test "however she calls, it counts from the start of her press, and its end does nothing" {
   set_time_limit(120s)
   press = each(Press.all)
