@@ -186,12 +186,15 @@ test "however she calls, it counts from the start of her press, and its end does
   set_time_limit(120s)
   press = each(Press.all)
 
-  // The rig does 2 m a second, so each press goes on past the next mark.
-  (delay, length, mark) = each((400ms, 200ms, 1), (1400ms, 1s, 3))
+  // The rig does 2 m a second, so the first three begin in the half meter that's allowed for a
+  // double click, and all but the first go on past the next mark.
+  (delay, length, mark) =
+    each((100ms, 100ms, 1), (200ms, 400ms, 1), (0ms, 1200ms, 1), (400ms, 200ms, 1), (1400ms, 1s, 3))
   tab = open_tab("/")
   tab.set_frame_rate(10)
   roll_on_call(tab, "½ turn left")
   wait(delay)
+  expect text_of(tab, "#go") == "Straighten at {mark} m"
   press_for(tab, press, length)
   expect text_of(tab, ".meter.mark") == "{mark}" and text_of(tab, "#go") == "Skip to the end"
 
