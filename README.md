@@ -25,7 +25,8 @@ compared with a real transporter.
 - **A call** straightens the wheel at the next whole meter, so that her roll is one of the 49
   choices. The button names that mark, from "Straighten at 1 m" to "Straighten at 8 m", and she gets
   the one that it names as she presses. With no call, the wheel straightens at 8 m. In the first half
-  meter, the second half of a double click isn't a call. A second click after that is one.
+  meter, the second half of a double click isn't a call. A second click after that is one, and so is
+  a finger that's still down at 1 m.
 - **The target is reached** when the trailer's last meter is wholly inside it, at any angle and with
   any bend short of a jackknife. A **jackknife** is a bend of 60°. A roll ends after 15 m at the most.
 - **A roll is judged at every centimeter** of reversing, and stops as soon as it reaches the target,

@@ -9,6 +9,7 @@ import ./rules/drive { Drive }
 import ./rules/rig { steps_per_meter, turns_at }
 
 const meters_per_second = 2.0
+const steps_in_double_click = steps_per_meter / 2
 
 live saved = storage.slot(
   "drill",
@@ -35,6 +36,10 @@ pub live is_awaiting_call = @phase == :rolling and @mark is none and @turns != 0
 // Where a call would be made if she pressed now, and where it would straighten the wheel.
 live call_step: Size = @position.ceil().to_int_clamped(0, rig.last_step)
 pub live call_mark = mark_after(@call_step)
+
+// In the first half meter, a press may be the second half of a double click on "Roll back". It's a
+// call unless the browser says so before the rig passes 1 m.
+var is_call_undecided = false
 
 pub live roll = @situation.roll(@choice)
 pub live diagnosis = diagnose(@choice, @situation.answers())
@@ -101,6 +106,7 @@ task play {
     seconds = min(now - last_frame, 100.0) / 1000.0
     last_frame = now
     steps = seconds * meters_per_second * F64(steps_per_meter)
+    if @is_call_undecided and @position + steps > F64(steps_per_meter) { decide_call(1) }
     @position = min(@position + steps, F64(@shown.last_step()))
   }
 
@@ -114,6 +120,16 @@ action settle() {
   restart if running
 
   await sleep(600ms)
+}
+
+pub fn call_by_pointer() {
+  if @call_step > steps_in_double_click { straighten() } else { @is_call_undecided = true }
+}
+
+// The browser counts a mouse's clicks as it goes down, but a finger's only as it lifts.
+pub fn decide_call(click_count: Int) {
+  if @is_call_undecided and click_count < 2 { straighten() }
+  @is_call_undecided = false
 }
 
 fn straighten() {
@@ -187,6 +203,7 @@ pub fn seek(step: Int) {
 // Sets the card that's due.
 fn deal() {
   @drive.clear()
+  @is_call_undecided = false
   @chosen_viewpoint = none
   @position = 0.0
   @is_playing = false

@@ -212,3 +212,18 @@ test "a double click on Roll back isn't a call, and nor is the mouse's other but
   tab.right_click("Straighten at 3 m")
   expect text_of(tab, "#go") == "Straighten at 3 m"
 }
+
+test "a finger that's still down when a roll is skipped doesn't call the next one" {
+  set_time_limit(120s)
+  tab = open_tab("/")
+  tab.set_frame_rate(10)
+  roll_on_call(tab, "½ turn left")
+  tab.finger_down(css("#go"), 20.0, 20.0)
+  for _ in 0..3 { tab.press("enter") }
+  tab.cancel_touch()
+  tab.press("right")
+  tab.press("enter")
+  wait(700ms)
+  expect text_of(tab, ".place") == "Situation 2 of 10"
+  expect text_of(tab, "#go") == "Straighten at 2 m"
+}

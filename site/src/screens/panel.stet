@@ -1,7 +1,6 @@
 // The column beside the picture. Its one main button stays in place, and so keeps the focus.
 import ../keys
 import ../rules/drill { round_size }
-import ../rules/rig { steps_per_meter }
 import ../session
 import ../words
 import ./controls { Controls }
@@ -26,9 +25,6 @@ pub view Panel() {
   </section>
 }
 
-// In the first half meter, a press may be the second half of a double click on "Roll back".
-const steps_in_double_click = F64(steps_per_meter) / 2.0
-
 // The button changes its job as it's pressed, so a double click or a held key counts only once.
 // A call is taken as she presses, since a click only comes when she lets go.
 view MainButton() {
@@ -40,10 +36,10 @@ view MainButton() {
     autofocus
     aria-disabled={session.steering is none}
     on.pointerdown={
-      @has_pointer_called =
-        event.button == 0 and session.is_awaiting_call and session.position > steps_in_double_click
-      if @has_pointer_called { session.go_on() }
+      @has_pointer_called = event.button == 0 and session.is_awaiting_call
+      if @has_pointer_called { session.call_by_pointer() }
     }
+    on.mousedown={session.decide_call(event.click_count)}
     on.click={
       is_by_key = event.click_count == 0
       if is_by_key or (event.click_count == 1 and not @has_pointer_called) { session.go_on() }
