@@ -5,8 +5,10 @@ import ./choice { Choice }
 pub type Fault = wrong_way | too_much | too_late | too_little | too_early
 pub Fault is Json
 
-// `fix` is the answer that the driver should compare her choice with.
-pub data Diagnosis { fault: Fault, fix: Choice }
+// `fix` is the answer that the driver should compare her choice with. One roll can't always tell
+// the amount of steering from its timing, so `other_cure` is an answer that keeps the one that's
+// blamed.
+pub data Diagnosis { fault: Fault, fix: Choice, other_cure: Choice? = none }
 
 // Returns none for a choice that passes.
 pub fn diagnose(choice: Choice, answers: [Choice]) -> Diagnosis? {
@@ -51,6 +53,22 @@ pub fn diagnose(choice: Choice, answers: [Choice]) -> Diagnosis? {
     }
   }
 
+  // She's never told that a choice also works when it fails, is her own or steers another way.
+  claim if result is some(it) and it.other_cure is some(cure) {
+    answers.has(cure) and cure != choice and cure.steering.notch * choice.steering.notch > 0
+  }
+
+  // There's another cure whenever an answer is one, and it's the best of them.
+  claim if result is some(it) {
+    if it.other_cure is some(cure) {
+      is_other_cure(choice, it.fault, cure) and every answer in answers {
+        if is_other_cure(choice, it.fault, answer) { is_as_near(choice, cure, answer) }
+      }
+    } else {
+      every answer in answers { not is_other_cure(choice, it.fault, answer) }
+    }
+  }
+
   if answers.has(choice) { return none }
   opposite = answers.filter(answer => are_opposite(answer, choice))
   if not opposite.is_empty() and not answers.any(answer => are_same_way(answer, choice)) {
@@ -58,7 +76,14 @@ pub fn diagnose(choice: Choice, answers: [Choice]) -> Diagnosis? {
   }
 
   fix = nearest(choice, answers.filter(answer => not are_opposite(answer, choice)))
-  Diagnosis { fault: difference(choice, fix), fix }
+  cures = if fix.steering == choice.steering {
+    answers.filter(answer => answer.mark == choice.mark and are_same_way(answer, choice))
+  } else {
+    answers.filter(answer => answer.steering == choice.steering)
+  }
+
+  other_cure = if cures.is_empty() { none } else { some(nearest(choice, cures)) }
+  Diagnosis { fault: difference(choice, fix), fix, other_cure }
 }
 
 // The advice never contradicts the finding: the fix differs from her choice in the way that's
@@ -72,6 +97,26 @@ spec fn is_cured(choice: Choice, fault: Fault, fix: Choice) -> Bool {
     :too_late => fix.steering == choice.steering and fix.mark < choice.mark
     :too_early => fix.steering == choice.steering and fix.mark > choice.mark
   }
+}
+
+spec fn is_other_cure(choice: Choice, fault: Fault, cure: Choice) -> Bool {
+  match fault {
+    :wrong_way => false
+    :too_much | :too_little => cure.steering == choice.steering
+    :too_late | :too_early =>
+      cure.mark == choice.mark and cure.steering.notch * choice.steering.notch > 0
+  }
+}
+
+// A tie goes to the earlier mark, or to the smaller turn.
+spec fn is_as_near(choice: Choice, cure: Choice, rival: Choice) -> Bool {
+  wins(choice.mark, cure.mark, rival.mark)
+    and wins(choice.steering.notch.abs(), cure.steering.notch.abs(), rival.steering.notch.abs())
+}
+
+spec fn wins(hers: Int, given: Int, rival: Int) -> Bool {
+  (given - hers).abs() < (rival - hers).abs()
+    or ((given - hers).abs() == (rival - hers).abs() and given <= rival)
 }
 
 spec fn half_meters_apart(a: Choice, b: Choice) -> Int {

@@ -10,20 +10,26 @@ const answers = [
   Choice(:full_right, 1),
 ]
 
-fn found(fault: Fault, fix: Choice) -> Diagnosis? { Diagnosis { fault, fix } }
+fn found(fault: Fault, fix: Choice, other_cure: Choice? = none) -> Diagnosis? {
+  Diagnosis { fault, fix, other_cure }
+}
 
 test "each fault is named, with the nearest answer" {
   expect diagnose(Choice(:half_right, 4), answers) is none
   expect diagnose(Choice(:half_left, 4), answers) == found(:wrong_way, Choice(:half_right, 4))
-  expect diagnose(Choice(:full_right, 4), answers) == found(:too_much, Choice(:half_right, 4))
+  expect diagnose(Choice(:full_right, 4), answers)
+    == found(:too_much, Choice(:half_right, 4), other_cure: Choice(:full_right, 1))
   expect diagnose(Choice(:half_right, 6), answers) == found(:too_late, Choice(:half_right, 4))
   expect diagnose(Choice(:half_right, 2), answers) == found(:too_early, Choice(:half_right, 3))
-  expect diagnose(Choice(:quarter_right, 3), answers) == found(:too_little, Choice(:half_right, 3))
+  expect diagnose(Choice(:quarter_right, 3), answers)
+    == found(:too_little, Choice(:half_right, 3), other_cure: Choice(:quarter_right, 7))
 }
 
 test "two meters out is timing, and three is the wheel" {
-  expect diagnose(Choice(:full_right, 3), answers) == found(:too_late, Choice(:full_right, 1))
-  expect diagnose(Choice(:half_right, 7), answers) == found(:too_much, Choice(:quarter_right, 7))
+  expect diagnose(Choice(:full_right, 3), answers)
+    == found(:too_late, Choice(:full_right, 1), other_cure: Choice(:half_right, 3))
+  expect diagnose(Choice(:half_right, 7), answers)
+    == found(:too_much, Choice(:quarter_right, 7), other_cure: Choice(:half_right, 4))
 }
 
 test "not steering is too little, and never the wrong way" {
@@ -61,4 +67,19 @@ test "a mirrored mistake gets the same finding" (choice: Choice, passing: List<C
   if passing.is_empty() { return }
   mirrored = diagnose(choice.mirrored(), passing.map(it => it.mirrored()).reversed())
   expect mirrored?.fault == diagnose(choice, passing)?.fault
+}
+
+test "a tie for the other cure goes to the earlier mark, or to the smaller turn" {
+  hers = Choice(:half_left, 4)
+  (early, late, less) = (Choice(:half_left, 1), Choice(:half_left, 7), Choice(:quarter_left, 4))
+  expect diagnose(hers, [late, early, less]) == found(:too_much, less, other_cure: early)
+
+  (more, sooner) = (Choice(:full_left, 4), Choice(:half_left, 3))
+  expect diagnose(hers, [more, sooner, less]) == found(:too_late, sooner, other_cure: less)
+}
+
+test "neither a straight wheel nor a turn to the other side is a cure for her timing" {
+  later = Choice(:quarter_left, 2)
+  passing = [later, Choice(:straight, 1), Choice(:quarter_right, 1)]
+  expect diagnose(Choice(:quarter_left, 1), passing) == found(:too_early, later)
 }
