@@ -25,7 +25,7 @@ pub fn placement_of(tab: BrowserTab, selector: Str) -> Text {
 
 pub fn start_roll(tab: BrowserTab, steering: Str, mark: Int) {
   tab.click(steering)
-  tab.click("{mark} m")
+  if steering != "Straight" { tab.click("{mark} m") }
   tab.click("Roll back")
 }
 

@@ -53,6 +53,17 @@ pub table fault_name(fault: Fault) -> Str {
 }
 
 pub fn explanation(choice: Choice, found: Diagnosis) -> Text {
+  cure = found.other_cure else return mistake(choice, found)
+  also = if cure.steering == choice.steering {
+    "Your steering also works if you straighten at {cure.mark} m."
+  } else {
+    "Your timing also works with {steering_name(cure.steering)}."
+  }
+
+  "{mistake(choice, found)} {also}"
+}
+
+fn mistake(choice: Choice, found: Diagnosis) -> Text {
   is_right = choice.steering.notch > 0
   meters = (choice.mark - found.fix.mark).abs()
   match found.fault {

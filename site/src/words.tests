@@ -76,8 +76,40 @@ test "in every situation, the explanation of each mistake is true of the choices
   answers = (situation.checked(yard) else panic("there's no answer")).answers()
   for choice in offered() {
     found = diagnose(choice, answers) else continue
-    expect is_true_of(explanation(choice, found), choice, answers)
+    text = explanation(choice, found)
+    (advice, addition) = text.cut_text(" Your ")
+    expect is_true_of(advice, choice, answers)
+    if addition is some(sentence) { expect yard.roll(said_to_work(sentence, choice)).passes() }
   }
+}
+
+// The choice that she'd make if she did as the added sentence says.
+fn said_to_work(sentence: Str, hers: Choice) -> Choice {
+  if sentence.starts_with("timing") {
+    return Choice(steering_called(between(sentence, "timing also works with ", ".")), hers.mark)
+  }
+
+  meters = between(sentence, "steering also works if you straighten at ", " m.")
+  Choice(hers.steering, meters.to_int() else panic("that's no mark"))
+}
+
+test "over the 24 unmirrored situations, 127 choices pass and 171 are told of another cure" {
+  set_time_limit(120s)
+  var passes = 0, told = List<Fault>()
+  for layout in Layout.all {
+    for degrees in layout.bends {
+      answers = (situation.checked(layout.yard(degrees)) else panic("there's no answer")).answers()
+      passes += answers.size
+      for choice in offered() {
+        found = diagnose(choice, answers) else continue
+        if explanation(choice, found).contains("also works") { told.push(found.fault) }
+      }
+    }
+  }
+
+  expect passes == 127
+  expect Fault.all.map(fault => "{fault_name(fault)} {told.count(it => it == fault)}")
+    == ["Wrong way 0", "Too much 87", "Too late 38", "Too little 25", "Too early 21"]
 }
 
 // This goes by the words alone, and doesn't look at the diagnosis.

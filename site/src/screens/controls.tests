@@ -106,6 +106,7 @@ test "a call at 3.8 m passes, though the key only comes up after 4 m" {
   tab.key_up("space")
   wait(5s)
   expect text_of(tab, ".verdict p").starts_with("½ turn left for 4 m. Reached the target")
+  expect not tab.has_text(css(".panel"), "also works")
 }
 
 test "at 4.1 m the button says that a call will straighten at 5 m, and it does" {
@@ -119,6 +120,7 @@ test "at 4.1 m the button says that a call will straighten at 5 m, and it does" 
   expect text_of(tab, ".verdict p").starts_with("½ turn left for 5 m. Hit a cone")
   expect text_of(tab, ".verdict h3") == "Too late"
   expect text_of(tab, ".fix") == "Watch what works: ½ turn left for 4 m"
+  expect tab.has_text(css(".advice"), "Your timing also works with ¼ turn left.")
 }
 
 test "on each side of every mark, the wheel straightens just where the button said it would" {

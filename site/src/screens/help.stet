@@ -25,6 +25,10 @@ pub view Help(on.close) {
           "Any choice passes if the whole striped tail gets into the target, with no collision and no "
           "bend of {jackknife_degrees}°. There's always at least one that does."
         </p>
+        <p>
+          "One roll can't always tell the amount of steering from its timing. Where changing either "
+          "one would have worked, you're told both."
+        </p>
         <h3>"Three things about trailers"</h3>
         <ul>
           <li>"Steer left, and the tail goes to your right."</li>

@@ -37,3 +37,12 @@ test "the help says that a call waits, and what happens with none" {
   expect help.contains("A call takes effect at the next whole meter.")
   expect help.contains("With no call, the wheel straightens at 8 m.")
 }
+
+test "the help says what one roll can't tell" {
+  tab = open_tab("/")
+  tab.click("Help")
+  expect tab.has_text(
+    css(".help"),
+    "One roll can't always tell the amount of steering from its timing.",
+  )
+}

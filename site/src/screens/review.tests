@@ -31,6 +31,57 @@ test "each mistake is named and explained, with a choice that works" {
   expect text_of(tab, ".verdict h3") == fault
 }
 
+test "where the other cure works too, it's added, and the finding, fix and twist stand" {
+  set_time_limit(120s)
+  (is_mirrored, steering, mark, fault, fix, ending) = each(
+    (
+      false,
+      "½ turn left",
+      7,
+      "Too much",
+      "¼ turn left for 7 m",
+      "Your steering also works if you straighten at 4 m. It will come back with a different bend.",
+    ),
+    (
+      false,
+      "¼ turn left",
+      2,
+      "Too little",
+      "½ turn left for 2 m",
+      "Your steering also works if you straighten at 5 m. It will come back with a different bend.",
+    ),
+    (
+      true,
+      "½ turn right",
+      1,
+      "Too early",
+      "½ turn right for 2 m",
+      "Your timing also works with 1 turn right. It will come back from a harder viewpoint.",
+    ),
+  )
+  tab = open_at(Card { layout: :cone_box, is_mirrored })
+  roll(tab, steering, mark)
+  expect text_of(tab, ".verdict h3") == fault and text_of(tab, ".fix") == "Watch what works: {fix}"
+  expect text_of(tab, ".advice").cut_text(". ").1 == ending
+
+  // It's still about her roll while she looks at another.
+  tab.press("left")
+  expect text_of(tab, ".advice").cut_text(". ").1 == ending
+}
+
+test "nothing is added after a pass or the wrong way, or where no other cure works" {
+  set_time_limit(120s)
+  (card, steering, mark, verdict) = each(
+    (Card { layout: :cone_box }, "½ turn left", 4, "Passed"),
+    (Card { layout: :cone_box }, "Straight", 1, "Too little"),
+    (Card { layout: :cone_box }, "½ turn right", 3, "Wrong way"),
+    (Card { layout: :car_bay }, "½ turn right", 7, "Too late"),
+  )
+  tab = open_at(card)
+  roll(tab, steering, mark)
+  expect text_of(tab, ".verdict h3") == verdict and not tab.has_text(css(".panel"), "also works")
+}
+
 test "the map and the tracks show which choices pass, and only after the roll" {
   tab = open_tab("/")
   expect tab.count(css(".track")) == 0 and tab.count(css(".cell")) == 0
