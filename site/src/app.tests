@@ -174,12 +174,10 @@ test "at any common size, the page fits, the wheel's buttons show and nothing co
   (layout, is_mirrored) =
     each((Layout.workshop, false), (Layout.workshop, true), (Layout.far_bay, true))
   tab = open_at(Card { layout, is_mirrored })
-  upright = [(320, 568), (360, 640), (360, 800), (375, 667), (390, 844), (600, 960), (768, 1024)]
-  sizes = upright + upright.map(size => (size.1, size.0)) + [(800, 600), (932, 430), (1366, 650)]
   var problems = List<Text>()
   for is_over in [false, true] {
     if is_over { roll(tab, "½ turn left", 3) }
-    for (width, height) in sizes {
+    for (width, height) in common_sizes() {
       tab.resize(width, height)
       for problem in layout_problems(tab, is_over) { problems.push("{width}x{height} {problem}") }
     }
@@ -188,16 +186,44 @@ test "at any common size, the page fits, the wheel's buttons show and nothing co
   expect problems == []
 }
 
+test "at any common size, the longest explanation can be read without scrolling" {
+  set_time_limit(120s)
+
+  // This one has the longest heading and verdict above it too.
+  tab = open_at(Card { layout: :trailer_park, bend: 1, twist: :harder_view })
+  roll(tab, "½ turn right", 7)
+  expect tab.has_text(
+    css(".advice"),
+    "more wheel than the trailer needed. Your steering also works",
+  )
+  var problems = List<Text>()
+  for (width, height) in common_sizes() {
+    tab.resize(width, height)
+    for problem in layout_problems(tab, true) { problems.push("{width}x{height} {problem}") }
+    if not fits_in_panel(tab, css(".advice")) { problems.push("{width}x{height} cuts it off") }
+  }
+
+  expect problems == []
+  tab.resize(1280, 720)
+  expect fits_in_panel(tab, css(".showing"))
+}
+
+fn common_sizes() -> List<(Int, Int)> {
+  upright = [(320, 568), (360, 640), (360, 800), (375, 667), (390, 844), (600, 960), (768, 1024)]
+  upright + upright.map(size => (size.1, size.0)) + [(800, 600), (932, 430), (1366, 650)]
+}
+
+fn fits_in_panel(tab: BrowserTab, target: Str) -> Bool {
+  (box, panel) = (tab.bounding_box(target), tab.bounding_box(css(".content")))
+  box.y + box.height <= panel.y + panel.height and box.x + box.width <= panel.x + panel.width
+}
+
 fn layout_problems(tab: BrowserTab, is_over: Bool) -> List<Str> {
   var problems = List<Str>()
   if tab.overflows_horizontally(css("html")) { problems.push("is too wide") }
   target = tab.bounding_box(css(".target"))
   labels = tab.bounding_boxes(css(".dashboard > *, .viewpoint, .viewpoints, .key"))
   if labels.any(label => label.overlaps(target)) { problems.push("covers the target") }
-  if not is_over {
-    (straight, panel) = (tab.bounding_box("Straight"), tab.bounding_box(css(".content")))
-    if straight.y + straight.height > panel.y + panel.height { problems.push("hides the wheel") }
-  }
-
+  if not is_over and not fits_in_panel(tab, "Straight") { problems.push("hides the wheel") }
   problems
 }

@@ -29,6 +29,11 @@ h2 { margin: 0; font-size: 1.45rem }
 }
 #go[aria-disabled="true"] { background: #24282e; color: #aeb6c0; opacity: 1 }
 
+/* This leaves a laptop room for the map under the longest explanation. */
+@media (max-height: 740px) {
+  .content { gap: 0.5rem }
+}
+
 @media (max-width: 760px), (max-height: 500px) {
   .panel { border-left: 0 }
   .content { gap: 0.4rem; padding: 0.5rem 0.75rem 0.15rem }
