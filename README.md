@@ -57,7 +57,9 @@ compared with a real transporter.
 - **A reload in the middle of a roll** records nothing, and sets the same situation again.
 - **A save that can't be read** starts a new drill, with a notice that says so. The notice takes no
   focus and covers nothing, and it goes once a roll is saved or she starts over. The old text isn't
-  offered.
+  offered. While it shows, Findings has "Start over" even with no rolls, and on a phone it takes the
+  place of the sentence that sets the task. A page that already has her drill when the save is
+  damaged goes on with it, and shows no notice.
 
 ## The rules, and how each is kept
 
@@ -101,4 +103,5 @@ It's all in site/src.
 
 The page uses Stet's look, icons, dialog, tabs, shortcuts and data_table. The map of choices is a
 grid of buttons and not a data_table, since it has no records to sort or filter, and its straight
-column is a single cell.
+column is a single cell. The notice of a lost save isn't one of the toasts, since they sit in the
+corner where the main button is.

@@ -1,5 +1,5 @@
 import test_tabs { BrowserTab, css, open_tab, wait }
-import ./driving { open_at, placement_of, roll, start_roll, text_of }
+import ./driving { open_at, open_with, placement_of, roll, start_roll, text_of }
 import ./rules/card { Card }
 import ./rules/layout { Layout }
 
@@ -206,6 +206,23 @@ test "at any common size, the longest explanation can be read without scrolling"
   expect problems == []
   tab.resize(1280, 720)
   expect fits_in_panel(tab, css(".showing"))
+}
+
+test "at any common size, the notice of a lost save is in sight and covers nothing" {
+  set_time_limit(120s)
+  tab = open_with("not a drill")
+  var problems = List<Text>()
+  for (width, height) in common_sizes() {
+    tab.resize(width, height)
+    for problem in layout_problems(tab, false) { problems.push("{width}x{height} {problem}") }
+    notice = tab.bounding_box(css(".lost-save"))
+    expect fits_in_panel(tab, css(".lost-save"))
+    expect not tab.bounding_boxes(css(".stage, button")).any(box => box.overlaps(notice))
+  }
+
+  expect problems == []
+  tab.resize(375, 740)
+  expect fits_in_panel(tab, "I'll call it as it rolls")
 }
 
 fn common_sizes() -> List<(Int, Int)> {

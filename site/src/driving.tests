@@ -17,6 +17,14 @@ pub fn open_at(card: Card, turn: Int = 0) -> BrowserTab {
   tab
 }
 
+// Loads the page with this text as its save.
+pub fn open_with(saved: Str) -> BrowserTab {
+  tab = open_tab("/")
+  tab.store(:local, "drill", saved)
+  tab.reload()
+  tab
+}
+
 pub fn text_of(tab: BrowserTab, selector: Str) -> Text { tab.texts(css(selector)).join(" | ") }
 
 pub fn placement_of(tab: BrowserTab, selector: Str) -> Text {

@@ -2,7 +2,7 @@
 // with what she pressed and what the screen told her.
 import json
 import test_tabs { BrowserTab, css, open_tab, wait }
-import ./driving { open_at, roll, start_roll, text_of }
+import ./driving { open_at, open_with, roll, start_roll, text_of }
 import ./rules/card { Card }
 import ./rules/choice { Choice }
 import ./rules/diagnosis { Fault }
@@ -137,4 +137,79 @@ table answer_to(title: Str) -> Choice {
   "The cone box"     => Choice(:half_left, 3)
   "Between two cars" => Choice(:half_right, 3)
   else               => Choice(:half_left, 1)
+}
+
+const notice = "Your saved rolls couldn't be read, so a new drill has started."
+
+test "she's told of a save that can't be read, until a roll is saved" {
+  tab = open_with("not a drill")
+  expect tab.is_visible(notice) and text_of(tab, ".place") == "Situation 1 of 10"
+  expect tab.is_focused(css("#go"))
+  start_roll(tab, "½ turn left", 3)
+  expect tab.is_visible(notice)
+  tab.reload()
+  other = open_tab("/")
+  expect tab.is_visible(notice) and other.is_visible(notice)
+
+  roll(tab, "½ turn left", 3)
+  expect text_of(tab, ".verdict h3") == "Passed"
+  expect not tab.is_visible(notice) and not other.is_visible(notice)
+  tab.reload()
+  expect not tab.is_visible(notice) and tab.name_of(css(".progress")) == "Round 1: 1 of 1 passed"
+}
+
+test "each kind of damage gets the notice" {
+  sound = json.encode(drill_after([none, :too_late]))
+  tab = open_with(
+    each(
+      "",
+      "null",
+      sound.first_bytes(sound.size - 1),
+      sound.replace(`"bend":0`, `"bend":7`),
+      sound.replace(`"turn":2`, `"turn":1000000001`),
+    )
+  )
+  expect tab.is_visible(notice) and text_of(tab, ".place") == "Situation 1 of 10"
+}
+
+test "a first visit and a sound save get no notice" {
+  expect not open_tab("/").is_visible(notice)
+  for drill in [Drill(), drill_after([none, :too_late])] {
+    expect not open_with(json.encode(drill)).is_visible(notice)
+  }
+}
+
+test "starting over clears the notice for good, even when the storage is full" {
+  set_time_limit(120s)
+  tab = open_with("not a drill")
+  (is_full, has_rolled) = each((false, false), (true, false), (true, true))
+  tab.set_storage_full(is_full)
+  if has_rolled { roll(tab, "½ turn left", 3) }
+  tab.click("Findings")
+  tab.click("Start over")
+  tab.click("Erase them")
+  tab.click("Keep practicing")
+  expect not tab.is_visible(notice) and text_of(tab, ".place") == "Situation 1 of 10"
+  tab.reload()
+  expect not tab.is_visible(notice)
+}
+
+test "the notice stays after a roll that couldn't be saved" {
+  tab = open_with("not a drill")
+  tab.set_storage_full(true)
+  roll(tab, "½ turn left", 3)
+  expect tab.is_visible(notice)
+  tab.set_storage_full(false)
+  tab.click("Next situation")
+  roll(tab, "½ turn left", 3)
+  expect not tab.is_visible(notice)
+}
+
+test "a page that's open when the save is damaged keeps her drill, and doesn't say it's lost" {
+  drill = drill_after([none, :too_late])
+  tab = open_with(json.encode(drill))
+  tab.store(:local, "drill", "not a drill", is_heard: each(true, false))
+  expect not tab.is_visible(notice) and text_of(tab, ".place") == "Situation 3 of 10"
+  roll(tab, "½ turn left", 3)
+  expect not tab.is_visible(notice) and stored_drill(tab).attempts[..2] == drill.attempts
 }

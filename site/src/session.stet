@@ -8,17 +8,28 @@ import ./rules/drill { Attempt, Drill, from_saved, round_size }
 import ./rules/drive { Drive }
 import ./rules/rig { steps_per_meter, turns_at }
 
+const save_key = "drill"
 const meters_per_second = 2.0
 const steps_in_double_click = steps_per_meter / 2
 
 live saved = storage.slot(
-  "drill",
+  save_key,
   Drill(),
   from_text: from_saved,
   on.outside_change: if @phase == :choosing { deal() },
 )
 
 pub live drill = @saved.value
+
+// Whether a new drill stands in for a save that can't be read.
+pub var is_save_lost = false
+
+// A page that already has her drill keeps it when the save is damaged, so nothing is lost there.
+task notice_lost_save {
+  restart on @saved.is_unreadable
+
+  @is_save_lost = @saved.is_unreadable and @saved.found is none
+}
 
 var drive = Drive()
 pub live phase = @drive.phase
@@ -210,6 +221,8 @@ fn deal() {
 }
 
 pub fn start_over() {
+  // The slot doesn't write a new drill over the one that stands in for a damaged save.
+  if @saved.is_unreadable { _ = Storage.set(:local, save_key, none) }
   @saved.set(Drill())
   deal()
 }

@@ -46,4 +46,8 @@ h2 { margin: 0; font-size: 1.45rem }
   }
   h2 { margin-right: auto; font-size: 1.1rem }
   #go { height: 2.75rem; margin: 0.5rem 0.75rem }
+
+  /* She has been here before, so the notice takes the task's room and not a control's. */
+  .lost-save { padding: 0.15rem 0.6rem; font-size: 0.8rem; line-height: 1.3 }
+  .lost-save ~ :global(.task) { display: none }
 }

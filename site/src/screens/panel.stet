@@ -10,6 +10,11 @@ pub view Panel() {
   <section class="panel" aria-label="The drill">
     // The key scrolls the panel back to its top for each new situation and each result.
     <div class="content" key={session.phase == :reviewing}>
+      if session.is_save_lost {
+        <p class="alert warning lost-save" role="alert">
+          "Your saved rolls couldn't be read, so a new drill has started."
+        </p>
+      }
       <hgroup>
         <p class="place">
           "Situation {session.turn % round_size + 1} of {round_size}"

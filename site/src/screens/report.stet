@@ -50,7 +50,7 @@ pub view Report(on.close) {
       </tabs.Tabs>
       <tabs.Panel id="scopes"><Findings attempts={@attempts}/></tabs.Panel>
     }
-    if not @all.is_empty() {
+    if not @all.is_empty() or session.is_save_lost {
       <button
         class="ghost danger erase"
         on.click={if await confirm_erasing() { session.start_over() }}
