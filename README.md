@@ -68,12 +68,14 @@ compared with a real transporter.
 | Every situation has an answer among the offered choices. | A yard can't become a situation unless an offered choice passes in it. That's checked each time one is set. | That the check never refuses one of the drill's own yards. The test tries all 48. |
 | Any choice that reaches the target without a collision or jackknife passes. | A choice passes if and only if its tail is in the target at one of the roll's steps, with no collision or jackknife at any step up to then. | That the steps are 1 cm apart and cover 15 m. That nothing falls between them in the drill's yards, where every roll is compared with a model that has no fixed step, or with its mirror image. The geometry of touching and being inside, and that no miss would pass by rolling further. |
 | A failure is rightly named. | A roll stops at the first step where there's a reason to. "Hit" names a kind of thing that the rig touches there. "Jackknifed" means that it's bent too far and touches nothing. "Missed" means that nothing stopped it in all 1,500 steps. | The geometry, the 60°, and the words and symbols that the page uses for each ending. |
-| The same start and steering always give the same path. | A path depends on the start and the choice alone, and the yard only decides where it stops. Calling the mark during a roll doesn't change the part that's been driven. | That the rig moves as a real one's equations say, that a call is taken where the rig is as she presses, and that the picture ends in the same place at different frame rates. |
+| The same start and steering always give the same path. | A path depends on the start and the choice alone, and the yard only decides where it stops. Calling the mark during a roll doesn't change the part that's been driven. | That the rig moves as a real one's equations say, and that the picture ends in the same place at different frame rates. |
+| A call straightens at the mark that the button names. | When a call is taken, the roll gets the mark that the button is given to show. A call's mark is the first whole meter at or after the step that it's made at, from 1 m to 8 m. | That the button shows that mark, that the step is where the rig is drawn, and that a press by a key, the mouse or a finger is taken before the mark changes. |
 | A mishandled situation returns, changed. | Recording a mistake puts the same layout third in line, either mirrored, differently bent or from a harder viewpoint. Recording any attempt moves the line up by one. | Which twist goes with which mistake, that the page shows the twist, that a new bend needs a new answer, and that the line survives a reload. |
 | The finding is fair. | A pass gets no fault. "Wrong way" is given just when no choice on her side passes and one on the other side does. The suggested choice passes, and differs from hers in the way that's named. After the wrong way, it's the one on the other side that's nearest to the mirror image of hers. Otherwise it's the nearest that doesn't steer to the other side, and being up to 2 m out counts as timing. A habit is a mistake that she has made at least twice, and no less than any other. | That the finding matches what the trailer really did. |
+| A choice that "also works" does pass. | The other cure is one of the passing choices, and steers to her side. It keeps her steering after the wrong amount, and her mark after bad timing. It's the nearest, with ties as given above, and there's one whenever such a choice passes. A pass and "Wrong way" have none. | That the page asks about her own roll, and that the sentence names that cure. Every sentence in the unmirrored yards is read back and rolled. That the longest explanation is in sight without scrolling, at 17 screen sizes. |
 | What's saved is the roll that she drove. | Once the rig sets off, its card, its steering and any mark that she has given stay fixed until the page clears them for another card. The attempt has that card and choice, and the verdict that they earn, which is also true of the roll that she watched. Every roll that's given a verdict is handed over to be recorded, and nothing else ever is. | That the buttons and keys pass on what she pressed, that a roll gets its verdict when the rig stops and isn't cleared before then, that the screen gives the same verdict as the save, and that the browser then holds it. Of several tabs on one card, only the first to finish counts. |
 | Looking at other choices saves nothing. | Comparing, replaying, scrubbing and changing the viewpoint can't write to the storage. A roll gives its attempt just once, so a replay that runs to its end has none to record. | |
-| The latest 100 rolls are kept. | Recording a roll adds it to the earlier ones, and keeps the latest 100 unchanged and in order. Only saving a roll and starting over write to the storage, and starting over needs her yes. | That saving does no more than record the roll, and that the save reads back. A damaged one starts a new drill. |
+| The latest 100 rolls are kept. | Recording a roll adds it to the earlier ones, and keeps the latest 100 unchanged and in order. Only saving a roll and starting over write to the storage, and starting over needs her yes. | That saving does no more than record the roll, and that the save reads back. That a damaged one starts a new drill, and when its notice comes and goes. |
 | What she sees is what's judged. | Until a roll is over, the roll that's picked to be drawn is her own. | All of the drawing. The rig, the target and every obstacle are measured against their outlines, to 1 cm from above in Chromium, and to 3 cm in the models that are seen from the cab. Every hit by the truck is drawn touching, to 4 cm. |
 | The advice is true of the rig. | Nothing. | The tests do what the coaching and the help say, and see where the trailer goes. The explanation of every mistake in the unmirrored yards is checked against the choices that pass. |
 
@@ -89,7 +91,8 @@ and a turn and a count of new cards that are at most a billion.
 Nothing that the page draws or says is proved. Page tests read back its figures, verdicts and
 drawings, and cover the keyboard, several tabs at once, damaged or full storage and screens from 320
 pixels wide, upright and sideways. Other tests check that every target can be seen over the cab, and
-at least half of it in the mirrors.
+at least half of it in the mirrors. A double click is tested, but a double tap isn't, since the tests'
+browser counts each tap as a first one.
 
 ## The code
 
