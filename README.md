@@ -5,9 +5,9 @@ time, and finds whether she steers the wrong way, too much or too late.
 
 Look at the rig from above, over the cab or in the door mirrors. Turn the wheel, and either pick how
 far to reverse before straightening or call it as the rig rolls. The page then names any mistake,
-and shows how all 49 choices would have ended. Ten situations make a round, which ends with your
-findings. The latest 100 rolls are kept in the browser. The arrow keys and Space do it all, and `?`
-lists the other keys.
+and shows how all 49 choices would have ended. Where a second steer could bring the truck in line,
+it offers one. Ten situations make a round, which ends with your findings. The latest 100 rolls are
+kept in the browser. The arrow keys and Space drive the rig, and `?` lists the other keys.
 
     stet run --watch    # serves it at http://127.0.0.1:8080
     stet test           # checks the code and runs its tests
@@ -51,6 +51,8 @@ compared with a real transporter.
   - After "Too late" or "Too early", it gives the turn to the same side, nearest to hers, that passes
     at her own mark, and the smaller on a tie. A straight wheel is on neither side.
   - Nothing is added after a pass or "Wrong way".
+- **"Wrong way" says why the tail needed no help,** with "The bend was already taking it that way",
+  where the steer starts bent by 1° or more, when rounded, toward the side that she sent the tail to.
 - **A mishandled situation returns** after two others, until it's passed. The wrong way brings it
   back mirrored, the wrong amount with another bend, and bad timing from a harder viewpoint. It gets
   another twist if it has just had that one, or if it's already in the mirrors.
@@ -60,6 +62,30 @@ compared with a real transporter.
   offered. While it shows, Findings has "Start over" even with no rolls, and on a phone it takes the
   place of the sentence that sets the task. A page that already has her drill when the save is
   damaged goes on with it, and shows no notice.
+
+## Lining up
+
+- **A roll lines up** if it passes and its bend on arrival, rounded to whole degrees, is 10° or less.
+- **"Line it up" is offered,** with the key L, after a first roll that was counted and didn't line
+  up, if she turned the wheel, the rig rolled on past her mark, and some second steer lines it up.
+  She gets one try, and may ignore it.
+- **The second steer** starts exactly where her own roll was at her mark, with the same 49 choices.
+  The marks, "Reversed" and the 15 m count from there. It starts in the situation's viewpoint, which
+  she may change at any time, and one that she picks stays for the comparison.
+- **She chooses afresh.** The wheel isn't turned, and the mark starts as she planned it for the first
+  roll. That plan, and not the second steer's, is the one that carries over to the next situation.
+- **"Skip it"** saves nothing, and goes on to the next situation or the round's findings. It's there
+  until the rig sets off.
+- **Its result** is "Lined up", "Passed, still bent" or a mistake. A mistake is named and explained
+  as a first roll's is, but only the choices that line up count as working. Unless she lined up,
+  "Watch what lines it up" plays the one that those rules suggest.
+- **It's saved with its roll** when it ends, and dropped with it. It changes no verdict, finding,
+  score or habit, and doesn't affect which situations come next. A reload before it ends saves
+  nothing, and sets the next situation.
+- **If its roll is no longer saved,** she's told that it wasn't counted. That's so once another tab
+  has started over, even if the very same roll has been driven there since.
+- **Findings** counts the second steers that lined up among the rolls in view. The log has columns
+  for their choices and results whenever one of those rolls has a second steer.
 
 ## The rules, and how each is kept
 
