@@ -1,6 +1,6 @@
 import test_tabs { BrowserTab, css, open_tab, wait }
 import ./driving { open_at, open_with, placement_of, roll, start_roll, text_of }
-import ./rules/card { Card }
+import ./rules/card { Card, Twist }
 import ./rules/layout { Layout }
 
 with test_tabs
@@ -189,13 +189,26 @@ test "at any common size, the page fits, the wheel's buttons show and nothing co
 test "at any common size, the longest explanation can be read without scrolling" {
   set_time_limit(120s)
 
-  // This one has the longest heading and verdict above it too.
-  tab = open_at(Card { layout: :trailer_park, bend: 1, twist: :harder_view })
-  roll(tab, "½ turn right", 7)
-  expect tab.has_text(
-    css(".advice"),
-    "more wheel than the trailer needed. Your steering also works",
+  // These have the longest heading and verdict above them too.
+  (bend, twist, steering, mark, advice) = each(
+    (
+      1,
+      Twist.harder_view,
+      "½ turn right",
+      7,
+      "more wheel than the trailer needed. Your steering also works",
+    ),
+    (
+      0,
+      Twist.mirrored,
+      "¼ turn left",
+      1,
+      "that way. No turn to the left works here. It will come back with a different bend.",
+    ),
   )
+  tab = open_at(Card { layout: :trailer_park, bend, twist })
+  roll(tab, steering, mark)
+  expect tab.has_text(css(".advice"), advice)
   var problems = List<Text>()
   for (width, height) in common_sizes() {
     tab.resize(width, height)

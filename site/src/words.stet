@@ -2,7 +2,7 @@
 import ./rules/card { Twist, Viewpoint }
 import ./rules/choice { Choice, Steering }
 import ./rules/diagnosis { Diagnosis, Fault }
-import ./rules/rig { steps_per_meter }
+import ./rules/rig { Pose, steps_per_meter }
 import ./rules/yard { Ending, Roll, Thing, Yard }
 
 pub table amount(steering: Steering) -> Str {
@@ -52,24 +52,21 @@ pub table fault_name(fault: Fault) -> Str {
   :too_early  => "Too early"
 }
 
-pub fn explanation(choice: Choice, found: Diagnosis) -> Text {
-  cure = found.other_cure else return mistake(choice, found)
+pub fn explanation(start: Pose, choice: Choice, found: Diagnosis) -> Text {
+  cure = found.other_cure else return mistake(start, choice, found)
   also = if cure.steering == choice.steering {
     "Your steering also works if you straighten at {cure.mark} m."
   } else {
     "Your timing also works with {steering_name(cure.steering)}."
   }
 
-  "{mistake(choice, found)} {also}"
+  "{mistake(start, choice, found)} {also}"
 }
 
-fn mistake(choice: Choice, found: Diagnosis) -> Text {
-  is_right = choice.steering.notch > 0
+fn mistake(start: Pose, choice: Choice, found: Diagnosis) -> Text {
   meters = (choice.mark - found.fix.mark).abs()
   match found.fault {
-    :wrong_way =>
-      "In reverse, steering {side(is_right)} sends the tail to your {side(not is_right)}. "
-        + "No turn to the {side(is_right)} works here."
+    :wrong_way => wrong_way(start, choice.steering)
     :too_much if found.fix.steering == :straight => "The trailer was already on its way in."
     :too_much => "The direction was good, but that was more wheel than the trailer needed."
     :too_little if choice.steering == :straight => "The trailer won't get there by itself."
@@ -77,6 +74,14 @@ fn mistake(choice: Choice, found: Diagnosis) -> Text {
     :too_late => "The steering was good, but you straightened {meters} m too late."
     :too_early => "The steering was good, but you straightened {meters} m too early."
   }
+}
+
+fn wrong_way(start: Pose, steering: Steering) -> Text {
+  is_right = steering.notch > 0
+  is_bent_that_way = if is_right { start.rounded_bend() <= -1 } else { start.rounded_bend() >= 1 }
+  "In reverse, steering {side(is_right)} sends the tail to your {side(not is_right)}. "
+    + (if is_bent_that_way { "The bend was already taking it that way. " } else { "" })
+    + "No turn to the {side(is_right)} works here."
 }
 
 pub table habit(fault: Fault) -> Str {

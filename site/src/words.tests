@@ -3,7 +3,6 @@
 import ./rules/choice { offered }
 import ./rules/diagnosis { diagnose }
 import ./rules/layout { Layout }
-import ./rules/rig { Pose }
 import ./rules/situation
 
 // The words between two phrases of a sentence.
@@ -76,7 +75,7 @@ test "in every situation, the explanation of each mistake is true of the choices
   answers = (situation.checked(yard) else panic("there's no answer")).answers()
   for choice in offered() {
     found = diagnose(choice, answers) else continue
-    text = explanation(choice, found)
+    text = explanation(yard.start, choice, found)
     (advice, addition) = text.cut_text(" Your ")
     expect is_true_of(advice, choice, answers)
     if addition is some(sentence) { expect yard.roll(said_to_work(sentence, choice)).passes() }
@@ -98,11 +97,12 @@ test "over the 24 unmirrored situations, 127 choices pass and 171 are told of an
   var passes = 0, told = List<Fault>()
   for layout in Layout.all {
     for degrees in layout.bends {
-      answers = (situation.checked(layout.yard(degrees)) else panic("there's no answer")).answers()
+      yard = layout.yard(degrees)
+      answers = (situation.checked(yard) else panic("there's no answer")).answers()
       passes += answers.size
       for choice in offered() {
         found = diagnose(choice, answers) else continue
-        if explanation(choice, found).contains("also works") { told.push(found.fault) }
+        if explanation(yard.start, choice, found).contains("also works") { told.push(found.fault) }
       }
     }
   }
@@ -110,6 +110,37 @@ test "over the 24 unmirrored situations, 127 choices pass and 171 are told of an
   expect passes == 127
   expect Fault.all.map(fault => "{fault_name(fault)} {told.count(it => it == fault)}")
     == ["Wrong way 0", "Too much 87", "Too late 38", "Too little 25", "Too early 21"]
+}
+
+const already = "The bend was already taking it that way."
+
+test "432 first rolls are told that the bend was already taking the tail that way, and it was" {
+  set_time_limit(120s)
+  var told = 0
+  for layout in Layout.all {
+    for degrees in layout.bends {
+      yard = layout.yard(degrees)
+      answers = (situation.checked(yard) else panic("there's no answer")).answers()
+
+      // The trailer starts pointing up, and its heading falls as its tail swings to her right.
+      swing = rig.path(yard.start, Choice(:straight, 1))[400].trailer
+      for choice in offered() {
+        text = explanation(yard.start, choice, diagnose(choice, answers) else continue)
+        if not text.contains(already) { continue }
+        told += 1
+        expect between(text, "sends the tail to your ", ".") == side(swing < 0.0)
+      }
+    }
+  }
+
+  expect told == 432
+}
+
+test "the bend is only mentioned if it rounds to 1° or more, on the side that the tail is sent to" {
+  (degrees, is_told) = each((0.0, false), (0.49, false), (0.51, true), (10.0, true), (-10.0, false))
+  start = Pose { truck: degrees.to_radians() }
+  expect wrong_way(start, :half_left).contains(already) == is_told
+  expect wrong_way(start.mirrored(), :half_right).contains(already) == is_told
 }
 
 // This goes by the words alone, and doesn't look at the diagnosis.
@@ -144,7 +175,7 @@ fn is_true_of(advice: Str, hers: Choice, answers: [Choice]) -> Bool {
 test "she's told that the trailer was on its way in when only a straight wheel passes" {
   hers = Choice(:half_left, 3)
   found = diagnose(hers, [Choice(:straight, 1)]) else panic("it doesn't pass")
-  expect explanation(hers, found) == "The trailer was already on its way in."
+  expect explanation(Pose {}, hers, found) == "The trailer was already on its way in."
 }
 
 test "each steering is named for how far the wheel goes round, and which way" {

@@ -21,7 +21,7 @@ pub view Review() {
 
 view Advice(found: Diagnosis) {
   <p class="advice">
-    {words.explanation(session.choice, found)}
+    {words.explanation(session.situation.yard.start, session.choice, found)}
     if session.was_counted and session.card.returned(found.fault).twist is some(twist) {
       " " <span class="muted">"It will come back {words.twist_name(twist)}."</span>
     }

@@ -31,6 +31,25 @@ test "each mistake is named and explained, with a choice that works" {
   expect text_of(tab, ".verdict h3") == fault
 }
 
+test "the wrong way says when the bend was already taking the tail that way" {
+  set_time_limit(120s)
+  right = "In reverse, steering right sends the tail to your left. No turn to the right works here."
+  (card, steering, advice) = each(
+    (
+      Card { layout: :car_bay },
+      "½ turn left",
+      "In reverse, steering left sends the tail to your right. "
+        + "The bend was already taking it that way. No turn to the left works here.",
+    ),
+    (Card { layout: :cone_box }, "½ turn right", right),
+    (Card { layout: :car_bay, bend: 1 }, "½ turn right", right),
+  )
+  tab = open_at(card)
+  roll(tab, steering, 3)
+  expect text_of(tab, ".verdict h3") == "Wrong way"
+  expect text_of(tab, ".advice") == "{advice} It will come back mirrored."
+}
+
 test "where the other cure works too, it's added, and the finding, fix and twist stand" {
   set_time_limit(120s)
   (is_mirrored, steering, mark, fault, fix, ending) = each(
