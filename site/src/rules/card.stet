@@ -38,7 +38,7 @@ pub fn Card.yard(self) -> Yard {
 
 // There are few enough cards that a test has checked every one.
 pub fn Card.situation(self) -> Situation {
-  claim identical(result.yard, @yard())
+  claim identical(result.yard, @yard()) and result.aim == :pass
 
   situation.checked(@yard()) else panic("this card has no answer")
 }

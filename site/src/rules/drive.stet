@@ -119,6 +119,7 @@ pub fn Drive.straighten(edit self, step: Size) {
 // Ends the roll, and returns what there is to save. That's nothing if no roll is under way.
 pub fn Drive.finish(edit self, situation: Situation) -> Attempt? {
   proved require if @held is some(deal) { identical(situation.yard, deal.card.yard()) }
+  proved require situation.aim == :pass
 
   claim (result is not none) == (old @phase == :rolling)
   claim if result is none { self == old self } else { @phase == :reviewing }

@@ -1,12 +1,18 @@
 // A yard that has been checked to have an answer, along with how every choice turns out in it.
+import ./aim { Aim, is_met_in, lines_up, lines_up_in }
 import ./choice { Choice, offered }
 import ./rig { pose_after }
 import ./yard { Roll, Yard, ends_at, succeeds_in }
 
 // Only this file can make one, so the page can't show a yard that hasn't been checked.
-pub type Situation { pub readonly yard: Yard, pub readonly rolls: List<Roll> }
-  claim any roll in @rolls { roll.passes() }
+pub type Situation {
+  pub readonly yard: Yard,
+  pub readonly aim: Aim,
+  pub readonly rolls: List<Roll>,
+}
+  claim any roll in @rolls { roll.passes() and @aim.is_met_by(roll) }
   claim every roll in @rolls { roll.passes() == succeeds_in(@yard, roll.choice) }
+  claim every roll in @rolls { lines_up(roll) == lines_up_in(@yard, roll.choice) }
   claim every roll in @rolls { is_rolled_in(@yard, roll) }
   claim every choice: Choice {
     any roll in @rolls { roll.choice == choice }
@@ -18,26 +24,27 @@ spec fn is_rolled_in(yard: Yard, roll: Roll) -> Bool {
     and every step, pose in roll.path { identical(pose, pose_after(yard.start, roll.choice, step)) }
 }
 
-pub fn checked(yard: Yard) -> Situation? {
-  claim (result is not none) == any choice: Choice { succeeds_in(yard, choice) }
-  claim if result is some(situation) { identical(situation.yard, yard) }
+pub fn checked(yard: Yard, aim: Aim = :pass) -> Situation? {
+  claim (result is not none) == any choice: Choice { is_met_in(yard, aim, choice) }
+  claim if result is some(situation) { identical(situation.yard, yard) and situation.aim == aim }
 
   rolls = offered().map(choice => yard.roll(choice))
-  if not rolls.any(roll => roll.passes()) { return none }
-  Situation { yard, rolls }
+  if not rolls.any(roll => aim.is_met_by(roll)) { return none }
+  Situation { yard, aim, rolls }
 }
 
 pub fn Situation.roll(self, choice: Choice) -> read Roll {
   claim result.choice == choice and result.passes() == succeeds_in(@yard, choice)
+  claim lines_up(result) == lines_up_in(@yard, choice)
   claim is_rolled_in(@yard, result)
 
   @rolls.first_where(roll => roll.choice == choice) else panic("every choice has been rolled")
 }
 
-// The choices that pass.
+// The choices that meet the aim.
 pub fn Situation.answers(self) -> List<Choice> {
   claim result.size > 0
-  claim every choice: Choice { result.has(choice) == succeeds_in(@yard, choice) }
+  claim every choice: Choice { result.has(choice) == is_met_in(@yard, @aim, choice) }
 
-  @rolls.filter(roll => roll.passes()).map(roll => roll.choice)
+  @rolls.filter(roll => @aim.is_met_by(roll)).map(roll => roll.choice)
 }

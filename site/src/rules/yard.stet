@@ -64,7 +64,7 @@ spec fn arrives_safely(yard: Yard, choice: Choice, arrival: Int) -> Bool {
     and every step in 0..=arrival { is_safe(yard, pose_after(yard.start, choice, step)) }
 }
 
-spec fn goes_on(yard: Yard, pose: Pose) -> Bool {
+pub spec fn goes_on(yard: Yard, pose: Pose) -> Bool {
   is_safe(yard, pose) and not yard.target.encloses(pose.tail())
 }
 
