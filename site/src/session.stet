@@ -221,8 +221,9 @@ fn deal() {
 }
 
 pub fn start_over() {
-  // The slot doesn't write a new drill over the one that stands in for a damaged save.
+  // A damaged save and its notice have to go even if there's no room to save the new drill.
   if @saved.is_unreadable { _ = Storage.set(:local, save_key, none) }
-  @saved.set(Drill())
+  @is_save_lost = false
+  @saved.change(drill => drill.start_over())
   deal()
 }

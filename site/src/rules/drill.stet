@@ -3,14 +3,21 @@ import json { Json }
 import ./card { Card, fresh, is_return_of }
 import ./choice { Choice }
 import ./diagnosis { Fault }
+import ./lining_up { SecondSteer }
 import ./yard { Ending }
 
 pub const round_size = 10
 pub const kept_attempts = 100
 
 // Turns count from 0. A pass has no fault, and anything else has one.
-pub data Attempt { turn: Size, card: Card, choice: Choice, ending: Ending, fault: Fault? }
-  where (ending == :reached) == (fault is none)
+pub data Attempt {
+  turn: Size,
+  card: Card,
+  choice: Choice,
+  ending: Ending,
+  fault: Fault?,
+  second: SecondSteer? = none,
+} where (ending == :reached) == (fault is none)
 
 pub Attempt is Json
 
@@ -24,6 +31,9 @@ pub type Drill {
   later: Card,
   new_cards: Size,
   pub readonly attempts: List<Attempt>,
+
+  // How often she has started over, which tells a roll from the same one in an earlier drill.
+  pub readonly restarts: Size = 0,
 }
 
 pub Drill is Json
@@ -32,13 +42,19 @@ pub fn Drill.new() -> Drill {
   Drill { turn: 0, current: fresh(0), next: fresh(1), later: fresh(2), new_cards: 3, attempts: [] }
 }
 
+pub fn Drill.start_over(edit self) {
+  claim self == Drill { ..Drill(), restarts: old @restarts + 1 }
+
+  self = Drill { ..Drill(), restarts: @restarts + 1 }
+}
+
 // A roll a second would take thirty years to count this high, so a save that has is damaged.
 const highest_count = 1_000_000_000
 
 // Returns none for a damaged save, including one whose counts would soon overflow.
 pub fn from_saved(text: Str) -> Drill? {
   drill = try json.try_decode<Drill>(text)
-  if max(drill.turn, drill.new_cards) > highest_count { return none }
+  if max(max(drill.turn, drill.new_cards), drill.restarts) > highest_count { return none }
   drill
 }
 
@@ -48,6 +64,7 @@ pub fn Drill.record(edit self, attempt: Attempt) -> Bool {
   claim result == (attempt.turn == old @turn and attempt.card == old @current)
   claim if not result { identical(self, old self) }
   claim if result { @turn == old @turn + 1 and @attempts.last() == attempt }
+  claim @restarts == old @restarts
   claim if result { @current == old @next and @next == old @later }
   claim if result and attempt.passes() { @later.twist is none }
   claim if result and not attempt.passes() { is_return_of(@later, attempt.card) }
@@ -74,6 +91,39 @@ pub fn Drill.record(edit self, attempt: Attempt) -> Bool {
     @new_cards += 1
   }
 
+  true
+}
+
+// A second steer, and the first roll that it continues.
+pub data Continuation { first: Attempt, second: SecondSteer }
+
+// `restarts` is that of the drill in which the first roll was recorded. Returns false, and counts
+// nothing, if that roll has gone or already has its second steer.
+pub fn Drill.record_second(edit self, steer: Continuation, restarts: Size) -> Bool {
+  spec first = steer.first
+  claim result
+    == (restarts == old @restarts and first.second is none and (old @attempts).has(first))
+  claim if not result { identical(self, old self) }
+
+  // That roll gets the second steer, and nothing else changes.
+  claim self == Drill { ..old self, attempts: @attempts } and @attempts.size == old @attempts.size
+  claim if result {
+    any at in 0..@attempts.size {
+      (old @attempts)[at] == first
+        and @attempts[at] == Attempt { ..first, second: steer.second }
+        and every i, earlier in old @attempts { i == at or @attempts[i] == earlier }
+    }
+  }
+
+  // No roll's verdict or finding changes, and she can't better a second steer by trying again.
+  claim every i, earlier in old @attempts {
+    @attempts[i] == Attempt { ..earlier, second: @attempts[i].second }
+      and (earlier.second is none or @attempts[i] == earlier)
+  }
+
+  if restarts != @restarts or steer.first.second is not none { return false }
+  at = @attempts.find(steer.first) else return false
+  @attempts[at].second = steer.second
   true
 }
 

@@ -54,3 +54,53 @@ test "a drill reads back as it was saved" (faults: List<Fault?>) {
   drill = drill_after(faults)
   expect from_saved(json.encode(drill)) == drill
 }
+
+const lined_up = SecondSteer { choice: Choice(:half_right, 5), verdict: :lined_up(9) }
+
+test "a second steer is saved with its own roll, just once, and changes nothing else" {
+  before = drill_after([:too_late, none, none])
+  at = each(0..3)
+  first = before.attempts[at]
+  var drill = copy before
+  expect drill.record_second(Continuation { first, second: lined_up }, 0)
+  var attempts = before.attempts
+  attempts[at].second = lined_up
+  expect drill == Drill { ..before, attempts }
+
+  again = SecondSteer { ..lined_up, verdict: :still_bent(13) }
+  for roll in [first, attempts[at]] {
+    expect not drill.record_second(Continuation { first: roll, second: again }, 0)
+  }
+
+  expect drill == Drill { ..before, attempts } and from_saved(json.encode(drill)) == drill
+}
+
+test "a second steer is dropped with its roll, and can't be saved once that has gone" {
+  var drill = drill_after(List.filled(100, some(Fault.too_much)))
+  (oldest, next) = (drill.attempts[0], drill.attempts[1])
+  expect drill.record_second(Continuation { first: oldest, second: lined_up }, 0)
+  for _ in 0..2 { expect drill.record(attempt_at(drill, none)) }
+  expect not drill.record_second(Continuation { first: next, second: lined_up }, 0)
+  expect drill.attempts.all(attempt => attempt.second is none)
+}
+
+test "after she starts over, the very same roll doesn't get the earlier one's second steer" {
+  var drill = drill_after([none])
+  first = drill.attempts[0]
+  drill.start_over()
+  expect drill == Drill { ..Drill(), restarts: 1 } and drill.record(first)
+  expect not drill.record_second(Continuation { first, second: lined_up }, 0)
+  expect drill.record_second(Continuation { first, second: lined_up }, 1)
+}
+
+test "a save is damaged if a second steer's bend belies its verdict, or its restarts are too high" {
+  var drill = drill_after([none])
+  expect drill.record_second(Continuation { first: drill.attempts[0], second: lined_up }, 0)
+  (sound, damaged) = each(
+    (`"lined_up":9`, `"lined_up":11`),
+    (`"lined_up":9`, `"still_bent":10`),
+    (`"mark":5`, `"mark":9`),
+    (`"restarts":0`, `"restarts":1000000001`),
+  )
+  expect from_saved(json.encode(drill).replace(sound, damaged)) is none
+}

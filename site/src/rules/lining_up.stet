@@ -1,9 +1,11 @@
 // The second steer, which goes on from the first roll's mark and tries to arrive in line.
-import ./aim { lines_up, lines_up_in }
+import json { Json }
+import ./aim { final_bend, lines_up, lines_up_in, most_bend_in_line }
 import ./choice { Choice }
+import ./diagnosis { Fault, diagnose }
 import ./rig { pose_after, steps_per_meter }
 import ./situation { Situation }
-import ./yard { Yard, goes_on }
+import ./yard { Yard, goes_on, succeeds_in }
 
 // The same yard, with the rig where the first roll had it at her mark.
 pub spec fn yard_at_mark(yard: Yard, first: Choice) -> Yard {
@@ -33,4 +35,32 @@ pub fn second_situation(before: Situation, first: Choice) -> Situation? {
   at_mark = first.mark * steps_per_meter
   if first.steering == :straight or roll.last_step() <= at_mark or lines_up(roll) { return none }
   situation.checked(Yard { ..before.yard, start: roll.path[at_mark] }, aim: :line_up)
+}
+
+// These are whole degrees, to either side.
+type SlightBend = Int where 0 <= it <= most_bend_in_line
+type WideBend = Int where it > most_bend_in_line
+
+pub type Verdict = lined_up(SlightBend) | still_bent(WideBend) | mistake(Fault)
+pub Verdict is Json
+
+pub data SecondSteer { choice: Choice, verdict: Verdict }
+pub SecondSteer is Json
+
+pub fn judge(second: Situation, choice: Choice) -> Verdict {
+  proved require second.aim == :line_up
+
+  claim (result is :lined_up(_)) == lines_up_in(second.yard, choice)
+
+  // A pass is never a mistake, however bent it is, and anything else is one.
+  claim (result is :mistake(_)) == not succeeds_in(second.yard, choice)
+  claim match result {
+    :lined_up(bend) => bend == final_bend(second.roll(choice))
+    :still_bent(bend) => bend == final_bend(second.roll(choice))
+    :mistake(fault) => diagnose(choice, second.answers())?.fault == fault
+  }
+
+  roll = second.roll(choice)
+  found = diagnose(choice, second.answers()) else return :lined_up(final_bend(roll))
+  if roll.passes() { :still_bent(final_bend(roll)) } else { :mistake(found.fault) }
 }

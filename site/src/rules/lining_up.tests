@@ -1,6 +1,4 @@
-import ./aim { final_bend }
 import ./card { Card }
-import ./diagnosis { Fault, diagnose }
 import ./layout { Layout }
 import ./rig { Pose }
 import ./yard { Roll }
@@ -54,4 +52,14 @@ test "over the 24 unmirrored situations, 28 of 127 passes line up, and 222 rolls
   expect (offers.size, offers.count(it => it is none)) == (222, 45)
   expect Fault.all.map(fault => "{fault.name} {offers.count(it => it == fault)}")
     == ["wrong_way 54", "too_much 8", "too_late 34", "too_little 44", "too_early 37"]
+}
+
+test "a second steer is judged against the choices that line up, but a pass is no mistake" {
+  before = Card { layout: :cone_box }.situation()
+  second = second_situation(before, Choice(:half_left, 4)) else panic("it's offered")
+  expect judge(second, Choice(:half_right, 5)) == :lined_up(9)
+  expect judge(second, Choice(:half_right, 4)) == :still_bent(13)
+  expect judge(second, Choice(:full_right, 3)) == :mistake(:too_late)
+  expect judge(second, Choice(:full_right, 5)) == :mistake(:too_much)
+  expect judge(second, Choice(:half_left, 2)) == :mistake(:wrong_way)
 }
