@@ -1,9 +1,12 @@
 // One go at a card: what she chose, and whether she's choosing, rolling or looking back at it.
-import ./call { ends_alike, mark_after }
+// A second steer takes her through those phases once more.
+import ./aim { Aim, lines_up_in }
+import ./call { ends_alike, keeps_the_past, mark_after }
 import ./card { Card }
 import ./choice { Choice, Mark, Steering, last_mark }
 import ./diagnosis { diagnose }
-import ./drill { Attempt, Drill }
+import ./drill { Attempt, Continuation, Drill }
+import ./lining_up { SecondSteer, can_be_lined_up, judge, yard_at_mark }
 import ./situation { Situation }
 import ./yard { ends_at, succeeds_in }
 
@@ -11,8 +14,14 @@ pub type Phase = choosing | rolling | reviewing
 
 pub data Deal { turn: Size, card: Card }
 
+pub data FirstRoll { attempt: Attempt, planned_mark: Mark? }
+
 pub type Drive {
   pub readonly phase: Phase = :choosing,
+  pub readonly aim: Aim = :pass,
+
+  // This is kept from the moment that it's over, for a second steer to continue.
+  pub readonly first: FirstRoll? = none,
 
   // The card on the screen stays there after the drill has moved on, until she asks for the next.
   held: Deal? = none,
@@ -27,16 +36,31 @@ pub type Drive {
   // The picture shows her own roll, unless she has picked another to compare it with.
   compared: Choice? = none,
 }
-  claim (@held is none) == (@phase == :choosing)
+  claim (@held is none) == (@phase == :choosing and @aim == :pass)
+  claim (@first is none) == (@phase != :reviewing and @aim == :pass)
+  claim if @first is some(it) {
+    @held == Deal { turn: it.attempt.turn, card: it.attempt.card }
+  }
   claim if @phase == :choosing { @called_mark is none } else { @steering is not none }
 
   // Until the roll is over, the rig that she watches is her own.
   claim @phase == :reviewing or @compared is none
 
-  // Once the rig has set off there's no going back, and no changing the card, the steering or a
+  // She's never in a second steer that can't be lined up.
+  claim if @aim == :line_up and @first is some(it) {
+    can_be_lined_up(it.attempt.card.yard(), it.attempt.choice)
+  }
+
+  // The first roll is never changed, and she gets one second steer, once it's over.
+  claim every method except [clear] {
+    (old @first is none or @first == old @first)
+      and (@aim == old @aim or (old @aim == :pass and old @phase == :reviewing))
+  }
+
+  // Once a steer has set off there's no going back, and no changing the card, the steering or a
   // mark that she has given.
   claim every method except [clear] {
-    if old @phase != :choosing {
+    if old @phase != :choosing and @aim == old @aim {
       @phase != :choosing
         and @held == old @held
         and @steering == old @steering
@@ -46,17 +70,24 @@ pub type Drive {
 
   // Whatever she looks at afterward, it's still the same roll, and it can't be finished again.
   claim every method except [clear] {
-    if old @phase == :reviewing { @phase == :reviewing and @choice() == old @choice() }
+    if old @phase == :reviewing and @aim == old @aim {
+      @phase == :reviewing and @choice() == old @choice()
+    }
   }
 
-  // A roll can't be over without giving its attempt.
-  claim every method except [finish] { @phase != :reviewing or old @phase == :reviewing }
+  // A roll can't be over without giving what there is to save.
+  claim every method except [finish, finish_second] {
+    @phase != :reviewing or old @phase == :reviewing
+  }
 
 pub fn Drive.new() -> Drive { Drive {} }
 
 pub fn Drive.deal(self, drill: Drill) -> Deal {
-  claim if @phase == :choosing { result.turn == drill.turn and result.card == drill.current }
-  claim if @phase != :choosing { result == @held }
+  claim if @phase == :choosing and @aim == :pass {
+    result.turn == drill.turn and result.card == drill.current
+  } else {
+    result == @held
+  }
 
   @held else Deal { turn: drill.turn, card: drill.current }
 }
@@ -116,13 +147,44 @@ pub fn Drive.straighten(edit self, step: Size) {
   if @phase == :rolling and @mark() is none { @called_mark = mark_after(step) }
 }
 
-// Ends the roll, and returns what there is to save. That's nothing if no roll is under way.
-pub fn Drive.finish(edit self, situation: Situation) -> Attempt? {
-  proved require if @held is some(deal) { identical(situation.yard, deal.card.yard()) }
-  proved require situation.aim == :pass
+// If she never called, she held the wheel for as long as the roll lasted, and no longer.
+fn Drive.fix_mark(edit self, situation: Situation) {
+  proved require @phase == :rolling
 
-  claim (result is not none) == (old @phase == :rolling)
+  spec seen = situation.roll(old @choice())
+  spec mark = old @mark() else mark_after(seen.last_step())
+  claim self == Drive { ..old self, called_mark: @called_mark } and @mark() == mark
+
+  // That choice ends just as the roll that she watched does.
+  spec judged = situation.roll(Choice(old @choice().steering, mark))
+  claim judged.last_step() == seen.last_step() and identical(judged.end(), seen.end())
+  claim ends_at(situation.yard, old @choice(), seen.last_step(), judged.ending)
+
+  stop = situation.roll(@choice()).last_step()
+  @straighten(stop)
+  proof if old @mark() is none {
+    ends_alike(
+      situation.yard,
+      @choice().steering,
+      stop,
+      seen.ending,
+      judged.last_step(),
+      judged.ending,
+    )
+    keeps_the_past(situation.yard.start, @choice().steering, stop, stop)
+  }
+}
+
+// Ends the first roll, and returns what there is to save. That's nothing if it isn't under way.
+pub fn Drive.finish(edit self, situation: Situation) -> Attempt? {
+  proved require situation.aim == @aim
+  proved require if @aim == :pass and @held is some(deal) {
+    identical(situation.yard, deal.card.yard())
+  }
+
+  claim (result is not none) == (old @phase == :rolling and old @aim == :pass)
   claim if result is none { self == old self } else { @phase == :reviewing }
+  claim if result is some(it) { @first?.attempt == it and it.second is none }
 
   // The attempt has the card that she set off on, and the choice that she made.
   spec stop = situation.roll(old @choice()).last_step()
@@ -142,27 +204,66 @@ pub fn Drive.finish(edit self, situation: Situation) -> Attempt? {
   // She's never marked for a roll that ends differently from the one that she watched.
   claim if result is some(it) { ends_at(it.card.yard(), old @choice(), stop, it.ending) }
 
-  if @phase != :rolling { return none }
+  if @phase != :rolling or @aim != :pass { return none }
   Deal { turn, card } = @held else panic("a rolling rig has a card")
-
-  // If she never called, she held the wheel for as long as the roll lasted, and no longer.
-  seen = situation.roll(@choice())
-  @straighten(seen.last_step())
-  @phase = :reviewing
-
+  @fix_mark(situation)
   choice = @choice()
-  roll = situation.roll(choice)
-  proof if old @mark() is none {
-    ends_alike(situation.yard, choice.steering, stop, seen.ending, roll.last_step(), roll.ending)
+  fault = diagnose(choice, situation.answers())?.fault
+  attempt = Attempt { turn, card, choice, ending: situation.roll(choice).ending, fault }
+  @first = FirstRoll { attempt, planned_mark: @planned_mark }
+  @phase = :reviewing
+  attempt
+}
+
+// Goes back to her mark, to choose afresh.
+pub fn Drive.line_up(edit self) {
+  proved require @phase == :reviewing and @aim == :pass
+  proved require @first is some(it) and can_be_lined_up(it.attempt.card.yard(), it.attempt.choice)
+
+  claim @aim == :line_up and @phase == :choosing and @steering is none
+
+  self = Drive { aim: :line_up, first: @first, held: @held, planned_mark: @planned_mark }
+}
+
+// Ends the second steer, and returns what there is to save. That's nothing if it isn't under way.
+pub fn Drive.finish_second(edit self, situation: Situation) -> Continuation? {
+  proved require situation.aim == @aim
+  proved require if @aim == :line_up and @first is some(it) {
+    identical(situation.yard, yard_at_mark(it.attempt.card.yard(), it.attempt.choice))
   }
 
-  fault = diagnose(choice, situation.answers())?.fault
-  Attempt { turn, card, choice, ending: roll.ending, fault }
+  claim (result is not none) == (old @phase == :rolling and old @aim == :line_up)
+  claim if result is none { self == old self } else { @phase == :reviewing }
+
+  // It continues her own first roll, and has the choice that she made.
+  spec seen = situation.roll(old @choice())
+  claim if result is some(it) {
+    old @first?.attempt == it.first
+      and it.second.choice == @choice()
+      and it.second.choice
+        == Choice(old @choice().steering, old @mark() else mark_after(seen.last_step()))
+  }
+
+  // Its verdict is the one that that choice earns from her mark, and is true of what she watched.
+  claim if result is some(it) {
+    it.second.verdict == judge(situation, it.second.choice)
+      and (it.second.verdict is :lined_up(_))
+        == lines_up_in(yard_at_mark(it.first.card.yard(), it.first.choice), old @choice())
+  }
+
+  if @phase != :rolling or @aim != :line_up { return none }
+  first = @first?.attempt else panic("a second steer has a first roll")
+  @fix_mark(situation)
+  @phase = :reviewing
+  choice = @choice()
+  Continuation { first, second: SecondSteer { choice, verdict: judge(situation, choice) } }
 }
 
 pub fn Drive.compare(edit self, other: Choice) {
   if @phase == :reviewing { @compared = other }
 }
 
-// Only her planned mark carries over to the next card.
-pub fn Drive.clear(edit self) { self = Drive { planned_mark: @planned_mark } }
+// Only the mark that she planned for the first roll carries over to the next card.
+pub fn Drive.clear(edit self) {
+  self = Drive { planned_mark: if @first is some(it) { it.planned_mark } else { @planned_mark } }
+}

@@ -1,4 +1,5 @@
 import ./drill { drill_after }
+import ./lining_up { second_situation }
 
 fn rolling(steering: Steering, mark: Mark?) -> Drive {
   var drive = Drive()
@@ -33,4 +34,26 @@ test "only her first call counts, and the next card keeps nothing but her plan" 
   expect drive.choice() == Choice(:half_left, 2)
   drive.clear()
   expect drive == Drive { planned_mark: none }
+}
+
+test "a second steer continues her own first roll, is finished once, and leaves her plan alone" {
+  var drive = rolling(:half_left, 4)
+  before = Drill().current.situation()
+  expect drive.finish_second(before) is none
+  first = drive.finish(before) else panic("it was rolling")
+  drive.compare(Choice(:quarter_left, 8))
+  drive.line_up()
+  expect drive.deal(drill_after([none])) == Deal { turn: 0, card: first.card }
+  expect not drive.start(Drill())
+
+  // She never calls, and the rig arrives after 5.7 m.
+  second = second_situation(before, first.choice) else panic("it's offered")
+  drive.steer(:half_right)
+  drive.plan(none)
+  expect drive.start(drill_after([none])) and drive.finish(second) is none
+  steer = drive.finish_second(second) else panic("it was rolling")
+  expect (steer.first, steer.second.choice) == (first, Choice(:half_right, 6))
+  expect steer.second.verdict is :lined_up(_) and drive.finish_second(second) is none
+  drive.clear()
+  expect drive == Drive { planned_mark: 4 }
 }
