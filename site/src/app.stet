@@ -18,8 +18,12 @@ claim before session.start_over() { dialog.confirm returned true }
 claim before Drill.record(_, attempt) { Drive.finish returned some(attempt) }
 claim never uses Drive.finish except [session.finish_roll]
 
+// The same goes for a second steer.
+claim before Drill.record_second(_, steer, _) { Drive.finish_second returned some(steer) }
+claim never uses Drive.finish_second except [session.finish_roll]
+
 // There's no other way to change what's saved.
-claim never uses Storage.set except [session.save, session.start_over]
+claim never uses Storage.set except [session.save, session.save_second, session.start_over]
 
 view Page() {
   <div class="app dark" on.keydown={keys.press(event)}>

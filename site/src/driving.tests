@@ -41,3 +41,9 @@ pub fn roll(tab: BrowserTab, steering: Str, mark: Int) {
   start_roll(tab, steering, mark)
   tab.click("Skip to the end")
 }
+
+// The second steer that most tests try follows this pass in the cone box, which arrives bent 31°.
+pub fn take_offer(tab: BrowserTab) {
+  roll(tab, "½ turn left", 4)
+  tab.click("Line it up")
+}

@@ -3,7 +3,7 @@ import widgets/shortcuts { Command }
 import ./rules/choice { Choice, Steering, last_mark }
 import ./session
 
-pub type Action = left | right | earlier | later | call | go_on | replay | findings | help
+pub type Action = left | right | earlier | later | call | go_on | line_up | replay | findings | help
 
 pub const commands: List<Command<Action>> = [
   Command { id: :left, label: "Steer further left", keys: "left" },
@@ -12,6 +12,7 @@ pub const commands: List<Command<Action>> = [
   Command { id: :later, label: "Straighten later", keys: "down" },
   Command { id: :call, label: "Call it as it rolls", keys: "c" },
   Command { id: :go_on, label: "Roll, straighten or go on", keys: "space" },
+  Command { id: :line_up, label: "Line it up", keys: "l" },
   Command { id: :replay, label: "Replay", keys: "r" },
   Command { id: :findings, label: "Findings", keys: "f" },
   Command { id: :help, label: "Help", keys: "?" },
@@ -27,6 +28,7 @@ fn action_for(event: KeyEvent) -> Action? {
 
 pub fn press(event: KeyEvent) {
   action = action_for(event) else return
+  if action == :line_up and not session.can_line_up { return }
   Window.focus("go")
   match action {
     :left => nudge(-1, 0)
@@ -35,6 +37,7 @@ pub fn press(event: KeyEvent) {
     :later => nudge(0, 1)
     :call => session.plan(none)
     :go_on => session.go_on()
+    :line_up => session.line_up()
     :replay => session.play_or_pause()
     :findings => session.open(:findings)
     :help => session.open(:help)
@@ -44,6 +47,15 @@ pub fn press(event: KeyEvent) {
 // For a control that has its own use for the arrow keys.
 pub fn keep_arrows(event: KeyEvent) {
   if event.key.starts_with("Arrow") { event.stop_propagation() }
+}
+
+// For the viewpoint tabs, which keep the focus if she uses them during a second steer. Space has to
+// go on driving the rig, or her call would be lost.
+pub fn pass_on_space(event: KeyEvent) {
+  if event.key != " " or event.repeat or session.phase == :reviewing { return }
+  event.prevent_default()
+  Window.focus("go")
+  session.go_on()
 }
 
 // For a button that can get the focus while a key is down, and would take its repeats for a press.

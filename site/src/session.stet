@@ -4,8 +4,9 @@ import ./rules/call { mark_after }
 import ./rules/card { Viewpoint }
 import ./rules/choice { Choice, Mark, Steering }
 import ./rules/diagnosis { diagnose }
-import ./rules/drill { Attempt, Drill, from_saved, round_size }
+import ./rules/drill { Attempt, Continuation, Drill, from_saved, round_size }
 import ./rules/drive { Drive }
+import ./rules/lining_up { judge, second_situation }
 import ./rules/rig { steps_per_meter, turns_at }
 
 const save_key = "drill"
@@ -16,7 +17,7 @@ live saved = storage.slot(
   save_key,
   Drill(),
   from_text: from_saved,
-  on.outside_change: if @phase == :choosing { deal() },
+  on.outside_change: if @phase == :choosing and not @is_second { deal() },
 )
 
 pub live drill = @saved.value
@@ -35,8 +36,26 @@ var drive = Drive()
 pub live phase = @drive.phase
 pub live turn: Size = @drive.deal(@drill).turn
 pub live card = @drive.deal(@drill).card
-pub live situation = @card.situation()
 pub live ends_round = (@turn + 1) % round_size == 0
+
+pub live is_second = @drive.aim == :line_up
+live first_situation = @card.situation()
+live first_choice = @drive.first?.attempt.choice
+
+live from_her_mark = if @first_choice is some(it) {
+  second_situation(@first_situation, it)
+} else {
+  none
+}
+
+pub live situation = if @is_second {
+  @from_her_mark else panic("it was offered")
+} else {
+  @first_situation
+}
+
+pub live can_line_up = not @is_second and @was_counted and @from_her_mark is not none
+pub live can_skip = @is_second and @phase == :choosing
 
 pub live steering = @drive.steering
 pub live planned_mark = @drive.planned_mark
@@ -54,16 +73,22 @@ var is_call_undecided = false
 
 pub live roll = @situation.roll(@choice)
 pub live diagnosis = diagnose(@choice, @situation.answers())
+pub live second_verdict = if @is_second { some(judge(@situation, @choice)) } else { none }
 
-// False if another tab answered this card while it was rolling here.
+// False if another tab answered this card while it was rolling here, or erased the roll that a
+// second steer continues.
 pub var was_counted = true
+
+// Which drill the first roll was saved in.
+var restarts: Size = 0
 
 pub live shown = @situation.roll(@drive.shown())
 
 // The roll that's drawn in outline is hers while she looks at another, and otherwise the fix.
 pub live outlined = if @shown.choice != @choice { some(@choice) } else { @diagnosis?.fix }
 
-// The card sets the viewpoint until the roll is over.
+// The card sets the viewpoint until the first roll is over.
+pub live can_look_around = @phase == :reviewing or @is_second
 var chosen_viewpoint: Viewpoint? = none
 pub live viewpoint = @chosen_viewpoint else @card.viewpoint
 
@@ -90,12 +115,27 @@ pub fn go_on() {
     :choosing => start_roll()
     :rolling if @is_awaiting_call => straighten()
     :rolling => finish_roll()
-    :reviewing => {
-      if settle.running { return }
-      if @ends_round { open(:findings) }
-      deal()
-    }
+    :reviewing => if not @is_settling { move_on() }
   }
+}
+
+fn move_on() {
+  if @ends_round { open(:findings) }
+  deal()
+}
+
+pub fn line_up() {
+  claim never uses Storage.set
+
+  if not @can_line_up { return }
+  @drive.line_up()
+  reset_stage()
+}
+
+pub fn skip_second() {
+  claim never uses Storage.set
+
+  if @can_skip { move_on() }
 }
 
 pub fn steer(steering: Steering) { @drive.steer(steering) }
@@ -133,6 +173,8 @@ action settle() {
   await sleep(600ms)
 }
 
+pub live is_settling = settle.running
+
 pub fn call_by_pointer() {
   if @call_step > steps_in_double_click { straighten() } else { @is_call_undecided = true }
 }
@@ -153,10 +195,19 @@ fn straighten() {
 
 // A replay ends here too, with nothing to save.
 fn finish_roll() {
-  claim if old @drive.phase == :rolling { save called }
+  claim if old @drive.phase == :rolling {
+    if old @drive.aim == :pass { save called } else { save_second called }
+  }
 
-  attempt = @drive.finish(@situation) else return
-  @was_counted = save(attempt)
+  if @is_second {
+    steer = @drive.finish_second(@situation) else return
+    @was_counted = save_second(steer, @restarts)
+  } else {
+    attempt = @drive.finish(@situation) else return
+    @was_counted = save(attempt)
+    @restarts = @drill.restarts
+  }
+
   seek(@shown.last_step())
 }
 
@@ -164,6 +215,12 @@ fn save(attempt: Attempt) -> Bool {
   claim Drill.record(attempt: attempt) returned result
 
   @saved.change(drill => drill.record(attempt))
+}
+
+fn save_second(steer: Continuation, restarts: Size) -> Bool {
+  claim Drill.record_second(steer: steer, restarts: restarts) returned result
+
+  @saved.change(drill => drill.record_second(steer, restarts))
 }
 
 // After a moment to see how the roll ended, she's shown the comparison, which is drawn from above.
@@ -177,7 +234,7 @@ task reveal_comparison {
 pub fn look_from(viewpoint: Viewpoint) {
   claim never uses Storage.set
 
-  if @phase == :reviewing { @chosen_viewpoint = viewpoint }
+  if @can_look_around { @chosen_viewpoint = viewpoint }
 }
 
 // Shows where another choice would have ended.
@@ -214,6 +271,10 @@ pub fn seek(step: Int) {
 // Sets the card that's due.
 fn deal() {
   @drive.clear()
+  reset_stage()
+}
+
+fn reset_stage() {
   @is_call_undecided = false
   @chosen_viewpoint = none
   @position = 0.0

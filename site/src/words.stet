@@ -1,7 +1,9 @@
 // How the page puts the rules' values into words.
+import ./rules/aim { Aim, final_bend }
 import ./rules/card { Twist, Viewpoint }
 import ./rules/choice { Choice, Steering }
 import ./rules/diagnosis { Diagnosis, Fault }
+import ./rules/lining_up { Verdict }
 import ./rules/rig { Pose, steps_per_meter }
 import ./rules/yard { Ending, Roll, Thing, Yard }
 
@@ -52,21 +54,29 @@ pub table fault_name(fault: Fault) -> Str {
   :too_early  => "Too early"
 }
 
-pub fn explanation(start: Pose, choice: Choice, found: Diagnosis) -> Text {
-  cure = found.other_cure else return mistake(start, choice, found)
+pub fn verdict_name(verdict: Verdict) -> Str {
+  match verdict {
+    :lined_up(_) => "Lined up"
+    :still_bent(_) => "Passed, still bent"
+    :mistake(fault) => fault_name(fault)
+  }
+}
+
+pub fn explanation(start: Pose, choice: Choice, found: Diagnosis, aim: Aim = :pass) -> Text {
+  cure = found.other_cure else return mistake(start, choice, found, aim)
   also = if cure.steering == choice.steering {
     "Your steering also works if you straighten at {cure.mark} m."
   } else {
     "Your timing also works with {steering_name(cure.steering)}."
   }
 
-  "{mistake(start, choice, found)} {also}"
+  "{mistake(start, choice, found, aim)} {also}"
 }
 
-fn mistake(start: Pose, choice: Choice, found: Diagnosis) -> Text {
+fn mistake(start: Pose, choice: Choice, found: Diagnosis, aim: Aim) -> Text {
   meters = (choice.mark - found.fix.mark).abs()
   match found.fault {
-    :wrong_way => wrong_way(start, choice.steering)
+    :wrong_way => wrong_way(start, choice.steering, aim)
     :too_much if found.fix.steering == :straight => "The trailer was already on its way in."
     :too_much => "The direction was good, but that was more wheel than the trailer needed."
     :too_little if choice.steering == :straight => "The trailer won't get there by itself."
@@ -76,12 +86,12 @@ fn mistake(start: Pose, choice: Choice, found: Diagnosis) -> Text {
   }
 }
 
-fn wrong_way(start: Pose, steering: Steering) -> Text {
+fn wrong_way(start: Pose, steering: Steering, aim: Aim) -> Text {
   is_right = steering.notch > 0
   is_bent_that_way = if is_right { start.rounded_bend() <= -1 } else { start.rounded_bend() >= 1 }
   "In reverse, steering {side(is_right)} sends the tail to your {side(not is_right)}. "
     + (if is_bent_that_way { "The bend was already taking it that way. " } else { "" })
-    + "No turn to the {side(is_right)} works here."
+    + "No turn to the {side(is_right)} {if aim == :pass { "works here" } else { "lines it up" }}."
 }
 
 pub table habit(fault: Fault) -> Str {
@@ -130,7 +140,12 @@ pub fn ending_name(ending: Ending) -> Text {
   }
 }
 
-pub fn outcome(roll: Roll) -> Text {
+pub fn outcome(roll: Roll, aim: Aim = :pass) -> Text {
   if roll.ending == :missed { return ending_name(roll.ending) }
-  "{ending_name(roll.ending)} after {distance(F64(roll.last_step()))}"
+  text = "{ending_name(roll.ending)} after {distance(F64(roll.last_step()))}"
+  if aim == :line_up and roll.passes() {
+    "{text}, with a bend of {final_bend(roll)}°"
+  } else {
+    text
+  }
 }

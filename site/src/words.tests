@@ -139,8 +139,8 @@ test "432 first rolls are told that the bend was already taking the tail that wa
 test "the bend is only mentioned if it rounds to 1° or more, on the side that the tail is sent to" {
   (degrees, is_told) = each((0.0, false), (0.49, false), (0.51, true), (10.0, true), (-10.0, false))
   start = Pose { truck: degrees.to_radians() }
-  expect wrong_way(start, :half_left).contains(already) == is_told
-  expect wrong_way(start.mirrored(), :half_right).contains(already) == is_told
+  expect wrong_way(start, :half_left, :pass).contains(already) == is_told
+  expect wrong_way(start.mirrored(), :half_right, :line_up).contains(already) == is_told
 }
 
 // This goes by the words alone, and doesn't look at the diagnosis.

@@ -10,7 +10,7 @@ pub view ChoiceMap() {
 
   <section aria-label="Every choice">
     <h3>
-      "{session.situation.answers().size} of {@rolls.size} choices pass."
+      "{session.situation.answers().size} of {@rolls.size} choices {if session.is_second { "line up" } else { "pass" }}."
       " " <small>"Pick one to compare."</small>
     </h3>
     <div class="map">
@@ -39,7 +39,7 @@ pub view ChoiceMap() {
     </ul>
     <p class="showing" role="status">
       if session.shown.choice != session.choice {
-        "{words.choice_name(session.shown.choice)}. {words.outcome(session.shown)}."
+        "{words.choice_name(session.shown.choice)}. {words.outcome(session.shown, aim: session.situation.aim)}."
       }
     </p>
   </section>

@@ -1,4 +1,5 @@
 .task { color: var(--muted-foreground) }
+.aim b { color: var(--signal) }
 
 fieldset { display: block; min-width: 0; margin: 0; padding: 0; border: 0 }
 legend { margin-bottom: 0.5rem; padding: 0; font-weight: 600 }
@@ -37,6 +38,6 @@ button[aria-pressed="true"] {
 
 @media (max-width: 760px), (max-height: 500px) {
   .wheel { display: none }
-  .task { font-size: 0.85rem }
+  .task, .aim { font-size: 0.85rem }
   legend { margin-bottom: 0.25rem; font-size: 0.85rem }
 }

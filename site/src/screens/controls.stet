@@ -1,5 +1,6 @@
 // The two decisions: how to turn the wheel, and when to straighten it.
 import icons { Icon }
+import ../rules/aim { most_bend_in_line }
 import ../rules/choice { Steering, last_mark }
 import ../session
 import ../words
@@ -7,9 +8,16 @@ import ../words
 pub view Controls() {
   live is_locked = session.phase != :choosing
 
-  <p class="task">
-    "Reverse the trailer's striped tail into the green target, without hitting anything or jackknifing."
-  </p>
+  if session.is_second {
+    <p class="aim" role="status">
+      <b>"Second steer."</b>
+      " The aim is to arrive in line, with a bend of {most_bend_in_line}° or less."
+    </p>
+  } else {
+    <p class="task">
+      "Reverse the trailer's striped tail into the green target, without hitting anything or jackknifing."
+    </p>
+  }
   <Wheel turns={session.turns}/>
   <fieldset disabled={@is_locked}>
     <legend>"Turn the wheel"</legend>

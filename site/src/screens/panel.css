@@ -20,13 +20,11 @@ h2 { margin: 0; font-size: 1.45rem }
 .place { color: var(--muted-foreground); font-size: 0.8rem }
 .returned { margin-left: 0.35rem; color: var(--signal); font-weight: 600 }
 
-#go {
-  flex: none;
-  height: 3.1rem;
-  margin: 0.5rem 1.25rem 1.25rem;
-  font-size: 1.05rem;
-  font-weight: 700;
-}
+.buttons { display: flex; flex: none; gap: 0.5rem; margin: 0.5rem 1.25rem 1.25rem }
+.buttons button { height: 3.1rem; padding-inline: 0.6rem; font-size: 1.05rem; font-weight: 700 }
+#side { flex: 1 1 auto }
+.offer { border-color: var(--signal); color: var(--signal) }
+#go { flex: 2 1 auto }
 #go[aria-disabled="true"] { background: #24282e; color: #aeb6c0; opacity: 1 }
 
 /* This leaves a laptop room for the map under the longest explanation. */
@@ -45,7 +43,8 @@ h2 { margin: 0; font-size: 1.45rem }
     column-gap: 0.5rem;
   }
   h2 { margin-right: auto; font-size: 1.1rem }
-  #go { height: 2.75rem; margin: 0.5rem 0.75rem }
+  .buttons { margin: 0.5rem 0.75rem }
+  .buttons button { height: 2.75rem }
 
   /* She has been here before, so the notice takes the task's room and not a control's. */
   .lost-save { padding: 0.15rem 0.6rem; font-size: 0.8rem; line-height: 1.3 }

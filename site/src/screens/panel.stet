@@ -9,7 +9,7 @@ import ./review { Review }
 pub view Panel() {
   <section class="panel" aria-label="The drill">
     // The key scrolls the panel back to its top for each new situation and each result.
-    <div class="content" key={session.phase == :reviewing}>
+    <div class="content" key={(session.is_second, session.phase == :reviewing)}>
       if session.is_save_lost {
         <p class="alert warning lost-save" role="alert">
           "Your saved rolls couldn't be read, so a new drill has started."
@@ -26,8 +26,27 @@ pub view Panel() {
       </hgroup>
       if session.phase == :reviewing { <Review/> } else { <Controls/> }
     </div>
-    <MainButton/>
+    <div class="buttons">
+      if session.can_line_up or session.can_skip { <SideButton/> }
+      <MainButton/>
+    </div>
   </section>
+}
+
+// It appears where the main button was, so a press that was meant for that mustn't count. Nor may a
+// double click on "Line it up" go on to skip it.
+view SideButton() {
+  <button
+    id="side"
+    class.offer={session.can_line_up}
+    on.click={
+      if event.click_count > 1 or (session.can_line_up and session.is_settling) { return }
+      Window.focus("go")
+      if session.can_line_up { session.line_up() } else { session.skip_second() }
+    }
+  >
+    if session.can_line_up { "Line it up" } else { "Skip it" }
+  </button>
 }
 
 // The button changes its job as it's pressed, so a double click or a held key counts only once.

@@ -6,28 +6,48 @@ import ../words
 import ./choice_map { ChoiceMap }
 
 pub view Review() {
-  <div class="verdict" class.passed={session.diagnosis is none} role="status">
+  <div class="verdict" class.passed={session.roll.passes()} role="status">
     <h3>
-      if session.diagnosis is some(found) { {words.fault_name(found.fault)} } else { "Passed" }
+      if session.second_verdict is some(verdict) {
+        {words.verdict_name(verdict)}
+      } else if session.diagnosis is some(found) {
+        {words.fault_name(found.fault)}
+      } else {
+        "Passed"
+      }
     </h3>
-    <p>"{words.choice_name(session.choice)}. {words.outcome(session.roll)}."</p>
+    <p>
+      "{words.choice_name(session.choice)}. {words.outcome(session.roll, aim: session.situation.aim)}."
+    </p>
   </div>
-  if session.diagnosis is some(found) { <Advice found={found}/> }
-  if not session.was_counted {
+  if session.is_second and not session.was_counted {
+    <p class="alert">"This second steer wasn't counted, since its roll is no longer saved."</p>
+  }
+  if session.diagnosis is some(found) {
+    if not session.roll.passes() { <Advice found={found}/> }
+    <button class="fix" on.click={session.watch(found.fix)}>
+      <Icon name={icons.play}/>
+      "Watch what {if session.is_second { "lines it up" } else { "works" }}: {words.choice_name(found.fix)}"
+    </button>
+  }
+  if not session.is_second and not session.was_counted {
     <p class="alert">"This roll wasn't counted, since the drill has moved on in another tab."</p>
   }
   <ChoiceMap/>
 }
 
 view Advice(found: Diagnosis) {
+  live will_return = session.was_counted and not session.is_second
+
   <p class="advice">
-    {words.explanation(session.situation.yard.start, session.choice, found)}
-    if session.was_counted and session.card.returned(found.fault).twist is some(twist) {
+    {words.explanation(
+      session.situation.yard.start,
+      session.choice,
+      found,
+      aim: session.situation.aim,
+    )}
+    if @will_return and session.card.returned(found.fault).twist is some(twist) {
       " " <span class="muted">"It will come back {words.twist_name(twist)}."</span>
     }
   </p>
-  <button class="fix" on.click={session.watch(found.fix)}>
-    <Icon name={icons.play}/>
-    "Watch what works: {words.choice_name(found.fix)}"
-  </button>
 }

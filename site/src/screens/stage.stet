@@ -13,7 +13,7 @@ import ../words
 
 pub view Stage() {
   <section class="stage" aria-label="The yard">
-    if session.phase == :reviewing {
+    if session.can_look_around {
       <tabs.Tabs
         id="viewpoints"
         class="viewpoints"
@@ -21,7 +21,10 @@ pub view Stage() {
         items={Viewpoint.all}
         selected={session.viewpoint}
         on.select={session.look_from(value)}
-        on.keydown={keys.keep_arrows(event)}
+        on.keydown={
+          keys.keep_arrows(event)
+          keys.pass_on_space(event)
+        }
       >
         view label(viewpoint) { {words.viewpoint_name(viewpoint)} }
       </tabs.Tabs>
