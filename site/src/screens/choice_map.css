@@ -32,12 +32,18 @@ h3 small { color: var(--muted-foreground); font-size: inherit; font-weight: 400 
 .cell.passes { background: #1d6541; color: #b9ffd8 }
 .cell.hers { background: var(--fail); color: #240900 }
 .cell.hers.passes { background: var(--pass); color: #032313 }
+
+/* A pass that's still bent is hollow, so that even her own doesn't differ by color alone. */
+.cell.passes.bent { border: 1px dashed #3f9c6a; background: none; color: #8fd6ae }
+.cell.hers.bent { border: 2px dashed var(--pass); color: var(--pass) }
+
 .cell[aria-pressed="true"] { box-shadow: 0 0 0 2px white; z-index: 1 }
 
 .legend {
   display: flex;
+  flex-wrap: wrap;
   justify-content: center;
-  gap: 0.9rem;
+  gap: 0 0.9rem;
   margin: 0;
   padding: 0;
   list-style: none;
@@ -51,5 +57,6 @@ h3 small { color: var(--muted-foreground); font-size: inherit; font-weight: 400 
   font-size: 0.75rem;
 }
 .legend .passes { color: var(--pass) }
+.legend .bent { color: #8fd6ae }
 
 .showing { min-height: 1lh; font-size: 0.8rem; text-align: center }

@@ -1,6 +1,8 @@
 // Every choice and how it ends, with the steering across and the marks down.
 import icons { Icon }
+import ../rules/aim { lines_up }
 import ../rules/choice { Steering, last_mark }
+import ../rules/lining_up { judge }
 import ../rules/yard { Ending, Roll }
 import ../session
 import ../words
@@ -32,7 +34,10 @@ pub view ChoiceMap() {
       for roll in @rolls key roll.choice { <Cell roll={roll}/> }
     </div>
     <ul class="legend" aria-hidden="true">
-      <li class="passes"><Symbol ending={:reached}/>"Passes"</li>
+      if session.is_second {
+        <li class="passes"><Symbol ending={:reached} is_lined_up={true}/>"Lines up"</li>
+      }
+      <li class="passes" class.bent={session.is_second}><Symbol ending={:reached}/>"Passes"</li>
       <li><Symbol ending={:collided(:cone)}/>"Hits"</li>
       <li><Symbol ending={:jackknifed}/>"Jackknifes"</li>
       <li><Symbol ending={:missed}/>"Misses"</li>
@@ -47,26 +52,35 @@ pub view ChoiceMap() {
 
 view Cell(roll: Roll) {
   live is_hers = roll.choice == session.choice
+  live is_lined_up = session.is_second and lines_up(roll)
+  live is_still_bent = session.is_second and roll.passes() and not @is_lined_up
+  live result = if session.is_second and roll.passes() {
+    words.verdict_name(judge(session.situation, roll.choice))
+  } else {
+    words.ending_name(roll.ending)
+  }
 
   <button
     class="cell plain"
     class.passes={roll.passes()}
+    class.bent={@is_still_bent}
     class.hers={@is_hers}
     style.grid-column="{Int(roll.choice.steering) + 2}"
     style.grid-row-start="{roll.choice.mark + 1}"
     style.grid-row-end="span {if roll.choice.steering == :straight { last_mark } else { 1 }}"
-    aria-label="{words.choice_name(roll.choice)}: {words.ending_name(roll.ending)}{if @is_hers { " (yours)" } else { "" }}"
+    aria-label="{words.choice_name(roll.choice)}: {@result}{if @is_hers { " (yours)" } else { "" }}"
     aria-pressed={roll.choice == session.shown.choice}
     tabindex={if roll.choice == session.shown.choice { 0 } else { -1 }}
     on.click={session.compare(roll.choice)}
   >
-    if @is_hers { "You" } else { <Symbol ending={roll.ending}/> }
+    if @is_hers { "You" } else { <Symbol ending={roll.ending} is_lined_up={@is_lined_up}/> }
   </button>
 }
 
-view Symbol(ending: Ending) {
+view Symbol(ending: Ending, is_lined_up: Bool = false) {
   <Icon
     name={match ending {
+      :reached if is_lined_up => icons.check_check
       :reached => icons.check
       :collided(_) => icons.x
       :jackknifed => icons.zap

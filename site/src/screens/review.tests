@@ -1,5 +1,5 @@
 import test_tabs { BrowserTab, css, open_tab, wait }
-import ../driving { open_at, placement_of, roll, text_of }
+import ../driving { open_at, placement_of, roll, take_offer, text_of }
 import ../rules/card { Card }
 import ../rules/choice { offered }
 
@@ -134,6 +134,31 @@ test "each cell has its own choice's ending, in words, in color and by the legen
   }
 
   expect Set.of([1, 2, 3, 4].map(n => symbol(tab, ".legend li:nth-child({n})"))).size == 4
+}
+
+test "a second steer's map tells the choices that line up from the other passes, by more than color" {
+  set_time_limit(120s)
+  tab = open_tab("/")
+  take_offer(tab)
+  roll(tab, "½ turn right", 4)
+  expect tab.is_visible("5 of 49 choices line up. Pick one to compare.")
+  (lined_up, bent) =
+    (`.cell[aria-label$=": Lined up"]`, `.cell[aria-label*=": Passed, still bent"]`)
+  expect tab.count(css(lined_up)) == 5 and tab.count(css("{lined_up}.passes:not(.bent)")) == 5
+  expect tab.count(css(bent)) == 16 and tab.count(css("{bent}.passes.bent")) == 16
+  expect tab.count(css(".cell.passes")) == 21 and tab.count(css(".cell")) == 49
+  expect tab.name_of(css(".hers")) == "½ turn right for 4 m: Passed, still bent (yours)"
+
+  expect text_of(tab, ".legend li") == "Lines up | Passes | Hits | Jackknifes | Misses"
+  symbols = [1, 2, 3, 4, 5].map(n => symbol(tab, ".legend li:nth-child({n})"))
+  expect Set.of(symbols).size == 5
+  expect tab.count(css(lined_up + ` path[d="` + symbols[0] + `"]`)) == 5
+  expect tab.count(css(bent + ` path[d="` + symbols[1] + `"]`)) == 15
+
+  expect text_of(tab, ".key li") == "Your roll | ½ turn right for 5 m | The other choices"
+  tab.press("down")
+  expect text_of(tab, ".showing")
+    == "½ turn right for 5 m. Reached the target after 5.7 m, with a bend of 9°."
 }
 
 fn symbol(tab: BrowserTab, selector: Str) -> Text {
