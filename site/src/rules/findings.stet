@@ -34,6 +34,16 @@ pub fn score(attempts: [Attempt]) -> Score {
   Score { passed: attempts.count(attempt => attempt.passes()), total: attempts.size }
 }
 
+pub data LiningUp { lined_up: Int, total: Int }
+
+// An offer that was ignored or skipped isn't counted.
+pub fn lining_up(attempts: [Attempt]) -> LiningUp {
+  LiningUp {
+    lined_up: attempts.count(attempt => attempt.second?.verdict is some(:lined_up(_))),
+    total: attempts.count(attempt => attempt.second is not none),
+  }
+}
+
 // Every attempt is counted once, as a pass or as one kind of mistake.
 pub proof fn all_add_up(attempts: [Attempt]) {
   claim score(attempts).total

@@ -36,6 +36,10 @@ p + .habit { margin-top: 0.6rem }
 .passes .fill { background: var(--pass) }
 .figure { color: var(--muted-foreground); text-align: right; font-variant-numeric: tabular-nums }
 
+/* With the second steers' columns, the log only fits if its cells can wrap. */
+.findings :global(table) { min-width: 0; table-layout: auto }
+.findings :global(:is(th, td)) { white-space: normal; text-wrap: balance }
+
 .erase { width: fit-content }
 
 @media (max-width: 760px) {

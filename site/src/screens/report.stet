@@ -5,7 +5,7 @@ import ../keys
 import ../rules/card { Viewpoint }
 import ../rules/diagnosis { Fault }
 import ../rules/drill { Attempt, round_size }
-import ../rules/findings { Score, habits, score, times }
+import ../rules/findings { Score, habits, lining_up, score, times }
 import ../session
 import ../words
 import ./log { Log }
@@ -72,12 +72,21 @@ fn confirm_erasing() -> Bool {
 
 view Findings(attempts: List<Attempt>) {
   live overall = score(attempts)
+  live seconds = lining_up(attempts)
 
   <div class="findings">
     <div class="summary">
       <p class="score"><b>"{@overall.passed}"</b>" of {@overall.total} passed"</p>
       <div><Habits attempts={attempts}/></div>
     </div>
+    <p class="seconds">
+      <b>"Second steers:"</b>
+      if @seconds.total == 0 {
+        " none tried"
+      } else {
+        " {@seconds.lined_up} of {@seconds.total} lined up"
+      }
+    </p>
     <div class="charts">
       <section>
         <h3>"Mistakes"</h3>

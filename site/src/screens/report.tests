@@ -1,5 +1,6 @@
-import test_tabs { BrowserTab, css, open_tab }
-import ../driving { roll, text_of }
+import test_tabs { BrowserTab, css, open_tab, role, wait }
+import ../driving { open_at, open_with, roll, start_roll, take_offer, text_of }
+import ../rules/card { Card }
 
 with test_tabs
 
@@ -77,6 +78,96 @@ test "a saved roll keeps the verdict that it was given, though that choice would
   expect text_of(tab, "tbody td")
     == "Between two cars | From above | ½ turn right for 6 m | Hit a hedge | Too late | "
       + "Between two cars | From above | ½ turn right for 6 m | Reached the target | Passed"
+}
+
+type Leaving = finished | skipped | reloaded_while_choosing | reloaded_while_rolling
+
+test "the findings and the log have the second steers that ended, even after a reload" {
+  set_time_limit(120s)
+  leaving = each(Leaving.all)
+  tab = open_tab("/")
+  take_offer(tab)
+  roll(tab, "½ turn right", 5)
+  tab.click("Next situation")
+  roll(tab, "½ turn right", 3)
+  tab.click("Line it up")
+  match leaving {
+    :finished => roll(tab, "Straight", 1)
+    :skipped => tab.click("Skip it")
+    :reloaded_while_choosing => tab.click("Straight")
+    :reloaded_while_rolling => {
+      start_roll(tab, "Straight", 1)
+      wait(200ms)
+    }
+  }
+
+  tab.reload()
+  expect text_of(tab, ".place") == "Situation 3 of 10" and not tab.is_visible("Skip it")
+  tab.click("Findings")
+  (count, second) = if leaving == :finished {
+    ("1 of 2", "Straight all the way | Passed, still bent at 12°")
+  } else {
+    ("1 of 1", " | ")
+  }
+
+  expect text_of(tab, ".score") == "2 of 2 passed"
+  expect text_of(tab, ".seconds") == "Second steers: {count} lined up"
+  expect text_of(tab, "tbody td")
+    == "The cone box | From above | ½ turn left for 4 m | Reached the target | Passed | "
+      + "½ turn right for 5 m | Lined up at 9° | "
+      + "Between two cars | From above | ½ turn right for 3 m | Reached the target | Passed | {second}"
+}
+
+test "a second steer after the tenth roll comes before the findings, and counts in that round" {
+  set_time_limit(120s)
+  tab = open_at(Card { layout: :cone_box }, turn: 9)
+  take_offer(tab)
+  roll(tab, "1 turn right", 3)
+  expect tab.count(role(:dialog)) == 0 and text_of(tab, ".place") == "Situation 10 of 10"
+  tab.click("Finish the round")
+  expect text_of(tab, ".seconds") == "Second steers: 0 of 1 lined up"
+  expect text_of(tab, "tbody td").ends_with("Passed | 1 turn right for 3 m | Too late")
+
+  tab.click("Keep practicing")
+  roll(tab, "½ turn left", 4)
+  tab.click("Findings")
+  expect text_of(tab, ".seconds") == "Second steers: none tried" and tab.count(css("tbody td")) == 5
+  tab.click("Last 2 rolls")
+  expect text_of(tab, ".seconds") == "Second steers: 0 of 1 lined up"
+  expect tab.count(css("tbody td")) == 2 * 7
+}
+
+test "the log's columns for a second steer aren't cut off" {
+  set_time_limit(120s)
+  tab = open_tab("/")
+  take_offer(tab)
+  roll(tab, "½ turn right", 4)
+  tab.click("Findings")
+  for (width, height) in [(1280, 720), (768, 1024), (320, 568)] {
+    tab.resize(width, height)
+    (dialog, last) = (
+      tab.bounding_box(css(".report")),
+      tab.bounding_box(css("td", text: "Passed, still bent at 13°")),
+    )
+    expect last.x + last.width <= dialog.x + dialog.width
+    for text in ["½ turn left for 4 m", "½ turn right for 4 m", "Passed, still bent at 13°"] {
+      expect not tab.overflows_horizontally(css("td", text: text))
+    }
+  }
+}
+
+test "a save from before there were second steers opens with all its rolls, and has none" {
+  card = `{"layout":"cone_box","bend":0,"is_mirrored":false,"viewpoint":"above"}`
+  saved = `{"turn":2,"current":CARD,"next":CARD,"later":CARD,"new_cards":4,"attempts":[`
+    + `{"turn":0,"card":CARD,"choice":{"steering":"half_left","mark":4},"ending":"reached"},`
+    + `{"turn":1,"card":CARD,"choice":{"steering":"half_left","mark":5},`
+    + `"ending":{"collided":"cone"},"fault":"too_late"}]}`
+  tab = open_with(saved.replace("CARD", card))
+  expect text_of(tab, ".place") == "Situation 3 of 10" and not tab.is_visible("Line it up")
+  tab.click("Findings")
+  expect text_of(tab, ".score") == "1 of 2 passed"
+  expect text_of(tab, ".seconds") == "Second steers: none tried"
+  expect text_of(tab, "tbody .badge") == "Passed | Too late"
 }
 
 test "starting over asks first" {
