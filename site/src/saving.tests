@@ -2,11 +2,12 @@
 // with what she pressed and what the screen told her.
 import json
 import test_tabs { BrowserTab, css, open_tab, wait }
-import ./driving { open_at, open_with, roll, start_roll, text_of }
+import ./driving { open_at, open_with, roll, start_roll, take_offer, text_of }
 import ./rules/card { Card }
 import ./rules/choice { Choice }
 import ./rules/diagnosis { Fault }
-import ./rules/drill { Drill, drill_after }
+import ./rules/drill { Attempt, Drill, drill_after }
+import ./rules/lining_up { SecondSteer }
 import ./rules/yard { Ending }
 import ./words
 
@@ -102,6 +103,108 @@ test "of three tabs that roll at once, the save has the roll that ended first, a
   expect stored_drill(tabs[0]).attempts.map(it => (it.choice, it.ending))
     == [(Choice(:full_right, 8), Ending.jackknifed)]
   expect tabs.map(tab => tab.count(css(".alert"))) == [1, 0, 1]
+}
+
+const lined_up = SecondSteer { choice: Choice(:half_right, 5), verdict: :lined_up(9) }
+const not_counted = "This second steer wasn't counted, since its roll is no longer saved."
+
+fn stored_seconds(tab: BrowserTab) -> List<SecondSteer?> {
+  stored_drill(tab).attempts.map(it => it.second)
+}
+
+test "a second steer adds just itself to the save, once it ends, whatever else she presses" {
+  set_time_limit(120s)
+  tab = open_tab("/")
+  tab.set_frame_rate(4)
+  roll(tab, "½ turn left", 4)
+  before = stored_drill(tab)
+  tab.click("Line it up")
+  (steering, mark, expected) = each(
+    ("½ turn right", 5, lined_up),
+    (
+      "½ turn left",
+      2,
+      SecondSteer { choice: Choice(:half_left, 2), verdict: :mistake(:wrong_way) },
+    ),
+  )
+  start_roll(tab, steering, mark)
+  for key in ["left", "down", "c", "l", "r"] { tab.press(key) }
+  wait(1s)
+  expect stored_drill(tab) == before
+
+  wait(10s)
+  after = stored_drill(tab)
+  expect after.attempts == [Attempt { ..before.attempts[0], second: expected }]
+  expect json.encode(after).replace(`,"second":` + json.encode(expected), "") == json.encode(before)
+  for key in ["left", "down", "c", "l", "r"] { tab.press(key) }
+  wait(10s)
+  expect stored_drill(tab) == after and not tab.is_visible(not_counted)
+}
+
+test "a second steer is saved with its own roll, though another tab has rolled the next" {
+  (tab, other) = (open_tab("/"), open_tab("/"))
+  take_offer(tab)
+  tab.click("½ turn right")
+  roll(other, "½ turn right", 3)
+  expect text_of(tab, "h2") == "The cone box" and tab.is_visible("Roll back")
+  roll(tab, "½ turn right", 5)
+  expect text_of(tab, ".verdict h3") == "Lined up" and not tab.is_visible(not_counted)
+  expect stored_seconds(tab) == [some(lined_up), none]
+  tab.click("Next situation")
+  expect text_of(tab, ".place") == "Situation 3 of 10"
+}
+
+test "second steers that roll at once in two tabs are each saved with their own roll" {
+  set_time_limit(120s)
+  (tab, other) = (open_tab("/"), open_tab("/"))
+  take_offer(tab)
+  roll(other, "½ turn right", 3)
+  other.click("Line it up")
+  start_roll(tab, "½ turn right", 5)
+  start_roll(other, "Straight", 1)
+  wait(5s)
+  still_bent = SecondSteer { choice: Choice(:straight, 1), verdict: :still_bent(12) }
+  expect stored_seconds(tab) == [some(lined_up), some(still_bent)]
+}
+
+test "a second steer isn't counted once another tab has started over, even with the same roll" {
+  set_time_limit(120s)
+  (tab, other) = (open_tab("/"), open_tab("/"))
+  take_offer(tab)
+  for button in ["Findings", "Start over", "Erase them", "Keep practicing"] { other.click(button) }
+  mark = each(3, 4)
+  roll(other, "½ turn left", mark)
+  roll(tab, "½ turn right", 5)
+  expect text_of(tab, ".verdict h3") == "Lined up" and tab.is_visible(not_counted)
+  expect stored_drill(tab).attempts.map(it => (it.choice.mark, it.second is none)) == [(mark, true)]
+
+  // The new roll still has its own try.
+  other.click("Line it up")
+  roll(other, "½ turn right", 5)
+  expect stored_seconds(tab)[0] is not none and not other.is_visible(not_counted)
+}
+
+test "starting over in the middle of a second steer sets the first situation afresh" {
+  set_time_limit(120s)
+  tab = open_tab("/")
+  take_offer(tab)
+  for button in ["Findings", "Start over", "Erase them", "Keep practicing"] { tab.click(button) }
+  expect text_of(tab, "#bend") == "0°" and not tab.is_visible("Skip it")
+  take_offer(tab)
+  roll(tab, "½ turn right", 5)
+  expect stored_seconds(tab) == [some(lined_up)]
+}
+
+test "a second steer that there's no room for is saved along with the next roll that fits" {
+  tab = open_tab("/")
+  tab.set_storage_full(true)
+  take_offer(tab)
+  roll(tab, "½ turn right", 5)
+  expect stored_seconds(tab) == [] and not tab.is_visible(not_counted)
+  tab.set_storage_full(false)
+  tab.click("Next situation")
+  roll(tab, "½ turn right", 3)
+  expect stored_seconds(tab) == [some(lined_up), none]
 }
 
 test "a save whose turn can't go any higher starts a new drill" {
