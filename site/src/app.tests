@@ -221,6 +221,52 @@ test "at any common size, the longest explanation can be read without scrolling"
   expect fits_in_panel(tab, css(".showing"))
 }
 
+test "at any common size, the offer, a second steer's controls and its explanation are in sight" {
+  set_time_limit(120s)
+
+  // This has the longest heading, the longest label on the main button and the longest
+  // explanations.
+  (twist, next) = each((Twist.mirrored, "with a different bend"), (Twist.harder_view, "mirrored"))
+  tab = open_at(Card { layout: :trailer_park, bend: 1, twist }, turn: 9)
+  roll(tab, "1 turn left", 1)
+  expect text_of(tab, ".advice")
+    .ends_with("that way. No turn to the left works here. It will come back {next}.")
+  expect problems_at_any_size(tab, [css(".advice")], "Line it up") == []
+  tab.click("Line it up")
+  expect problems_at_any_size(
+    tab,
+    [css(".aim"), "Straight", "8 m", "I'll call it as it rolls"],
+    "Skip it",
+  ) == []
+  roll(tab, "1 turn left", 1)
+  expect text_of(tab, ".advice").ends_with("that way. No turn to the left lines it up.")
+  expect problems_at_any_size(tab, [css(".advice"), css(".fix")], "Finish the round") == []
+}
+
+// `button` is one of those under the panel.
+fn problems_at_any_size(tab: BrowserTab, targets: [Text], button: Str) -> List<Text> {
+  var problems = List<Text>()
+  for (width, height) in common_sizes() {
+    tab.resize(width, height)
+    for problem in layout_problems(tab, true) { problems.push("{width}x{height} {problem}") }
+    is_covered = tab.bounding_box(css(".viewpoints")).overlaps(tab.bounding_box(css(".truck")))
+    if is_covered { problems.push("{width}x{height} covers the truck") }
+    for target in targets {
+      if not fits_in_panel(tab, target) { problems.push("{width}x{height} cuts off {target}") }
+    }
+
+    for target in [button, css("#go")] {
+      box = tab.bounding_box(target)
+      is_off_screen = box.x + box.width > F64(width) or box.y + box.height > F64(height)
+      if is_off_screen or tab.overflows_horizontally(target) {
+        problems.push("{width}x{height} cuts off {target}")
+      }
+    }
+  }
+
+  problems
+}
+
 test "at any common size, the notice of a lost save is in sight and covers nothing" {
   set_time_limit(120s)
   tab = open_with("not a drill")

@@ -1,5 +1,11 @@
-/* The ground runs on into the footroom, which keeps the target clear of the stage's instruments. */
-.plan { display: block; width: 100%; height: calc(100% - var(--footroom)); overflow: visible }
+/* The ground runs on into the headroom and footroom, which keep the stage's labels clear. */
+.plan {
+  display: block;
+  width: 100%;
+  height: calc(100% - var(--headroom, 0rem) - var(--footroom));
+  margin-top: var(--headroom, 0rem);
+  overflow: visible;
+}
 .grass { fill: #55784a }
 .asphalt { fill: #555c66 }
 .joints { fill: none; stroke: #4b525b; stroke-width: 0.07 }

@@ -41,3 +41,10 @@ button[aria-pressed="true"] {
   .task, .aim { font-size: 0.85rem }
   legend { margin-bottom: 0.25rem; font-size: 0.85rem }
 }
+
+/* These leave room for all of a second steer's controls on the smallest screens. */
+@media (max-width: 760px) and (max-height: 660px), (max-height: 500px) {
+  .aim, .aim ~ fieldset legend { font-size: 0.8rem; line-height: 1.2 }
+  .aim ~ fieldset .steps button { height: clamp(2rem, 10dvh, 2.25rem) }
+  .aim ~ fieldset .ends { margin-top: 0.1rem }
+}

@@ -22,9 +22,9 @@ h2 { margin: 0; font-size: 1.45rem }
 
 .buttons { display: flex; flex: none; gap: 0.5rem; margin: 0.5rem 1.25rem 1.25rem }
 .buttons button { height: 3.1rem; padding-inline: 0.6rem; font-size: 1.05rem; font-weight: 700 }
-#side { flex: 1 1 auto }
-.offer { border-color: var(--signal); color: var(--signal) }
-#go { flex: 2 1 auto }
+#side { flex: 0 0 35%; padding-inline: 0 }
+.offer { color: var(--signal) }
+#go { flex: 1; min-width: 0 }
 #go[aria-disabled="true"] { background: #24282e; color: #aeb6c0; opacity: 1 }
 
 /* This leaves a laptop room for the map under the longest explanation. */
@@ -43,10 +43,17 @@ h2 { margin: 0; font-size: 1.45rem }
     column-gap: 0.5rem;
   }
   h2 { margin-right: auto; font-size: 1.1rem }
+  .second .returned { display: none }
   .buttons { margin: 0.5rem 0.75rem }
   .buttons button { height: 2.75rem }
+  #side, #side + #go { padding-inline: 0; font-size: 0.95rem }
 
   /* She has been here before, so the notice takes the task's room and not a control's. */
   .lost-save { padding: 0.15rem 0.6rem; font-size: 0.8rem; line-height: 1.3 }
   .lost-save ~ :global(.task) { display: none }
+}
+
+/* She has just driven this situation, so its heading gives way to the second steer. */
+@media (max-height: 370px) {
+  hgroup.second { position: absolute; clip-path: inset(50%) }
 }

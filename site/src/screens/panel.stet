@@ -15,7 +15,7 @@ pub view Panel() {
           "Your saved rolls couldn't be read, so a new drill has started."
         </p>
       }
-      <hgroup>
+      <hgroup class.second={session.is_second}>
         <p class="place">
           "Situation {session.turn % round_size + 1} of {round_size}"
           if session.card.twist is some(twist) {

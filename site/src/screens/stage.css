@@ -72,12 +72,16 @@
 
 @media (max-width: 1000px) {
   .key { top: 3.5rem; padding: 0.25rem 0.5rem; font-size: 0.7rem }
+
+  /* She has to see the truck to choose a second steer, so the tabs mustn't cover it. */
+  .second { --headroom: 1.4rem }
 }
 
 @media (max-width: 760px), (max-height: 500px) {
   .viewpoint, .viewpoints { inset: 0.4rem auto auto 0.4rem; font-size: 0.8rem }
   .viewpoint { line-height: 1.75rem }
   .key { display: none }
+  .second .viewpoints :global([role="tab"]) { height: 1.75rem; min-height: 0; padding-block: 0 }
   .dashboard { inset: auto 0.4rem 0.4rem; align-items: end; pointer-events: none }
   .dashboard > * { padding: 0.2rem 0.5rem }
   .instruments { flex-direction: column; gap: 0 }
