@@ -244,3 +244,17 @@ test "a click that was meant to skip to the end doesn't take the offer that appe
   tab.click("Line it up")
   expect tab.is_visible("Skip it")
 }
+
+test "a miss has 15 m from the new start, and the picture follows it to the end" {
+  set_time_limit(120s)
+  tab = open_at(Card { layout: :gateway, bend: 2 })
+  tab.resize(1280, 720)
+  roll(tab, "1 turn right", 4)
+  tab.click("Line it up")
+  expect tab.attribute(css(".plan"), "viewBox") == "-9 -7 18 32"
+  roll(tab, "1 turn right", 2)
+  expect text_of(tab, ".verdict p") == "1 turn right for 2 m. Missed the target."
+  expect text_of(tab, "#reversed") == "15.0 m"
+  (trailer, stage) = (tab.bounding_box(css(".trailer")), tab.bounding_box(css(".stage")))
+  expect trailer.y + trailer.height <= stage.y + stage.height
+}

@@ -1,6 +1,7 @@
 import widgets/dialog
 import widgets/shortcuts
 import ../keys
+import ../rules/aim { most_bend_in_line }
 import ../rules/choice { last_mark }
 import ../rules/rig { jackknife_degrees }
 
@@ -28,6 +29,16 @@ pub view Help(on.close) {
         <p>
           "One roll can't always tell the amount of steering from its timing. Where changing either "
           "one would have worked, you're told both."
+        </p>
+        <h3>"Lining up"</h3>
+        <p>
+          "Turning the trailer in is only half of it. A roll lines up if it passes, and arrives with a "
+          "bend of {most_bend_in_line}° or less."
+        </p>
+        <p>
+          "If yours was counted and didn't, “Line it up” is offered when you turned the wheel, the rig "
+          "rolled on past your mark, and a second steer from there can line it up. You get one try, "
+          "and may ignore it or skip it. It doesn't change your score, or what comes next."
         </p>
         <h3>"Three things about trailers"</h3>
         <ul>

@@ -46,3 +46,13 @@ test "the help says what one roll can't tell" {
     "One roll can't always tell the amount of steering from its timing.",
   )
 }
+
+test "the help explains lining up, when it's offered and its key" {
+  tab = open_tab("/")
+  tab.click("Help")
+  help = text_of(tab, ".help p")
+  expect between(help, "lines up if it passes, and arrives with a bend of ", "° or less") == "10"
+  expect between(help, "is offered when ", ".")
+    == "you turned the wheel, the rig rolled on past your mark, and a second steer from there can line it up"
+  expect text_of(tab, ".help dl").contains("Line it up")
+}
