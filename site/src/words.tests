@@ -1,8 +1,10 @@
 // Advice that's the wrong way round would teach her a bad habit. So where a sentence says what the
 // rig does, these tests read it, do as it says and see what happens.
+import ./rules/aim { lines_up }
 import ./rules/choice { offered }
 import ./rules/diagnosis { diagnose }
 import ./rules/layout { Layout }
+import ./rules/lining_up { second_situation }
 import ./rules/situation
 
 // The words between two phrases of a sentence.
@@ -79,6 +81,25 @@ test "in every situation, the explanation of each mistake is true of the choices
     (advice, addition) = text.cut_text(" Your ")
     expect is_true_of(advice, choice, answers)
     if addition is some(sentence) { expect yard.roll(said_to_work(sentence, choice)).passes() }
+  }
+}
+
+test "after every offer, the explanation of each mistake is true of the choices that line up" {
+  set_time_limit(120s)
+  layout = each(Layout.all)
+  before = situation.checked(layout.yard(each(layout.bends))) else panic("there's no answer")
+  for first in offered() {
+    second = second_situation(before, first) else continue
+    answers = second.rolls.filter(roll => lines_up(roll)).map(roll => roll.choice)
+    for roll in second.rolls {
+      if roll.passes() { continue }
+      found = diagnose(roll.choice, second.answers()) else panic("it's a mistake")
+      text = explanation(second.yard.start, roll.choice, found, aim: :line_up)
+      (advice, addition) = text.cut_text(" Your ")
+      expect not advice.contains("works here")
+      expect is_true_of(advice.replace("lines it up", "works here"), roll.choice, answers)
+      if addition is some(sentence) { expect answers.has(said_to_work(sentence, roll.choice)) }
+    }
   }
 }
 

@@ -1,11 +1,14 @@
 // A rig moves smoothly, and the judge only looks at it step by step. The claims speak of those same
 // steps, so these tests check that nothing that lasts a centimeter can fall between two of them.
 import math { pi }
+import ./aim { lines_up }
 import ./choice { Choice, offered }
 import ./geometry { Frame, Point, Rectangle }
 import ./layout { Layout }
+import ./lining_up { second_situation }
 import ./rig { Pose, steps_per_meter }
 import ./yard { Ending, Obstacle, Roll, Yard }
+import ./situation
 
 type Millimeters = Int where 500 <= it <= 5000
 
@@ -50,11 +53,76 @@ test "every roll in the drill ends as it would if it were watched all the way" {
   layout = each(Layout.all)
   yard = layout.yard(each(layout.bends))
   for choice in offered() {
-    (ending, meters) = watch(yard, choice)
+    (ending, meters, _) = watch(yard, choice)
     roll = yard.roll(choice)
     expect (choice, roll.ending) == (choice, ending)
     expect stops_at(roll, meters)
   }
+}
+
+fn is_in_line(ending: Ending, pose: Pose) -> Bool {
+  ending == :reached and (pose.truck - pose.trailer).abs() * 180.0 / pi < 10.5
+}
+
+// Of the 10,878 second steers, these are the only ones that judging by the centimeter changes. Each
+// has its yard, its starting bend, the first roll and the second steer.
+const too_brief_to_see: List<Text> = [
+  "cone_box 11 quarter_right 1 half_right 5",
+  "trailer_park -4 half_left 4 quarter_left 4",
+  "far_bay 2 half_right 4 quarter_right 7",
+  "far_bay 2 half_right 4 quarter_right 8",
+  "far_bay -7 quarter_left 3 full_right 1",
+  "far_bay -7 quarter_right 1 quarter_left 2",
+]
+
+const bent_in_the_last_centimeter: List<Text> = [
+  "dock 13 quarter_right 7 full_right 2",
+  "lane 3 quarter_left 2 quarter_right 3",
+]
+
+test "every offer, and all but eight second steers, are as if the rig were watched all the way" {
+  set_time_limit(120s)
+  layout = each(Layout.all)
+  degrees = each(layout.bends)
+  yard = layout.yard(degrees)
+  before = situation.checked(yard) else panic("there's no answer")
+  for first in offered() {
+    watched = watch_second_steers(yard, first)
+    given = second_situation(before, first)
+    expect (first, given is not none) == (first, watched.any(it => is_in_line(it.0, it.2)))
+    second = given else continue
+    for i, roll in second.rolls {
+      (ending, meters, end) = watched[i]
+      name = "{layout.name} {degrees} {first.steering.name} {first.mark} "
+        + "{roll.choice.steering.name} {roll.choice.mark}"
+      if too_brief_to_see.has(name) {
+        // The tail has left the target again a centimeter after it got in.
+        later = backed(end, rig.turns_at(roll.choice, (meters * 100.0).to_int_clamped()), 0.01)
+        expect ending == :reached and not roll.passes()
+        expect overhang(tail_of(later), slab(yard.target)) > 0.0
+        continue
+      }
+
+      expect (name, roll.ending) == (name, ending) and stops_at(roll, meters)
+      if bent_in_the_last_centimeter.has(name) {
+        expect 10.48 < end.bend_degrees().abs() < 10.5 and not lines_up(roll)
+      } else {
+        expect (name, lines_up(roll)) == (name, is_in_line(ending, end))
+      }
+    }
+  }
+}
+
+// There are none after a straight wheel, a roll that ends by its mark, or one that lines up.
+fn watch_second_steers(yard: Yard, first: Choice) -> List<(Ending, F64, Pose)> {
+  (ending, meters, end) = watch(yard, first)
+  if first.steering == :straight or meters <= F64(first.mark) or is_in_line(ending, end) {
+    return []
+  }
+
+  var start = yard.start
+  for _ in 0..first.mark * 20 { start = backed(start, first.steering.turns, 0.05) }
+  offered().map(second => watch(Yard { ..yard, start }, second))
 }
 
 test "a post is hit from a millimeter inside any edge of the rig, and not from one outside" {
@@ -70,7 +138,7 @@ test "a post is hit from a millimeter inside any edge of the rig, and not from o
 
 // A model of a roll that has no fixed step. It measures how near the rig is to each way of ending,
 // and moves by half of that, down to 0.1 mm. No part of the rig goes twice as fast as the hitch.
-fn watch(yard: Yard, choice: Choice) -> (Ending, F64) {
+fn watch(yard: Yard, choice: Choice) -> (Ending, F64, Pose) {
   target = slab(yard.target)
   obstacles = yard.obstacles.map(it => (it.thing, slab(it.outline)))
   var pose = yard.start, meters = 0.0
@@ -79,14 +147,14 @@ fn watch(yard: Yard, choice: Choice) -> (Ending, F64) {
     var room = 0.1
     for (thing, obstacle) in obstacles {
       room = min(room, min(gap(obstacle, truck), gap(obstacle, trailer)))
-      if room <= 0.0 { return (:collided(thing), meters) }
+      if room <= 0.0 { return (:collided(thing), meters, pose) }
     }
 
     room = min(room, pi / 3.0 - (pose.truck - pose.trailer).abs())
-    if room <= 0.0 { return (:jackknifed, meters) }
+    if room <= 0.0 { return (:jackknifed, meters, pose) }
     room = min(room, overhang(tail_of(pose), target))
-    if room <= 0.0 { return (:reached, meters) }
-    if meters >= 15.0 { return (:missed, meters) }
+    if room <= 0.0 { return (:reached, meters, pose) }
+    if meters >= 15.0 { return (:missed, meters, pose) }
 
     is_held = meters < F64(choice.mark)
     next = min(meters + max(room / 2.0, 0.0001), if is_held { F64(choice.mark) } else { 15.0 })
