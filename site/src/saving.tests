@@ -184,6 +184,26 @@ test "a second steer isn't counted once another tab has started over, even with 
   expect stored_seconds(tab)[0] is not none and not other.is_visible(not_counted)
 }
 
+test "a second steer goes by what's saved, though this tab hasn't heard that another started over" {
+  tab = open_tab("/")
+  var restarted = Drill()
+  restarted.start_over()
+  is_before_roll = each(true, false)
+  if is_before_roll {
+    tab.store(:local, "drill", json.encode(restarted), is_heard: false)
+  }
+
+  take_offer(tab)
+  if not is_before_roll {
+    expect restarted.record(stored_drill(tab).attempts[0])
+    tab.store(:local, "drill", json.encode(restarted), is_heard: false)
+  }
+
+  roll(tab, "½ turn right", 5)
+  expect stored_seconds(tab) == [if is_before_roll { some(lined_up) } else { none }]
+  expect tab.is_visible(not_counted) != is_before_roll
+}
+
 test "starting over in the middle of a second steer sets the first situation afresh" {
   set_time_limit(120s)
   tab = open_tab("/")

@@ -88,7 +88,12 @@ fn mistake(start: Pose, choice: Choice, found: Diagnosis, aim: Aim) -> Text {
 
 fn wrong_way(start: Pose, steering: Steering, aim: Aim) -> Text {
   is_right = steering.notch > 0
-  is_bent_that_way = if is_right { start.rounded_bend() <= -1 } else { start.rounded_bend() >= 1 }
+  is_bent_that_way = if is_right {
+    start.rounded_bend() <= -1.0
+  } else {
+    start.rounded_bend() >= 1.0
+  }
+
   "In reverse, steering {side(is_right)} sends the tail to your {side(not is_right)}. "
     + (if is_bent_that_way { "The bend was already taking it that way. " } else { "" })
     + "No turn to the {side(is_right)} {if aim == :pass { "works here" } else { "lines it up" }}."

@@ -17,7 +17,7 @@ test "a second steer starts where the first roll was at its mark, and counts its
   expect first.passes() and final_bend(first) == 31
   second = second_situation(before, first.choice) else panic("it's offered")
   expect second.yard == Yard { ..before.yard, start: first.path[400] }
-  expect second.yard.start.rounded_bend() == 14
+  expect second.yard.start.rounded_bend() == 14.0
   expect second.answers().size == 5 and second.rolls.count(roll => roll.passes()) == 5 + 16
   expect second.roll(Choice(:straight, 1)).path == first.path[400..]
 }

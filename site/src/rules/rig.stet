@@ -34,9 +34,7 @@ pub fn Pose.trailer_frame(self) -> Frame { Frame { origin: @hitch, heading: @tra
 // This is positive when the trailer sticks out on the driver's right.
 pub fn Pose.bend_degrees(self) -> F64 { (@truck - @trailer) * 180.0 / pi }
 
-pub fn Pose.rounded_bend(self) -> Int {
-  @bend_degrees().round().to_int() else panic("a bend is a number")
-}
+pub fn Pose.rounded_bend(self) -> F64 { @bend_degrees().round() }
 
 pub fn Pose.is_jackknifed(self) -> Bool { @bend_degrees().abs() >= jackknife_degrees }
 

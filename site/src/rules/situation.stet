@@ -1,5 +1,5 @@
 // A yard that has been checked to have an answer, along with how every choice turns out in it.
-import ./aim { Aim, is_met_in, lines_up, lines_up_in }
+import ./aim { Aim, is_decided_at_end, is_met_in, lines_up, lines_up_in }
 import ./choice { Choice, offered }
 import ./rig { pose_after }
 import ./yard { Roll, Yard, ends_at, succeeds_in }
@@ -29,6 +29,10 @@ pub fn checked(yard: Yard, aim: Aim = :pass) -> Situation? {
   claim if result is some(situation) { identical(situation.yard, yard) and situation.aim == aim }
 
   rolls = offered().map(choice => yard.roll(choice))
+  prove every roll in rolls { lines_up(roll) == lines_up_in(yard, roll.choice) } by {
+    is_decided_at_end(yard, roll)
+  }
+
   if not rolls.any(roll => aim.is_met_by(roll)) { return none }
   Situation { yard, aim, rolls }
 }

@@ -73,7 +73,11 @@ view Cell(roll: Roll) {
     tabindex={if roll.choice == session.shown.choice { 0 } else { -1 }}
     on.click={session.compare(roll.choice)}
   >
-    if @is_hers { "You" } else { <Symbol ending={roll.ending} is_lined_up={@is_lined_up}/> }
+    if @is_hers {
+      "You"
+    } else {
+      <Symbol ending={roll.ending} is_lined_up={@is_lined_up}/>
+    }
   </button>
 }
 

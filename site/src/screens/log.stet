@@ -5,7 +5,17 @@ import ../rules/drill { Attempt }
 import ../rules/lining_up { Verdict }
 import ../words
 
-data Row { number: Int, yard: Text, viewpoint: Text, choice: Text, ending: Text, finding: Text, second_choice: Text, second_result: Text }
+data Row {
+  number: Int,
+  yard: Text,
+  viewpoint: Text,
+  choice: Text,
+  ending: Text,
+  finding: Text,
+  second_choice: Text,
+  second_result: Text,
+}
+
 Row is fields.Fields
 
 fn row_for(attempt: Attempt) -> Row {
