@@ -18,6 +18,15 @@ It's written in Stet, whose pages are experimental. It needs Node 22.15 or later
 only been tried in Chromium. The rig is a simple model whose tires never slip, and it hasn't been
 compared with a real transporter.
 
+## An open question
+
+**Should a second steer be judged more finely than a first roll?** Both are judged at every
+centimeter, since a second steer stops for the same reasons as a first roll. That changes no first
+roll's verdict and no offer, but it does change 8 of the 10,878 second steers in the unmirrored
+yards. In six, the tail is in the target for less than 1 cm, which goes unseen, so they go on to a
+hit. In two, the bend passes 10.5° in the last centimeter, so they're "Passed, still bent".
+rules/judging.tests names them.
+
 ## Rules that the brief doesn't give
 
 - **Straightening** puts the steering wheel back in the center. It doesn't line the truck up with
@@ -31,8 +40,8 @@ compared with a real transporter.
   any bend short of a jackknife. A **jackknife** is a bend of 60°. A roll ends after 15 m at the most.
 - **A roll is judged at every centimeter** of reversing, and stops as soon as it reaches the target,
   touches something or jackknifes. So an arrival or a touch that lasts less than 1 cm can go unseen,
-  and harm in the same centimeter as the arrival counts first. Neither changes a verdict in the
-  drill's own yards. A saved roll keeps the verdict that it was given.
+  and harm in the same centimeter as the arrival counts first. Neither changes a first roll's
+  verdict in the drill's own yards. A saved roll keeps the verdict that it was given.
 - **Everything is judged as a rectangle.** The rig is 2.5 m wide. The truck runs from 4.9 m ahead of
   the hitch to 0.8 m behind it, and the trailer from 1 m ahead to 10.5 m behind. The pictures show
   those same outlines, with two exceptions. Corners are drawn slightly round, which can leave a gap
@@ -56,7 +65,7 @@ compared with a real transporter.
 - **A mishandled situation returns** after two others, until it's passed. The wrong way brings it
   back mirrored, the wrong amount with another bend, and bad timing from a harder viewpoint. It gets
   another twist if it has just had that one, or if it's already in the mirrors.
-- **A reload in the middle of a roll** records nothing, and sets the same situation again.
+- **A reload in the middle of a first roll** records nothing, and sets the same situation again.
 - **A save that can't be read** starts a new drill, with a notice that says so. The notice takes no
   focus and covers nothing, and it goes once a roll is saved or she starts over. The old text isn't
   offered. While it shows, Findings has "Start over" even with no rolls, and on a phone it takes the
@@ -68,10 +77,12 @@ compared with a real transporter.
 - **A roll lines up** if it passes and its bend on arrival, rounded to whole degrees, is 10° or less.
 - **"Line it up" is offered,** with the key L, after a first roll that was counted and didn't line
   up, if she turned the wheel, the rig rolled on past her mark, and some second steer lines it up.
-  She gets one try, and may ignore it.
+  She gets one try, and may ignore it. Like "Next situation", the button takes no press in the 0.6 s
+  after the rig stops by itself, though L does.
 - **The second steer** starts exactly where her own roll was at her mark, with the same 49 choices.
   The marks, "Reversed" and the 15 m count from there. It starts in the situation's viewpoint, which
   she may change at any time, and one that she picks stays for the comparison.
+  On the smallest screens, the situation's heading gives way to its controls.
 - **She chooses afresh.** The wheel isn't turned, and the mark starts as she planned it for the first
   roll. That plan, and not the second steer's, is the one that carries over to the next situation.
 - **"Skip it"** saves nothing, and goes on to the next situation or the round's findings. It's there
@@ -83,7 +94,8 @@ compared with a real transporter.
   score or habit, and doesn't affect which situations come next. A reload before it ends saves
   nothing, and sets the next situation.
 - **If its roll is no longer saved,** she's told that it wasn't counted. That's so once another tab
-  has started over, even if the very same roll has been driven there since.
+  has started over, even if the very same roll has been driven there since. The save counts restarts
+  to tell the two apart, so it can't if the browser's storage was wiped instead.
 - **Findings** counts the second steers that lined up among the rolls in view. The log has columns
   for their choices and results whenever one of those rolls has a second steer.
 
@@ -92,27 +104,31 @@ compared with a real transporter.
 | Rule | Proved | Only tested |
 |-|-|-|
 | Every situation has an answer among the offered choices. | A yard can't become a situation unless an offered choice passes in it. That's checked each time one is set. | That the check never refuses one of the drill's own yards. The test tries all 48. |
-| Any choice that reaches the target without a collision or jackknife passes. | A choice passes if and only if its tail is in the target at one of the roll's steps, with no collision or jackknife at any step up to then. | That the steps are 1 cm apart and cover 15 m. That nothing falls between them in the drill's yards, where every roll is compared with a model that has no fixed step, or with its mirror image. The geometry of touching and being inside, and that no miss would pass by rolling further. |
+| Any choice that reaches the target without a collision or jackknife passes. | A choice passes if and only if its tail is in the target at one of the roll's steps, with no collision or jackknife at any step up to then. | That the steps are 1 cm apart and cover 15 m. That nothing falls between them in the drill's yards, where every first roll is compared with a model that has no fixed step, or with its mirror image. The geometry of touching and being inside, and that no miss would pass by rolling further. |
 | A failure is rightly named. | A roll stops at the first step where there's a reason to. "Hit" names a kind of thing that the rig touches there. "Jackknifed" means that it's bent too far and touches nothing. "Missed" means that nothing stopped it in all 1,500 steps. | The geometry, the 60°, and the words and symbols that the page uses for each ending. |
 | The same start and steering always give the same path. | A path depends on the start and the choice alone, and the yard only decides where it stops. Calling the mark during a roll doesn't change the part that's been driven. | That the rig moves as a real one's equations say, and that the picture ends in the same place at different frame rates. |
 | A call straightens at the mark that the button names. | When a call is taken, the roll gets the mark that the button is given to show. A call's mark is the first whole meter at or after the step that it's made at, from 1 m to 8 m. | That the button shows that mark, that the step is where the rig is drawn, and that a press by a key, the mouse or a finger is taken before the mark changes. |
 | A mishandled situation returns, changed. | Recording a mistake puts the same layout third in line, either mirrored, differently bent or from a harder viewpoint. Recording any attempt moves the line up by one. | Which twist goes with which mistake, that the page shows the twist, that a new bend needs a new answer, and that the line survives a reload. |
 | The finding is fair. | A pass gets no fault. "Wrong way" is given just when no choice on her side passes and one on the other side does. The suggested choice passes, and differs from hers in the way that's named. After the wrong way, it's the one on the other side that's nearest to the mirror image of hers. Otherwise it's the nearest that doesn't steer to the other side, and being up to 2 m out counts as timing. A habit is a mistake that she has made at least twice, and no less than any other. | That the finding matches what the trailer really did. |
 | A choice that "also works" does pass. | The other cure is one of the passing choices, and steers to her side. It keeps her steering after the wrong amount, and her mark after bad timing. It's the nearest, with ties as given above, and there's one whenever such a choice passes. A pass and "Wrong way" have none. | That the page asks about her own roll, and that the sentence names that cure. Every sentence in the unmirrored yards is read back and rolled. That the longest explanation is in sight without scrolling, at 17 screen sizes. |
-| What's saved is the roll that she drove. | Once the rig sets off, its card, its steering and any mark that she has given stay fixed until the page clears them for another card. The attempt has that card and choice, and the verdict that they earn, which is also true of the roll that she watched. Every roll that's given a verdict is handed over to be recorded, and nothing else ever is. | That the buttons and keys pass on what she pressed, that a roll gets its verdict when the rig stops and isn't cleared before then, that the screen gives the same verdict as the save, and that the browser then holds it. Of several tabs on one card, only the first to finish counts. |
+| What's saved is the roll that she drove. | Once the rig sets off, its card, its steering and any mark that she has given stay fixed until the page clears them for another card or a second steer. The attempt has that card and choice, and the verdict that they earn, which is also true of the roll that she watched. Every roll that's given a verdict is handed over to be recorded, and nothing else ever is. | That the buttons and keys pass on what she pressed, that a roll gets its verdict when the rig stops and isn't cleared before then, that the screen gives the same verdict as the save, and that the browser then holds it. Of several tabs on one card, only the first to finish counts. |
+| "Line it up" is offered only when a choice does line up. | A first roll has a second steer just when she turned the wheel, nothing had stopped the rig by her mark, it didn't line up, and one of the 49 choices does. That starts in the same yard, exactly where her own choice had the rig at her mark. The page can't enter a second steer otherwise, and she gets one for each roll. | That the button and L are there just then, and only for a roll that was counted. That the rig is drawn at that start. Every offer in the unmirrored yards is compared with the model that has no fixed step. |
+| A second steer gets the result that it earns. | It's "Lined up" just when it passes with a bend that rounds to 10° or less, and a mistake just when it doesn't pass. The mistake is found as a first roll's is, from the choices that line up. A steer that was never called ends where the one that she watched did. | The words, the map and "Watch what lines it up". The explanation of every mistake in the unmirrored yards is checked against the choices that line up. That the offer, the controls and the longest explanation are in sight at 17 screen sizes. |
+| A second steer is saved once, with its own roll, and changes nothing else. | Only a second steer that has just ended is recorded. It goes on a saved roll that equals its first roll and has none yet, in a drill with the given count of restarts, and it's refused only if there's no such roll. Nothing else in the drill changes, and a second steer is never replaced. Taking the offer and skipping it can't write to the storage. | That the page gives the count from when the first roll was saved, that the browser then holds the result, and that she's told of a refusal. The findings and the log. That a save from before second steers still opens. |
 | Looking at other choices saves nothing. | Comparing, replaying, scrubbing and changing the viewpoint can't write to the storage. A roll gives its attempt just once, so a replay that runs to its end has none to record. | |
-| The latest 100 rolls are kept. | Recording a roll adds it to the earlier ones, and keeps the latest 100 unchanged and in order. Only saving a roll and starting over write to the storage, and starting over needs her yes. | That saving does no more than record the roll, and that the save reads back. That a damaged one starts a new drill, and when its notice comes and goes. |
+| The latest 100 rolls are kept. | Recording a roll adds it to the earlier ones, and keeps the latest 100 unchanged and in order. Only saving a roll, saving a second steer and starting over write to the storage, and starting over needs her yes. | That saving does no more than record the roll, and that the save reads back. That a damaged one starts a new drill, and when its notice comes and goes. |
 | What she sees is what's judged. | Until a roll is over, the roll that's picked to be drawn is her own. | All of the drawing. The rig, the target and every obstacle are measured against their outlines, to 1 cm from above in Chromium, and to 3 cm in the models that are seen from the cab. Every hit by the truck is drawn touching, to 4 cm. |
-| The advice is true of the rig. | Nothing. | The tests do what the coaching and the help say, and see where the trailer goes. The explanation of every mistake in the unmirrored yards is checked against the choices that pass. |
+| The advice is true of the rig. | Nothing. | The tests do what the coaching and the help say, and see where the trailer goes. The explanation of every mistake in the unmirrored yards is checked against the choices that pass. Where it says that the bend was already taking the tail that way, a straight wheel does. |
 
-**Where the proofs stop.** They take the rig's motion and outlines, touching, being inside and each
+**Where the proofs stop.** They take the rig's motion, bend and outlines, touching, being inside and each
 card's yard as the code gives them, so a slip in those would change the claims too. That's why the
 model with no fixed step has its own figures for the rig and its own geometry. The claims about the
 page assume that Stet's runtime for pages, which is experimental, behaves as it's described.
 
 **Checked at run time.** A card is checked to have an answer each time it's set. A save is checked
 as it's read, so that it only has choices that are offered, a fault for just the rolls that failed,
-and a turn and a count of new cards that are at most a billion.
+a second steer's bend that suits its result, and a turn and counts of new cards and restarts that are
+at most a billion.
 
 Nothing that the page draws or says is proved. Page tests read back its figures, verdicts and
 drawings, and cover the keyboard, several tabs at once, damaged or full storage and screens from 320
@@ -124,7 +140,8 @@ browser counts each tap as a first one.
 
 It's all in site/src.
 
-- rules/ has the rig, the yards, the judging, the drill and one go at a card, with their claims.
+- rules/ has the rig, the yards, the judging, lining up, the drill and one go at a card, with their
+  claims.
 - session.stet has the page's state, keys.stet its shortcuts and words.stet its wording.
 - app.stet has the page's frame, and the claims about what any handler may save.
 - pictures/ draws the yard in SVG, from above and in perspective.
