@@ -118,7 +118,7 @@ rules/judging.tests names them.
 | Looking at other choices saves nothing. | Comparing, replaying, scrubbing and changing the viewpoint can't write to the storage. A roll gives its attempt just once, so a replay that runs to its end has none to record. | |
 | The latest 100 rolls are kept. | Recording a roll adds it to the earlier ones, and keeps the latest 100 unchanged and in order. Only saving a roll, saving a second steer and starting over write to the storage, and starting over needs her yes. | That saving does no more than record the roll, and that the save reads back. That a damaged one starts a new drill, and when its notice comes and goes. |
 | What she sees is what's judged. | Until a roll is over, the roll that's picked to be drawn is her own. | All of the drawing. The rig, the target and every obstacle are measured against their outlines, to 1 cm from above in Chromium, and to 3 cm in the models that are seen from the cab. Every hit by the truck is drawn touching, to 4 cm. |
-| The advice is true of the rig. | Nothing. | The tests do what the coaching and the help say, and see where the trailer goes. The explanation of every mistake in the unmirrored yards is checked against the choices that pass. Where it says that the bend was already taking the tail that way, a straight wheel does. |
+| The advice is true of the rig. | Nothing. | The tests do what the coaching and the help say, and see where the trailer goes. The explanation of every mistake in the unmirrored yards is checked against the choices that pass. Where a first roll's says that the bend was already taking the tail that way, a straight wheel does. |
 
 **Where the proofs stop.** They take the rig's motion, bend and outlines, touching, being inside and each
 card's yard as the code gives them, so a slip in those would change the claims too. That's why the

@@ -85,9 +85,9 @@ pub fn Drive.new() -> Drive { Drive {} }
 pub fn Drive.deal(self, drill: Drill) -> Deal {
   claim if @phase == :choosing and @aim == :pass {
     result.turn == drill.turn and result.card == drill.current
-  } else {
-    result == @held
   }
+
+  claim if @phase != :choosing or @aim == :line_up { result == @held }
 
   @held else Deal { turn: drill.turn, card: drill.current }
 }
