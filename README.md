@@ -5,9 +5,10 @@ time, and finds whether she steers the wrong way, too much or too late.
 
 Look at the rig from above, over the cab or in the door mirrors. Turn the wheel, and either pick how
 far to reverse before straightening or call it as the rig rolls. The page then names any mistake,
-and shows how all 49 choices would have ended. Where a second steer could bring the truck in line,
-it offers one. Ten situations make a round, which ends with your findings. The latest 100 rolls are
-kept in the browser. The arrow keys and Space drive the rig, and `?` lists the other keys.
+and shows how all 49 choices would have ended, or the 33 that "Gentle steering" leaves. Where a second
+steer could bring the truck in line, it offers one. Ten situations make a round, which ends with your
+findings. The latest 100 rolls are kept in the browser. The arrow keys and Space drive the rig, and
+`?` lists the other keys.
 
     stet run --watch    # serves it at http://127.0.0.1:8080
     stet test           # checks the code and runs its tests
@@ -20,18 +21,18 @@ compared with a real transporter.
 
 ## An open question
 
-**Should a second steer be judged more finely than a first roll?** Both are judged at every
-centimeter, since a second steer stops for the same reasons as a first roll. That changes no first
-roll's verdict and no offer, but it does change 8 of the 10,878 second steers in the unmirrored
-yards. In six, the tail is in the target for less than 1 cm, which goes unseen, so they go on to a
-hit. In two, the bend passes 10.5° in the last centimeter, so they're "Passed, still bent".
-rules/judging.tests names them.
+**What should gentle steering do with a situation that only a whole turn can solve?** The ticket
+doesn't say, and 8 of the 24 are like that: one of each yard's three bends, first met as situation 5
+of a new drill. The brief says that every situation has an answer among the offered steps, so while
+the switch is on, that yard is set with its next bend. The other way would be to hold the situation
+back until she switches off. As it is, a gentle driver meets 16 of the 24, and passing the stand-in
+settles a situation that had come back.
 
 ## Rules that the brief doesn't give
 
 - **Straightening** puts the steering wheel back in the center. It doesn't line the truck up with
   the trailer, so a bend goes on growing afterward.
-- **A call** straightens the wheel at the next whole meter, so that her roll is one of the 49
+- **A call** straightens the wheel at the next whole meter, so that her roll is one of the offered
   choices. The button names that mark, from "Straighten at 1 m" to "Straighten at 8 m", and she gets
   the one that it names as she presses. With no call, the wheel straightens at 8 m. In the first half
   meter, the second half of a double click isn't a call. A second click after that is one, and so is
@@ -79,12 +80,16 @@ rules/judging.tests names them.
   up, if she turned the wheel, the rig rolled on past her mark, and some second steer lines it up.
   She gets one try, and may ignore it. Like "Next situation", the button takes no press in the 0.6 s
   after the rig stops by itself, though L does.
-- **The second steer** starts exactly where her own roll was at her mark, with the same 49 choices.
+- **The second steer** starts exactly where her own roll was at her mark, with the same choices.
   The marks, "Reversed" and the 15 m count from there. It starts in the situation's viewpoint, which
   she may change at any time, and one that she picks stays for the comparison.
   On the smallest screens, the situation's heading gives way to its controls.
 - **She chooses afresh.** The wheel isn't turned, and the mark starts as she planned it for the first
   roll. That plan, and not the second steer's, is the one that carries over to the next situation.
+- **It's judged at every centimeter,** as a first roll is. That's a known limit: it changes no offer,
+  but it does change 8 of the 10,878 second steers in the unmirrored yards. In six, the tail is in
+  the target for less than 1 cm, which goes unseen, so they go on to a hit. In two, the bend passes
+  10.5° in the last centimeter, so they're "Passed, still bent". rules/judging.tests names them.
 - **"Skip it"** saves nothing, and goes on to the next situation or the round's findings. It's there
   until the rig sets off.
 - **Its result** is "Lined up", "Passed, still bent" or a mistake. A mistake is named and explained
@@ -98,6 +103,26 @@ rules/judging.tests names them.
   to tell the two apart, so it can't if the browser's storage was wiped instead.
 - **Findings** counts the second steers that lined up among the rolls in view. The log has columns
   for their choices and results whenever one of those rolls has a second steer.
+
+## Gentle steering
+
+- **The switch,** with the key G, starts off. While it's on, the wheel stops at half a turn, which
+  leaves five steps and 33 choices. The map, the tracks, the naming of mistakes and all that's
+  suggested go by those alone. A start and a choice have the same path and ending either way.
+- **She can change it only while she's choosing a first roll.** That spends no turn and changes no
+  saved roll. Switching on drops a whole turn that she had picked, and keeps any other pick and her
+  mark. The switch is locked as the rig rolls, and isn't shown in a comparison or a second steer.
+- **A roll keeps the steps that it set off with,** through its comparison and its second steer, and
+  its locked switch shows those. A change in another tab takes effect at once if she's choosing a
+  first roll, and otherwise at her next situation.
+- **It's saved apart from the drill,** so it outlasts a reload, "Start over" and a damaged drill. It's
+  off if it was never saved or can't be read. Findings doesn't tell gentle rolls from the others.
+- **A situation that needs a whole turn is set with its yard's next bend,** on the same side and from
+  the same viewpoint. Switching off before she rolls brings the first bend back. The roll is saved
+  with the bend that she drove, and that's the one that returns if she mishandles it.
+  - A situation that comes back "with a different bend" still never has the one that she mishandled.
+  - One that she mishandled with the switch off can come back with another bend as well as its twist.
+- **"Line it up" is offered** only if one of the 33 lines it up.
 
 ## The rules, and how each is kept
 
