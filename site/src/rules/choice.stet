@@ -29,6 +29,25 @@ pub fn Steering.mirrored(self) -> Steering {
   }
 }
 
+// How far the wheel may go, as the last notch to either side.
+pub table SteeringRange | last_notch: Int {
+  full                  | 3
+  gentle                | 2
+}
+
+pub fn SteeringRange.allows(self, steering: Steering) -> Bool {
+  claim result == (self == :full or -0.5 <= steering.turns <= 0.5)
+
+  steering.notch.abs() <= @last_notch
+}
+
+// The wheel's steps, from left to right.
+pub fn SteeringRange.steps(self) -> List<Steering> {
+  claim every steering: Steering { result.has(steering) == @allows(steering) }
+
+  Steering.all.filter(steering => @allows(steering))
+}
+
 pub const last_mark = 8
 
 // How many meters the truck reverses before the wheel goes back to the center.
@@ -49,8 +68,8 @@ pub fn Choice.mirrored(self) -> Choice {
 }
 
 // Every choice that the page offers, from left to right and then from early to late.
-pub fn offered() -> List<Choice> {
-  claim every choice: Choice { result.has(choice) }
+pub fn offered(range: SteeringRange = :full) -> List<Choice> {
+  claim every choice: Choice { result.has(choice) == range.allows(choice.steering) }
 
   var choices = List<Choice>()
   for steering in Steering.all {
@@ -58,5 +77,5 @@ pub fn offered() -> List<Choice> {
     for mark in 1..=latest { choices.push(Choice { steering, mark }) }
   }
 
-  choices
+  choices.filter(choice => range.allows(choice.steering))
 }

@@ -48,7 +48,7 @@ pub type Drive {
 
   // She's never in a second steer that can't be lined up.
   claim if @aim == :line_up and @first is some(it) {
-    can_be_lined_up(it.attempt.card.yard(), it.attempt.choice)
+    can_be_lined_up(it.attempt.card.yard(), it.attempt.choice, :full)
   }
 
   // The first roll is never changed, and she gets one second steer, once it's over.
@@ -218,7 +218,7 @@ pub fn Drive.finish(edit self, situation: Situation) -> Attempt? {
 // Goes back to her mark, to choose afresh.
 pub fn Drive.line_up(edit self) {
   proved require @phase == :reviewing and @aim == :pass
-  proved require @first is some(it) and can_be_lined_up(it.attempt.card.yard(), it.attempt.choice)
+  proved require @first is some(it) and can_be_lined_up(it.attempt.card.yard(), it.attempt.choice, :full)
 
   claim @aim == :line_up and @phase == :choosing and @steering is none
 

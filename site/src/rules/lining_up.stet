@@ -1,7 +1,7 @@
 // The second steer, which goes on from the first roll's mark and tries to arrive in line.
 import json { Json }
 import ./aim { final_bend, lines_up, lines_up_in, most_bend_in_line }
-import ./choice { Choice }
+import ./choice { Choice, SteeringRange }
 import ./diagnosis { Fault, diagnose }
 import ./rig { pose_after, steps_per_meter }
 import ./situation { Situation }
@@ -13,19 +13,25 @@ pub spec fn yard_at_mark(yard: Yard, first: Choice) -> Yard {
 }
 
 // She turned the wheel, nothing had stopped the rig by her mark, and it didn't line up, but some
-// second steer does.
-pub spec fn can_be_lined_up(yard: Yard, first: Choice) -> Bool {
+// second steer that's offered does.
+pub spec fn can_be_lined_up(yard: Yard, first: Choice, range: SteeringRange) -> Bool {
   first.steering != :straight
     and (every step in 0..=first.mark * 100 { goes_on(yard, pose_after(yard.start, first, step)) })
     and not lines_up_in(yard, first)
-    and any second: Choice { lines_up_in(yard_at_mark(yard, first), second) }
+    and any second: Choice {
+      range.allows(second.steering) and lines_up_in(yard_at_mark(yard, first), second)
+    }
 }
 
 // The situation for a second steer, or none if this first roll isn't offered one.
 pub fn second_situation(before: Situation, first: Choice) -> Situation? {
-  claim (result is not none) == can_be_lined_up(before.yard, first)
+  require before.range.allows(first.steering)
+
+  claim (result is not none) == can_be_lined_up(before.yard, first, before.range)
   claim if result is some(it) {
-    it.aim == :line_up and identical(it.yard, yard_at_mark(before.yard, first))
+    it.aim == :line_up
+      and it.range == before.range
+      and identical(it.yard, yard_at_mark(before.yard, first))
   }
 
   // She's never set a second steer that has crashed or arrived before she can turn the wheel.
@@ -34,7 +40,11 @@ pub fn second_situation(before: Situation, first: Choice) -> Situation? {
   roll = before.roll(first)
   at_mark = first.mark * steps_per_meter
   if first.steering == :straight or roll.last_step() <= at_mark or lines_up(roll) { return none }
-  situation.checked(Yard { ..before.yard, start: roll.path[at_mark] }, aim: :line_up)
+  situation.checked(
+    Yard { ..before.yard, start: roll.path[at_mark] },
+    aim: :line_up,
+    range: before.range,
+  )
 }
 
 // These are whole degrees, to either side.
@@ -49,6 +59,7 @@ pub SecondSteer is Json
 
 pub fn judge(second: Situation, choice: Choice) -> Verdict {
   proved require second.aim == :line_up
+  require second.range.allows(choice.steering)
 
   claim (result is :lined_up(_)) == lines_up_in(second.yard, choice)
 

@@ -63,3 +63,17 @@ test "a second steer is judged against the choices that line up, but a pass is n
   expect judge(second, Choice(:full_right, 5)) == :mistake(:too_much)
   expect judge(second, Choice(:half_left, 2)) == :mistake(:wrong_way)
 }
+
+test "with gentle steering, a second steer is only offered if half a turn or less lines it up" {
+  yard = Layout.cone_box.yard(0)
+  full = situation.checked(yard) else panic("it has an answer")
+  gentle = situation.checked(yard, range: :gentle) else panic("it has a gentle answer")
+  late = Choice(:half_left, 5)
+  with_whole_turns = second_situation(full, late) else panic("it's offered")
+  expect with_whole_turns.answers().all(answer => answer.steering == :full_right)
+  expect second_situation(gentle, late) is none
+
+  second = second_situation(gentle, Choice(:half_left, 4)) else panic("it's offered")
+  expect second.rolls.size == 33 and second.answers().size == 4
+  expect diagnose(Choice(:half_left, 2), second.answers())?.fix == Choice(:half_right, 5)
+}

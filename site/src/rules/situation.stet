@@ -1,6 +1,7 @@
-// A yard that has been checked to have an answer, along with how every choice turns out in it.
+// A yard that has been checked to have an answer, along with how each offered choice turns out in
+// it.
 import ./aim { Aim, is_decided_at_end, is_met_in, lines_up, lines_up_in }
-import ./choice { Choice, offered }
+import ./choice { Choice, SteeringRange, offered }
 import ./rig { pose_after }
 import ./yard { Roll, Yard, ends_at, succeeds_in }
 
@@ -8,6 +9,7 @@ import ./yard { Roll, Yard, ends_at, succeeds_in }
 pub type Situation {
   pub readonly yard: Yard,
   pub readonly aim: Aim,
+  pub readonly range: SteeringRange,
   pub readonly rolls: List<Roll>,
 }
   claim any roll in @rolls { roll.passes() and @aim.is_met_by(roll) }
@@ -15,7 +17,7 @@ pub type Situation {
   claim every roll in @rolls { lines_up(roll) == lines_up_in(@yard, roll.choice) }
   claim every roll in @rolls { is_rolled_in(@yard, roll) }
   claim every choice: Choice {
-    any roll in @rolls { roll.choice == choice }
+    @range.allows(choice.steering) == any roll in @rolls { roll.choice == choice }
   }
 
 // The roll has its own choice's path and ending.
@@ -24,31 +26,41 @@ spec fn is_rolled_in(yard: Yard, roll: Roll) -> Bool {
     and every step, pose in roll.path { identical(pose, pose_after(yard.start, roll.choice, step)) }
 }
 
-pub fn checked(yard: Yard, aim: Aim = :pass) -> Situation? {
-  claim (result is not none) == any choice: Choice { is_met_in(yard, aim, choice) }
-  claim if result is some(situation) { identical(situation.yard, yard) and situation.aim == aim }
+pub fn checked(yard: Yard, aim: Aim = :pass, range: SteeringRange = :full) -> Situation? {
+  claim (result is not none) == any choice: Choice {
+    range.allows(choice.steering) and is_met_in(yard, aim, choice)
+  }
 
-  rolls = offered().map(choice => yard.roll(choice))
+  claim if result is some(it) {
+    identical(it.yard, yard) and it.aim == aim and it.range == range
+  }
+
+  rolls = offered(range: range).map(choice => yard.roll(choice))
   prove every roll in rolls { lines_up(roll) == lines_up_in(yard, roll.choice) } by {
     is_decided_at_end(yard, roll)
   }
 
   if not rolls.any(roll => aim.is_met_by(roll)) { return none }
-  Situation { yard, aim, rolls }
+  Situation { yard, aim, range, rolls }
 }
 
 pub fn Situation.roll(self, choice: Choice) -> read Roll {
+  require @range.allows(choice.steering)
+
   claim result.choice == choice and result.passes() == succeeds_in(@yard, choice)
   claim lines_up(result) == lines_up_in(@yard, choice)
   claim is_rolled_in(@yard, result)
 
-  @rolls.first_where(roll => roll.choice == choice) else panic("every choice has been rolled")
+  @rolls.first_where(roll => roll.choice == choice)
+    else panic("every offered choice has been rolled")
 }
 
-// The choices that meet the aim.
+// The offered choices that meet the aim.
 pub fn Situation.answers(self) -> List<Choice> {
   claim result.size > 0
-  claim every choice: Choice { result.has(choice) == is_met_in(@yard, @aim, choice) }
+  claim every choice: Choice {
+    result.has(choice) == (@range.allows(choice.steering) and is_met_in(@yard, @aim, choice))
+  }
 
   @rolls.filter(roll => @aim.is_met_by(roll)).map(roll => roll.choice)
 }

@@ -1,3 +1,4 @@
+import ./layout { Layout }
 import ./yard { cone_at, straight_yard }
 
 test "a yard whose target is blocked isn't a situation" {
@@ -12,4 +13,18 @@ test "every choice that gets there is an answer, and not just the best one" {
   lefts = [Choice(:half_left, 1), Choice(:quarter_left, 1), Choice(:quarter_left, 2)]
   expect situation.answers() == lefts[..] + [Choice(:straight, 1)] + rights
   expect situation.roll(Choice(:full_left, 8)).ending == :jackknifed
+}
+
+test "with gentle steering, a yard that needs a whole turn isn't a situation" {
+  yard = Layout.cone_box.yard(-7)
+  expect checked(yard)?.answers() == [Choice(:full_left, 3), Choice(:full_left, 4)]
+  expect checked(yard, range: :gentle) is none
+}
+
+test "gentle steering leaves out the whole turns, and every other roll is the same" {
+  yard = Layout.cone_box.yard(0)
+  full = checked(yard) else panic("it has an answer")
+  gentle = checked(yard, range: :gentle) else panic("it has a gentle answer")
+  expect gentle.rolls == full.rolls[8..41]
+  expect (full.answers().size, gentle.answers().size) == (8, 7)
 }
