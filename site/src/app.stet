@@ -15,7 +15,7 @@ import ./session
 claim before session.start_over() { dialog.confirm returned true }
 
 // All that's ever recorded is the attempt that a roll has just ended with.
-claim before Drill.record(_, attempt) { Drive.finish returned some(attempt) }
+claim before Drill.record(_, attempt, _) { Drive.finish returned some(attempt) }
 claim never uses Drive.finish except [session.finish_roll]
 
 // The same goes for a second steer.

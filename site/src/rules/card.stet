@@ -1,6 +1,7 @@
 // A card says which situation to set and how to show it, and how it changes when it comes back.
 import json { Json }
 import random
+import ./choice { SteeringRange }
 import ./diagnosis { Fault }
 import ./layout { Layout }
 import ./situation { Situation }
@@ -36,11 +37,25 @@ pub fn Card.yard(self) -> Yard {
   if @is_mirrored { yard.mirrored() } else { yard }
 }
 
-// There are few enough cards that a test has checked every one.
-pub fn Card.situation(self) -> Situation {
-  claim identical(result.yard, @yard()) and result.aim == :pass
+pub fn Card.suits(self, range: SteeringRange) -> Bool {
+  range == :full or @bend_degrees() != @layout.whole_turn_bend
+}
 
-  situation.checked(@yard()) else panic("this card has no answer")
+// The card that's set when this one is due. It gets another bend if it would have no answer.
+pub fn Card.suited_to(self, range: SteeringRange) -> Card {
+  claim result.suits(range) and result == Card { ..self, bend: result.bend }
+  claim if range == :full or @suits(range) { result == self }
+
+  if @suits(range) { self } else { Card { ..self, bend: (@bend + 1) % 3 } }
+}
+
+// There are few enough cards that a test has checked every one.
+pub fn Card.situation(self, range: SteeringRange = :full) -> Situation {
+  proved require @suits(range)
+
+  claim identical(result.yard, @yard()) and result.aim == :pass and result.range == range
+
+  situation.checked(@yard(), range: range) else panic("this card has no answer")
 }
 
 // New cards go through the layouts in order, with another bend each time around. The harder
@@ -86,6 +101,18 @@ pub fn Card.returned(self, fault: Fault) -> Card {
     :new_bend => Card { ..again, bend: (@bend + 1) % 3 }
     :harder_view => Card { ..again, viewpoint: if @viewpoint == :above { :cab } else { :mirrors } }
   }
+}
+
+// A stand-in bend never undoes a twist. The card comes back changed from the one that she drove,
+// or from that one's own stand-in if she has switched to gentle steering since.
+pub proof fn comes_back_changed(card: Card, fault: Fault, range: SteeringRange) {
+  spec again = card.returned(fault).suited_to(range)
+  claim is_return_of(again, card)
+    or (not card.suits(range) and is_return_of(again, card.suited_to(range)))
+
+  // She isn't set the very thing whose answer she has just been shown.
+  claim (again.bend_degrees(), again.is_mirrored, again.viewpoint)
+    != (card.bend_degrees(), card.is_mirrored, card.viewpoint)
 }
 
 // A mirror tests the direction again, a new bend the amount, and a harder view the eye for timing.

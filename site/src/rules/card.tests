@@ -50,3 +50,17 @@ test "new cards start from above, and bring in the cab and then the mirrors" {
   viewpoints = List.filled_by(8, number => fresh(number).viewpoint)
   expect viewpoints == [:above, :above, :above, :cab, :above, :mirrors, :above, :cab]
 }
+
+test "with gentle steering every card is set with an answer, and is only changed if it had none" {
+  card = Card { layout: each(Layout.all), bend: each(0..3), is_mirrored: each(false, true) }
+  has_gentle_answer = card.situation().answers().any(it => it.steering.turns.abs() <= 0.5)
+  suited = card.suited_to(:gentle)
+  expect (suited == card) == has_gentle_answer and card.suited_to(:full) == card
+  expect 4 <= suited.situation(range: :gentle).answers().size <= 9
+}
+
+test "a card that's back with a different bend gets the third, if the next needs a whole turn" {
+  again = Card { layout: :cone_box, bend: 1 }.returned(:too_much)
+  expect again.bend_degrees() == -7
+  expect again.suited_to(:gentle) == Card { layout: :cone_box, bend: 0, twist: :new_bend }
+}

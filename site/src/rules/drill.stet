@@ -1,7 +1,7 @@
 // A driver's progress: what she has done, and which situations come next.
 import json { Json }
 import ./card { Card, fresh, is_return_of }
-import ./choice { Choice }
+import ./choice { Choice, SteeringRange }
 import ./diagnosis { Fault }
 import ./lining_up { SecondSteer }
 import ./yard { Ending }
@@ -59,9 +59,9 @@ pub fn from_saved(text: Str) -> Drill? {
 }
 
 // Returns false, and counts nothing, if the attempt isn't at the card that's due. That happens when
-// another tab has answered it first.
-pub fn Drill.record(edit self, attempt: Attempt) -> Bool {
-  claim result == (attempt.turn == old @turn and attempt.card == old @current)
+// another tab has answered it first. `range` is the one that the roll set off with.
+pub fn Drill.record(edit self, attempt: Attempt, range: SteeringRange = :full) -> Bool {
+  claim result == (attempt.turn == old @turn and attempt.card == (old @current).suited_to(range))
   claim if not result { identical(self, old self) }
   claim if result { @turn == old @turn + 1 and @attempts.last() == attempt }
   claim @restarts == old @restarts
@@ -78,7 +78,7 @@ pub fn Drill.record(edit self, attempt: Attempt) -> Bool {
     every i, earlier in old @attempts { @attempts.get(i) == earlier }
   }
 
-  if attempt.turn != @turn or attempt.card != @current { return false }
+  if attempt.turn != @turn or attempt.card != @current.suited_to(range) { return false }
   @turn += 1
   @attempts.push(attempt)
   if @attempts.size > kept_attempts { @attempts.remove_range(0, @attempts.size - kept_attempts) }

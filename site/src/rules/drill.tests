@@ -104,3 +104,16 @@ test "a save is damaged if a second steer's bend belies its verdict, or its rest
   )
   expect from_saved(json.encode(drill).replace(sound, damaged)) is none
 }
+
+test "a gentle roll at a stand-in bend answers the card that's due, and that bend comes back" {
+  before = drill_after([none, none, none, none])
+  due = attempt_at(before, :wrong_way)
+  gentle = Attempt { ..due, card: Card { ..due.card, bend: 1 } }
+  expect (due.card.bend_degrees(), gentle.card.bend_degrees()) == (16, 4)
+
+  var drill = copy before
+  expect not drill.record(gentle) and not drill.record(due, range: :gentle)
+  expect drill.record(gentle, range: :gentle) and not drill.record(due)
+  expect drill.attempts == before.attempts + [gentle]
+  expect (drill.later.bend, drill.later.twist) == (1, some(:mirrored))
+}
