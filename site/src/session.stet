@@ -270,7 +270,7 @@ pub fn seek(step: Int) {
 
 // Sets the card that's due.
 fn deal() {
-  @drive.clear()
+  @drive.clear(:full)
   reset_stage()
 }
 

@@ -3,7 +3,7 @@
 import ./aim { Aim, lines_up_in }
 import ./call { ends_alike, keeps_the_past, mark_after }
 import ./card { Card }
-import ./choice { Choice, Mark, Steering, last_mark }
+import ./choice { Choice, Mark, Steering, SteeringRange, last_mark }
 import ./diagnosis { diagnose }
 import ./drill { Attempt, Continuation, Drill }
 import ./lining_up { SecondSteer, can_be_lined_up, judge, yard_at_mark }
@@ -19,6 +19,7 @@ pub data FirstRoll { attempt: Attempt, planned_mark: Mark? }
 pub type Drive {
   pub readonly phase: Phase = :choosing,
   pub readonly aim: Aim = :pass,
+  pub readonly range: SteeringRange = :full,
 
   // This is kept from the moment that it's over, for a second steer to continue.
   pub readonly first: FirstRoll? = none,
@@ -46,9 +47,21 @@ pub type Drive {
   // Until the roll is over, the rig that she watches is her own.
   claim @phase == :reviewing or @compared is none
 
+  // With gentle steering, she can't pick, roll or look at a whole turn, or be left on a card that
+  // needs one.
+  claim if @steering is some(it) { @range.allows(it) }
+  claim if @compared is some(it) { @range.allows(it.steering) }
+  claim if @first is some(it) { @range.allows(it.attempt.choice.steering) }
+  claim if @held is some(it) { it.card.suits(@range) }
+
+  // A roll keeps the steps that it set off with, through its comparison and its second steer.
+  claim every method except [clear] {
+    @range == old @range or (old @phase == :choosing and old @aim == :pass)
+  }
+
   // She's never in a second steer that can't be lined up.
   claim if @aim == :line_up and @first is some(it) {
-    can_be_lined_up(it.attempt.card.yard(), it.attempt.choice, :full)
+    can_be_lined_up(it.attempt.card.yard(), it.attempt.choice, @range)
   }
 
   // The first roll is never changed, and she gets one second steer, once it's over.
@@ -80,16 +93,17 @@ pub type Drive {
     @phase != :reviewing or old @phase == :reviewing
   }
 
-pub fn Drive.new() -> Drive { Drive {} }
+pub fn Drive.new(range: SteeringRange = :full) -> Drive { Drive { range } }
 
 pub fn Drive.deal(self, drill: Drill) -> Deal {
   claim if @phase == :choosing and @aim == :pass {
-    result.turn == drill.turn and result.card == drill.current
+    result.turn == drill.turn and result.card == drill.current.suited_to(@range)
   }
 
   claim if @phase != :choosing or @aim == :line_up { result == @held }
+  claim result.card.suits(@range)
 
-  @held else Deal { turn: drill.turn, card: drill.current }
+  @held else Deal { turn: drill.turn, card: drill.current.suited_to(@range) }
 }
 
 pub fn Drive.mark(self) -> Mark? {
@@ -109,10 +123,28 @@ pub fn Drive.shown(self) -> Choice {
   @compared else @choice()
 }
 
-pub fn Drive.steer(edit self, steering: Steering) {
-  claim if old @phase == :choosing { self == Drive { ..old self, steering } }
+pub fn Drive.can_set_range(self) -> Bool { @phase == :choosing and @aim == :pass }
 
-  if @phase == :choosing { @steering = steering }
+// What she has picked stays, unless it's no longer offered.
+pub fn Drive.set_range(edit self, range: SteeringRange) {
+  spec is_dropped = range == :gentle and old @steering is some(:full_left | :full_right)
+  claim if old @phase == :choosing and old @aim == :pass {
+    self == Drive { ..old self, range, steering: if is_dropped { none } else { old @steering } }
+  } else {
+    self == old self
+  }
+
+  if not @can_set_range() { return }
+  if @steering is some(it) and not range.allows(it) { @steering = none }
+  @range = range
+}
+
+pub fn Drive.steer(edit self, steering: Steering) {
+  claim if old @phase == :choosing and @range.allows(steering) {
+    self == Drive { ..old self, steering }
+  }
+
+  if @phase == :choosing and @range.allows(steering) { @steering = steering }
 }
 
 pub fn Drive.plan(edit self, mark: Mark?) {
@@ -149,7 +181,7 @@ pub fn Drive.straighten(edit self, step: Size) {
 
 // If she never called, she held the wheel for as long as the roll lasted, and no longer.
 fn Drive.fix_mark(edit self, situation: Situation) {
-  proved require @phase == :rolling
+  proved require @phase == :rolling and situation.range == @range
 
   spec seen = situation.roll(old @choice())
   spec mark = old @mark() else mark_after(seen.last_step())
@@ -177,7 +209,7 @@ fn Drive.fix_mark(edit self, situation: Situation) {
 
 // Ends the first roll, and returns what there is to save. That's nothing if it isn't under way.
 pub fn Drive.finish(edit self, situation: Situation) -> Attempt? {
-  proved require situation.aim == @aim
+  proved require situation.aim == @aim and situation.range == @range
   proved require if @aim == :pass and @held is some(deal) {
     identical(situation.yard, deal.card.yard())
   }
@@ -218,16 +250,23 @@ pub fn Drive.finish(edit self, situation: Situation) -> Attempt? {
 // Goes back to her mark, to choose afresh.
 pub fn Drive.line_up(edit self) {
   proved require @phase == :reviewing and @aim == :pass
-  proved require @first is some(it) and can_be_lined_up(it.attempt.card.yard(), it.attempt.choice, :full)
+  proved require @first is some(it)
+    and can_be_lined_up(it.attempt.card.yard(), it.attempt.choice, @range)
 
   claim @aim == :line_up and @phase == :choosing and @steering is none
 
-  self = Drive { aim: :line_up, first: @first, held: @held, planned_mark: @planned_mark }
+  self = Drive {
+    aim: :line_up,
+    range: @range,
+    first: @first,
+    held: @held,
+    planned_mark: @planned_mark,
+  }
 }
 
 // Ends the second steer, and returns what there is to save. That's nothing if it isn't under way.
 pub fn Drive.finish_second(edit self, situation: Situation) -> Continuation? {
-  proved require situation.aim == @aim
+  proved require situation.aim == @aim and situation.range == @range
   proved require if @aim == :line_up and @first is some(it) {
     identical(situation.yard, yard_at_mark(it.attempt.card.yard(), it.attempt.choice))
   }
@@ -260,10 +299,11 @@ pub fn Drive.finish_second(edit self, situation: Situation) -> Continuation? {
 }
 
 pub fn Drive.compare(edit self, other: Choice) {
-  if @phase == :reviewing { @compared = other }
+  if @phase == :reviewing and @range.allows(other.steering) { @compared = other }
 }
 
 // Only the mark that she planned for the first roll carries over to the next card.
-pub fn Drive.clear(edit self) {
-  self = Drive { planned_mark: if @first is some(it) { it.planned_mark } else { @planned_mark } }
+pub fn Drive.clear(edit self, range: SteeringRange) {
+  planned_mark = if @first is some(it) { it.planned_mark } else { @planned_mark }
+  self = Drive { range, planned_mark }
 }

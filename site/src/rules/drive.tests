@@ -32,7 +32,7 @@ test "only her first call counts, and the next card keeps nothing but her plan" 
   drive.straighten(120)
   drive.straighten(450)
   expect drive.choice() == Choice(:half_left, 2)
-  drive.clear()
+  drive.clear(:full)
   expect drive == Drive { planned_mark: none }
 }
 
@@ -54,6 +54,46 @@ test "a second steer continues her own first roll, is finished once, and leaves 
   steer = drive.finish_second(second) else panic("it was rolling")
   expect (steer.first, steer.second.choice) == (first, Choice(:half_right, 6))
   expect steer.second.verdict is :lined_up(_) and drive.finish_second(second) is none
-  drive.clear()
+  drive.clear(:full)
   expect drive == Drive { planned_mark: 4 }
+}
+
+test "gentle steering drops a whole turn that she had picked, and nothing else" {
+  (picked, kept) = each<(Steering, Steering?)>(
+    (:full_left, none),
+    (:full_right, none),
+    (:half_left, some(:half_left)),
+  )
+  var drive = Drive()
+  drive.steer(picked)
+  drive.plan(2)
+  drive.set_range(:gentle)
+  drive.steer(:full_right)
+  expect drive == Drive { range: :gentle, steering: kept, planned_mark: 2 }
+  drive.set_range(:full)
+  expect drive == Drive { steering: kept, planned_mark: 2 }
+}
+
+test "a roll keeps its steps until the next card, and can't be compared with one outside them" {
+  var drive = Drive(range: :gentle)
+  drive.steer(:half_left)
+  expect drive.start(Drill())
+  drive.set_range(:full)
+  expect drive.finish(Drill().current.situation(range: :gentle))?.ending == :reached
+  drive.set_range(:full)
+  drive.compare(Choice(:full_left, 1))
+  expect drive.shown() == Choice(:half_left, 4)
+  drive.line_up()
+  drive.set_range(:full)
+  expect drive.range == :gentle
+  drive.clear(:full)
+  expect drive == Drive()
+}
+
+test "the card has its stand-in bend only while gentle steering is on" {
+  drill = drill_after([none, none, none, none])
+  var drive = Drive(range: :gentle)
+  expect drive.deal(drill) == Deal { turn: 4, card: Card { ..drill.current, bend: 1 } }
+  drive.set_range(:full)
+  expect drive.deal(drill) == Deal { turn: 4, card: drill.current }
 }
