@@ -23,7 +23,12 @@ claim before Drill.record_second(_, steer, _) { Drive.finish_second returned som
 claim never uses Drive.finish_second except [session.finish_roll]
 
 // There's no other way to change what's saved.
-claim never uses Storage.set except [session.save, session.save_second, session.start_over]
+claim never uses Storage.set except [
+  session.save,
+  session.save_second,
+  session.start_over,
+  session.switch_gentle,
+]
 
 view Page() {
   <div class="app dark" on.keydown={keys.press(event)}>

@@ -47,3 +47,12 @@ pub fn take_offer(tab: BrowserTab) {
   roll(tab, "½ turn left", 4)
   tab.click("Line it up")
 }
+
+pub const five_steps = "½ | ¼ | 0 | ¼ | ½"
+pub const seven_steps = "1 | ½ | ¼ | 0 | ¼ | ½ | 1"
+
+pub fn wheel_of(tab: BrowserTab) -> Text { text_of(tab, "fieldset:first-of-type button") }
+
+pub fn press_all(tab: BrowserTab, keys: Str) {
+  for key in keys.split(' ') { tab.press(key) }
+}

@@ -1,9 +1,20 @@
 // The keyboard. The arrows pick a choice before a roll, and one to compare with after it.
 import widgets/shortcuts { Command }
-import ./rules/choice { Choice, Steering, last_mark }
+import ./rules/choice { Choice, last_mark }
 import ./session
 
-pub type Action = left | right | earlier | later | call | go_on | line_up | replay | findings | help
+pub type Action =
+  | left
+  | right
+  | earlier
+  | later
+  | call
+  | gentle
+  | go_on
+  | line_up
+  | replay
+  | findings
+  | help
 
 pub const commands: List<Command<Action>> = [
   Command { id: :left, label: "Steer further left", keys: "left" },
@@ -11,6 +22,7 @@ pub const commands: List<Command<Action>> = [
   Command { id: :earlier, label: "Straighten earlier", keys: "up" },
   Command { id: :later, label: "Straighten later", keys: "down" },
   Command { id: :call, label: "Call it as it rolls", keys: "c" },
+  Command { id: :gentle, label: "Gentle steering on or off", keys: "g" },
   Command { id: :go_on, label: "Roll, straighten or go on", keys: "space" },
   Command { id: :line_up, label: "Line it up", keys: "l" },
   Command { id: :replay, label: "Replay", keys: "r" },
@@ -29,6 +41,7 @@ fn action_for(event: KeyEvent) -> Action? {
 pub fn press(event: KeyEvent) {
   action = action_for(event) else return
   if action == :line_up and not session.can_line_up { return }
+  if action == :gentle and (event.repeat or not session.can_switch) { return }
   Window.focus("go")
   match action {
     :left => nudge(-1, 0)
@@ -36,6 +49,7 @@ pub fn press(event: KeyEvent) {
     :earlier => nudge(0, -1)
     :later => nudge(0, 1)
     :call => session.plan(none)
+    :gentle => session.switch_gentle(session.range != :gentle)
     :go_on => session.go_on()
     :line_up => session.line_up()
     :replay => session.play_or_pause()
@@ -65,7 +79,8 @@ pub fn ignore_if_held(event: KeyEvent) {
 
 fn nudge(steps: Int, meters: Int) {
   from = session.shown.choice
-  steering = Steering.all[(Int(from.steering) + steps).clamp(0, Steering.all.size - 1)]
+  wheel = session.range.steps()
+  steering = wheel[(session.range.place_of(from.steering) + steps).clamp(0, wheel.size - 1)]
   if session.phase == :reviewing {
     session.compare(Choice(steering, (from.mark + meters).clamp(1, last_mark)))
   } else if steps != 0 {

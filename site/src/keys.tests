@@ -1,12 +1,8 @@
 import test_tabs { BrowserTab, css, open_tab, role, wait }
-import ./driving { open_at, roll, text_of }
+import ./driving { open_at, press_all, roll, text_of }
 import ./rules/card { Card }
 
 with test_tabs
-
-fn press_all(tab: BrowserTab, keys: Str) {
-  for key in keys.split(' ') { tab.press(key) }
-}
 
 test "a whole turn can be taken from the keyboard" {
   tab = open_tab("/")

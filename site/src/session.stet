@@ -2,7 +2,7 @@
 import storage
 import ./rules/call { mark_after }
 import ./rules/card { Viewpoint }
-import ./rules/choice { Choice, Mark, Steering }
+import ./rules/choice { Choice, Mark, Steering, SteeringRange }
 import ./rules/diagnosis { diagnose }
 import ./rules/drill { Attempt, Continuation, Drill, from_saved, round_size }
 import ./rules/drive { Drive }
@@ -32,14 +32,25 @@ task notice_lost_save {
   @is_save_lost = @saved.is_unreadable and @saved.found is none
 }
 
-var drive = Drive()
+// This is kept apart from the drill, so that neither can change the other.
+live gentle_setting =
+  storage.slot("gentle", false, on.outside_change: @drive.set_range(@saved_range))
+
+live saved_range: SteeringRange = if @gentle_setting.value { :gentle } else { :full }
+
+var drive = Drive(range: @saved_range)
 pub live phase = @drive.phase
+
+// The steps that are offered now. They lag behind the setting if another tab changes it mid-roll.
+pub live range = @drive.range
+pub live can_switch = @drive.can_set_range()
+
 pub live turn: Size = @drive.deal(@drill).turn
 pub live card = @drive.deal(@drill).card
 pub live ends_round = (@turn + 1) % round_size == 0
 
 pub live is_second = @drive.aim == :line_up
-live first_situation = @card.situation()
+live first_situation = @card.situation(range: @range)
 live first_choice = @drive.first?.attempt.choice
 
 live from_her_mark = if @first_choice is some(it) {
@@ -138,6 +149,12 @@ pub fn skip_second() {
   if @can_skip { move_on() }
 }
 
+pub fn switch_gentle(is_on: Bool) {
+  if not @can_switch { return }
+  @gentle_setting.set(is_on)
+  @drive.set_range(@saved_range)
+}
+
 pub fn steer(steering: Steering) { @drive.steer(steering) }
 
 pub fn plan(mark: Mark?) { @drive.plan(mark) }
@@ -204,17 +221,17 @@ fn finish_roll() {
     @was_counted = save_second(steer, @restarts)
   } else {
     attempt = @drive.finish(@situation) else return
-    @was_counted = save(attempt)
+    @was_counted = save(attempt, @range)
     @restarts = @drill.restarts
   }
 
   seek(@shown.last_step())
 }
 
-fn save(attempt: Attempt) -> Bool {
-  claim Drill.record(attempt: attempt) returned result
+fn save(attempt: Attempt, range: SteeringRange) -> Bool {
+  claim Drill.record(attempt: attempt, range: range) returned result
 
-  @saved.change(drill => drill.record(attempt))
+  @saved.change(drill => drill.record(attempt, range: range))
 }
 
 fn save_second(steer: Continuation, restarts: Size) -> Bool {
@@ -270,7 +287,7 @@ pub fn seek(step: Int) {
 
 // Sets the card that's due.
 fn deal() {
-  @drive.clear(:full)
+  @drive.clear(@saved_range)
   reset_stage()
 }
 

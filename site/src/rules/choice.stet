@@ -48,6 +48,9 @@ pub fn SteeringRange.steps(self) -> List<Steering> {
   Steering.all.filter(steering => @allows(steering))
 }
 
+// Where a step is among those.
+pub fn SteeringRange.place_of(self, steering: Steering) -> Int { steering.notch + @last_notch }
+
 pub const last_mark = 8
 
 // How many meters the truck reverses before the wheel goes back to the center.

@@ -5,7 +5,8 @@ h3 small { color: var(--muted-foreground); font-size: inherit; font-weight: 400 
 .map {
   display: grid;
   flex: 1;
-  grid-template: auto repeat(8, minmax(1.5rem, 1fr)) / auto repeat(7, minmax(0, 1fr));
+  grid-template: auto repeat(8, minmax(1.5rem, 1fr)) / auto;
+  grid-auto-columns: minmax(0, 1fr);
   gap: 2px;
   max-height: 19rem;
 }

@@ -1,7 +1,7 @@
 // Every choice and how it ends, with the steering across and the marks down.
 import icons { Icon }
 import ../rules/aim { lines_up }
-import ../rules/choice { Steering, last_mark }
+import ../rules/choice { last_mark }
 import ../rules/lining_up { judge }
 import ../rules/yard { Ending, Roll }
 import ../session
@@ -16,11 +16,11 @@ pub view ChoiceMap() {
       " " <small>"Pick one to compare."</small>
     </h3>
     <div class="map">
-      for steering in Steering.all {
+      for steering in session.range.steps() {
         <span
           class="label"
           aria-hidden="true"
-          style.grid-column="{Int(steering) + 2}"
+          style.grid-column="{session.range.place_of(steering) + 2}"
           style.grid-row="1"
         >
           {words.short_steering_name(steering)}
@@ -65,7 +65,7 @@ view Cell(roll: Roll) {
     class.passes={roll.passes()}
     class.bent={@is_still_bent}
     class.hers={@is_hers}
-    style.grid-column="{Int(roll.choice.steering) + 2}"
+    style.grid-column="{session.range.place_of(roll.choice.steering) + 2}"
     style.grid-row-start="{roll.choice.mark + 1}"
     style.grid-row-end="span {if roll.choice.steering == :straight { last_mark } else { 1 }}"
     aria-label="{words.choice_name(roll.choice)}: {@result}{if @is_hers { " (yours)" } else { "" }}"

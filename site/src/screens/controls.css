@@ -4,6 +4,19 @@
 fieldset { display: block; min-width: 0; margin: 0; padding: 0; border: 0 }
 legend { margin-bottom: 0.5rem; padding: 0; font-weight: 600 }
 
+/* The switch shares the legend's line, so that it pushes no control out of sight. */
+.steps:has(.gentle) { position: relative }
+.gentle {
+  position: absolute;
+  inset: auto 0 100% auto;
+  display: flex;
+  align-items: center;
+  gap: 0.5rem;
+  padding: 0.5rem 0;
+  font-size: 0.85rem;
+  font-weight: 400;
+}
+
 .steps { display: grid; grid-auto-flow: column; grid-auto-columns: minmax(0, 1fr); gap: 4px }
 .steps button { gap: 0; height: 2.75rem; padding: 0; font-size: 1.15rem; white-space: pre }
 .steps small { color: inherit; font-size: 0.7rem; opacity: 0.75; translate: 0 0.15em }
@@ -40,6 +53,7 @@ button[aria-pressed="true"] {
   .wheel { display: none }
   .task, .aim { font-size: 0.85rem }
   legend { margin-bottom: 0.25rem; font-size: 0.85rem }
+  .gentle { padding: 0.25rem 0 }
 }
 
 /* These leave room for all of a second steer's controls on the smallest screens. */

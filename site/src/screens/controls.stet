@@ -1,7 +1,7 @@
 // The two decisions: how to turn the wheel, and when to straighten it.
 import icons { Icon }
 import ../rules/aim { most_bend_in_line }
-import ../rules/choice { Steering, last_mark }
+import ../rules/choice { last_mark }
 import ../session
 import ../words
 
@@ -22,7 +22,8 @@ pub view Controls() {
   <fieldset disabled={@is_locked}>
     <legend>"Turn the wheel"</legend>
     <div class="steps">
-      for steering in Steering.all {
+      if not session.is_second { <GentleSwitch/> }
+      for steering in session.range.steps() {
         <Step
           aria-label={words.steering_name(steering)}
           aria-pressed={session.steering == steering}
@@ -50,6 +51,25 @@ pub view Controls() {
       "I'll call it as it rolls"
     </Step>
   </fieldset>
+}
+
+// It hands on the focus as a Step does, but only once it has changed, or the change can be lost.
+view GentleSwitch() {
+  var is_by_pointer = false
+
+  <label class="gentle">
+    "Gentle steering"
+    <input
+      type="checkbox"
+      role="switch"
+      checked={session.range == :gentle}
+      on.click={@is_by_pointer = event.click_count > 0 and not event.touch}
+      on.change={
+        session.switch_gentle(checked)
+        if @is_by_pointer { Window.focus("go") }
+      }
+    />
+  </label>
 }
 
 // After a click with the pointer, Space should roll the rig and not press the same button again.
