@@ -2,7 +2,9 @@
 // with what she pressed and what the screen told her.
 import json
 import test_tabs { BrowserTab, css, open_tab, wait }
-import ./driving { open_at, open_with, roll, start_roll, take_offer, text_of }
+import ./driving {
+  five_steps, open_at, open_with, roll, seven_steps, start_roll, take_offer, text_of, wheel_of,
+}
 import ./rules/card { Card }
 import ./rules/choice { Choice }
 import ./rules/diagnosis { Fault }
@@ -335,4 +337,102 @@ test "a page that's open when the save is damaged keeps her drill, and doesn't s
   expect not tab.is_visible(notice) and text_of(tab, ".place") == "Situation 3 of 10"
   roll(tab, "½ turn left", 3)
   expect not tab.is_visible(notice) and stored_drill(tab).attempts[..2] == drill.attempts
+}
+
+test "gentle steering leaves her rolls alone, and outlasts a reload and starting over" {
+  set_time_limit(120s)
+  tab = open_tab("/")
+  roll(tab, "1 turn left", 1)
+  tab.click("Next situation")
+  saved = tab.stored(:local, "drill")
+  tab.click("Gentle steering")
+  tab.reload()
+  expect tab.is_checked("Gentle steering") and wheel_of(tab) == five_steps
+  expect text_of(tab, ".place") == "Situation 2 of 10" and tab.stored(:local, "drill") == saved
+  tab.click("Findings")
+  expect tab.has_text(css("tbody"), "1 turn left for 1 m")
+    and text_of(tab, "tbody .badge") == "Passed"
+
+  for button in ["Start over", "Erase them", "Keep practicing"] { tab.click(button) }
+  expect text_of(tab, ".place") == "Situation 1 of 10" and wheel_of(tab) == five_steps
+  tab.reload()
+  expect tab.is_checked("Gentle steering")
+}
+
+test "gentle steering is off with an older save, or when its own can't be read" {
+  tab = open_with(json.encode(drill_after([none, :too_late])))
+  tab.store(:local, "gentle", each<Str?>(none, some("maybe")))
+  tab.reload()
+  expect not tab.is_checked("Gentle steering") and wheel_of(tab) == seven_steps
+  expect text_of(tab, ".place") == "Situation 3 of 10" and not tab.is_visible(notice)
+}
+
+test "gentle steering works with a damaged drill or a full storage, and the notice stays" {
+  tab = open_with("not a drill")
+  tab.set_storage_full(each(false, true))
+  tab.press("g")
+  expect tab.is_visible(notice) and wheel_of(tab) == five_steps
+  roll(tab, "½ turn left", 4)
+  tab.click("Next situation")
+  expect wheel_of(tab) == five_steps
+}
+
+test "a tab that's choosing a first roll follows the switch at once, and drops only a whole turn" {
+  (tab, half, whole) = (open_tab("/"), open_tab("/"), open_tab("/"))
+  half.click("½ turn left")
+  whole.click("1 turn left")
+  tab.press("g")
+  expect [tab, half, whole].all(
+    it => it.is_checked("Gentle steering") and wheel_of(it) == five_steps
+  )
+  expect half.is_visible("Roll back") and whole.is_visible("Turn the wheel first")
+  whole.press("g")
+  expect [tab, half, whole].all(it => wheel_of(it) == seven_steps)
+}
+
+test "a whole turn that has set off is counted, though another tab switches to gentle steering" {
+  (tab, other) = (open_tab("/"), open_tab("/"))
+  start_roll(tab, "1 turn left", 1)
+  wait(1s)
+  other.press("g")
+  expect wheel_of(tab) == seven_steps
+  wait(5s)
+  expect text_of(tab, ".verdict h3") == "Passed" and tab.count(css(".alert")) == 0
+  expect tab.is_visible("8 of 49 choices pass. Pick one to compare.")
+  expect stored_drill(tab).attempts.map(it => it.choice) == [Choice(:full_left, 1)]
+  tab.click("Next situation")
+  expect text_of(tab, ".place") == "Situation 2 of 10" and wheel_of(tab) == five_steps
+}
+
+test "a second steer keeps its roll's steps, whenever another tab works the switch" {
+  set_time_limit(120s)
+  (was_on, count, next_wheel) = each((true, "4 of 33", seven_steps), (false, "5 of 49", five_steps))
+  (tab, other) = (open_tab("/"), open_tab("/"))
+  if was_on { tab.press("g") }
+  roll(tab, "½ turn left", 4)
+  switches_before = each("Line it up", "½ turn right", "Next situation")
+  for target in ["Line it up", "½ turn right", "5 m", "Roll back", "Skip to the end"] {
+    if target == switches_before { other.press("g") }
+    tab.click(target)
+  }
+
+  if switches_before == "Next situation" { other.press("g") }
+  expect tab.is_visible("{count} choices line up. Pick one to compare.")
+  expect stored_seconds(tab) == [some(lined_up)]
+  tab.click("Next situation")
+  expect wheel_of(tab) == next_wheel
+}
+
+test "two tabs that roll one card at once, at its own bend and its stand-in, count once" {
+  set_time_limit(120s)
+  full = open_at(Card { layout: :cone_box, bend: 2 })
+  gentle = open_tab("/")
+  start_roll(full, "1 turn left", 3)
+  gentle.press("g")
+  start_roll(gentle, "½ turn left", 4)
+  (first, second, bend) = each((full, gentle, 2), (gentle, full, 0))
+  for tab in [first, second] { tab.click("Skip to the end") }
+  expect [first, second].map(it => it.count(css(".alert"))) == [0, 1]
+  expect [first, second].all(it => text_of(it, ".verdict h3") == "Passed")
+  expect stored_drill(full).attempts.map(it => (it.card.bend, it.passes())) == [(bend, true)]
 }
