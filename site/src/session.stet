@@ -150,6 +150,8 @@ pub fn skip_second() {
 }
 
 pub fn switch_gentle(is_on: Bool) {
+  claim if old @drive.phase != :choosing or old @drive.aim == :line_up { Storage.set never called }
+
   if not @can_switch { return }
   @gentle_setting.set(is_on)
   @drive.set_range(@saved_range)

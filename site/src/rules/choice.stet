@@ -74,11 +74,17 @@ pub fn Choice.mirrored(self) -> Choice {
 pub fn offered(range: SteeringRange = :full) -> List<Choice> {
   claim every choice: Choice { result.has(choice) == range.allows(choice.steering) }
 
+  all_choices().filter(choice => range.allows(choice.steering))
+}
+
+fn all_choices() -> List<Choice> {
+  claim every choice: Choice { result.has(choice) }
+
   var choices = List<Choice>()
   for steering in Steering.all {
     latest = if steering == :straight { 1 } else { last_mark }
     for mark in 1..=latest { choices.push(Choice { steering, mark }) }
   }
 
-  choices.filter(choice => range.allows(choice.steering))
+  choices
 }

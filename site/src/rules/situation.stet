@@ -2,6 +2,7 @@
 // it.
 import ./aim { Aim, is_decided_at_end, is_met_in, lines_up, lines_up_in }
 import ./choice { Choice, SteeringRange, offered }
+import ./diagnosis { diagnose }
 import ./rig { pose_after }
 import ./yard { Roll, Yard, ends_at, succeeds_in }
 
@@ -16,6 +17,7 @@ pub type Situation {
   claim every roll in @rolls { roll.passes() == succeeds_in(@yard, roll.choice) }
   claim every roll in @rolls { lines_up(roll) == lines_up_in(@yard, roll.choice) }
   claim every roll in @rolls { is_rolled_in(@yard, roll) }
+  claim every roll in @rolls { identical(roll, @yard.roll(roll.choice)) }
   claim every choice: Choice {
     @range.allows(choice.steering) == any roll in @rolls { roll.choice == choice }
   }
@@ -63,4 +65,23 @@ pub fn Situation.answers(self) -> List<Choice> {
   }
 
   @rolls.filter(roll => @aim.is_met_by(roll)).map(roll => roll.choice)
+}
+
+// The steps that are offered have no bearing on a choice's path or its ending.
+pub proof fn rolls_alike(one: Situation, other: Situation, choice: Choice) {
+  require identical(one.yard, other.yard)
+  require one.range.allows(choice.steering) and other.range.allows(choice.steering)
+
+  claim identical(one.roll(choice), other.roll(choice))
+}
+
+// With gentle steering, nothing that's drawn, mapped or suggested goes past half a turn.
+pub proof fn stays_gentle(situation: Situation, hers: Choice) {
+  require situation.range == :gentle
+
+  claim every roll in situation.rolls { -0.5 <= roll.choice.steering.turns <= 0.5 }
+  claim if diagnose(hers, situation.answers()) is some(found) {
+    -0.5 <= found.fix.steering.turns <= 0.5
+      and if found.other_cure is some(cure) { -0.5 <= cure.steering.turns <= 0.5 }
+  }
 }
