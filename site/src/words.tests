@@ -1,6 +1,7 @@
 // Advice that's the wrong way round would teach her a bad habit. So where a sentence says what the
 // rig does, these tests read it, do as it says and see what happens.
 import ./rules/aim { lines_up }
+import ./rules/card { cards_and_ranges }
 import ./rules/choice { offered }
 import ./rules/diagnosis { diagnose }
 import ./rules/layout { Layout }
@@ -72,23 +73,24 @@ test "the rest of the coaching pushes against the habit, and what it says of the
 }
 
 test "in every situation, the explanation of each mistake is true of the choices that pass" {
-  layout = each(Layout.all)
-  yard = layout.yard(each(layout.bends))
-  answers = (situation.checked(yard) else panic("there's no answer")).answers()
-  for choice in offered() {
+  (card, range) = each(cards_and_ranges())
+  yard = card.yard()
+  answers = card.situation(range: range).answers()
+  for choice in offered(range: range) {
     found = diagnose(choice, answers) else continue
     text = explanation(yard.start, choice, found)
     (advice, addition) = text.cut_text(" Your ")
     expect is_true_of(advice, choice, answers)
     if addition is some(sentence) { expect yard.roll(said_to_work(sentence, choice)).passes() }
+    if range == :gentle { expect not text.contains("1 turn") }
   }
 }
 
 test "after every offer, the explanation of each mistake is true of the choices that line up" {
   set_time_limit(120s)
-  layout = each(Layout.all)
-  before = situation.checked(layout.yard(each(layout.bends))) else panic("there's no answer")
-  for first in offered() {
+  (card, range) = each(cards_and_ranges())
+  before = card.situation(range: range)
+  for first in offered(range: range) {
     second = second_situation(before, first) else continue
     answers = second.rolls.filter(roll => lines_up(roll)).map(roll => roll.choice)
     for roll in second.rolls {

@@ -64,3 +64,11 @@ test "a card that's back with a different bend gets the third, if the next needs
   expect again.bend_degrees() == -7
   expect again.suited_to(:gentle) == Card { layout: :cone_box, bend: 0, twist: :new_bend }
 }
+
+// The 24 unmirrored situations, and then the 16 of them that gentle steering sets.
+pub fn cards_and_ranges() -> List<(Card, SteeringRange)> {
+  cards = Layout.all.flat_map(layout => [0, 1, 2].map(bend => Card { layout, bend }))
+  SteeringRange.all.flat_map(range => cards.filter(it => it.suits(range)).map(it => (it, range)))
+}
+
+expect cards_and_ranges().size == 24 + 16

@@ -1,7 +1,6 @@
 import ./choice { offered }
-import ./layout { Layout }
+import ./card { cards_and_ranges }
 import ./rig { Pose }
-import ./situation
 
 const answers = [
   Choice(:quarter_right, 7),
@@ -49,10 +48,10 @@ fn push(start: Pose, choice: Choice) -> F64 {
 }
 
 test "in every situation, the finding agrees with what the trailer really did" {
-  layout = each(Layout.all)
-  yard = layout.yard(each(layout.bends))
-  passing = (situation.checked(yard) else panic("there's no answer")).answers()
-  for choice in offered() {
+  (card, range) = each(cards_and_ranges())
+  yard = card.yard()
+  passing = card.situation(range: range).answers()
+  for choice in offered(range: range) {
     diagnosis = diagnose(choice, passing) else continue
     (hers, needed) = (push(yard.start, choice), push(yard.start, diagnosis.fix))
     match diagnosis.fault {

@@ -87,7 +87,7 @@ test "every offer, and all but eight second steers, are as if the rig were watch
   yard = layout.yard(degrees)
   before = situation.checked(yard) else panic("there's no answer")
   for first in offered() {
-    watched = watch_second_steers(yard, first)
+    watched = watch_second_steers(yard, first, offered())
     given = second_situation(before, first)
     expect (first, given is not none) == (first, watched.any(it => is_in_line(it.0, it.2)))
     second = given else continue
@@ -113,8 +113,24 @@ test "every offer, and all but eight second steers, are as if the rig were watch
   }
 }
 
+test "with gentle steering, every answer and offer is as if the rig were watched all the way" {
+  set_time_limit(120s)
+  layout = each(Layout.all)
+  yard = layout.yard(each(layout.bends))
+  choices = offered().filter(choice => choice.steering.turns.abs() <= 0.5)
+  answers = choices.filter(choice => watch(yard, choice).0 == :reached)
+  before = situation.checked(yard, range: :gentle)
+  expect (before?.answers() else []) == answers
+  gentle = before else return
+  for first in choices {
+    watched = watch_second_steers(yard, first, choices)
+    is_offered = second_situation(gentle, first) is not none
+    expect (first, is_offered) == (first, watched.any(it => is_in_line(it.0, it.2)))
+  }
+}
+
 // There are none after a straight wheel, a roll that ends by its mark, or one that lines up.
-fn watch_second_steers(yard: Yard, first: Choice) -> List<(Ending, F64, Pose)> {
+fn watch_second_steers(yard: Yard, first: Choice, seconds: [Choice]) -> List<(Ending, F64, Pose)> {
   (ending, meters, end) = watch(yard, first)
   if first.steering == :straight or meters <= F64(first.mark) or is_in_line(ending, end) {
     return []
@@ -122,7 +138,7 @@ fn watch_second_steers(yard: Yard, first: Choice) -> List<(Ending, F64, Pose)> {
 
   var start = yard.start
   for _ in 0..first.mark * 20 { start = backed(start, first.steering.turns, 0.05) }
-  offered().map(second => watch(Yard { ..yard, start }, second))
+  seconds.map(second => watch(Yard { ..yard, start }, second))
 }
 
 test "a post is hit from a millimeter inside any edge of the rig, and not from one outside" {
