@@ -129,6 +129,7 @@ test "clicking and typing at random never breaks the page" {
   set_time_limit(120s)
   tab = open_tab("/")
   tab.set_frame_rate(10)
+  if each(false, true) { tab.press("g") }
   tab.run_random_steps(120)
 }
 
@@ -282,6 +283,26 @@ test "at any common size, the notice of a lost save is in sight and covers nothi
   expect problems == []
   tab.resize(375, 740)
   expect fits_in_panel(tab, "I'll call it as it rolls")
+}
+
+test "at any common size, the gentle steering switch is in sight, covers nothing and takes a tap" {
+  set_time_limit(120s)
+  tab = if each(true, false) {
+    open_at(Card { layout: :trailer_park, bend: 1, twist: :harder_view })
+  } else {
+    open_with("not a drill")
+  }
+
+  for (width, height) in common_sizes() {
+    tab.resize(width, height)
+    switch = tab.bounding_box(css(".gentle"))
+    others = tab.bounding_boxes(css("legend, .task, .lost-save, hgroup, .stage, button"))
+    expect (width, height, others.any(box => box.overlaps(switch))) == (width, height, false)
+    expect fits_in_panel(tab, css(".gentle")) and switch.height >= 24.0
+    was_on = tab.is_checked("Gentle steering")
+    tab.tap(css(".gentle"))
+    expect tab.is_checked("Gentle steering") != was_on
+  }
 }
 
 fn common_sizes() -> List<(Int, Int)> {

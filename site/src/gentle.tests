@@ -3,6 +3,9 @@ import ./driving {
   five_steps, open_at, press_all, roll, seven_steps, start_roll, take_offer, text_of, wheel_of,
 }
 import ./rules/card { Card }
+import ./rules/choice { Choice }
+import ./rules/drill { Drill, from_saved }
+import ./words
 
 with test_tabs
 
@@ -137,6 +140,14 @@ test "a held G switches once, and Space on the switch works it and doesn't roll"
   expect not tab.is_checked(switch) and tab.is_focused(switch) and tab.is_visible("Roll back")
 }
 
+test "the switch is reached by Tab, just before the wheel" {
+  tab = open_tab("/")
+  tab.press_in("Help", "tab")
+  expect tab.is_focused(switch)
+  tab.press("tab")
+  expect tab.is_focused("1 turn left")
+}
+
 test "each click on the switch or its words works it, and then Space rolls" {
   set_time_limit(120s)
   tab = open_tab("/")
@@ -176,4 +187,28 @@ test "a gentle cell sits under its steering, and the five columns fill the map" 
   column = tab.bounding_box(css(".label", text: "½ R"))
   expect cell.x < column.x + column.width / 2.0 < cell.x + cell.width
   expect (cell.x + cell.width).is_near(map.x + map.width, 1.0) and cell.width > map.width / 6.0
+}
+
+test "two gentle rounds all have an answer, are all counted and never show a whole turn" {
+  set_time_limit(120s)
+  tab = open_tab("/")
+  tab.press("g")
+  var drill = Drill(), stand_ins = 0
+  for turn in 0..20 {
+    if not drill.current.suits(:gentle) { stand_ins += 1 }
+
+    // She passes every other situation, and holds half a turn far too long in the rest.
+    situation = drill.current.suited_to(:gentle).situation(range: :gentle)
+    choice = if turn % 2 == 0 { situation.answers()[0] } else { Choice(:half_right, 8) }
+    roll(tab, words.steering_name(choice.steering), choice.mark)
+    expect tab.is_visible("{situation.answers().size} of 33 choices pass. Pick one to compare.")
+    expect not shows_whole_turn(tab)
+    drill = from_saved(tab.stored(:local, "drill") else "") else panic("the save can't be read")
+    expect drill.turn == turn + 1
+    tab.press("space")
+    if turn % 10 == 9 { tab.click("Keep practicing") }
+  }
+
+  expect stand_ins > 0
+  expect drill.attempts.count(it => it.passes()) == 10
 }

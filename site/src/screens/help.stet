@@ -40,6 +40,15 @@ pub view Help(on.close) {
           "rolled on past your mark, and a second steer from there can line it up. You get one try, "
           "and may ignore it or skip it. It doesn't change your score, or what comes next."
         </p>
+        <h3>"Gentle steering"</h3>
+        <p>
+          "A whole turn soon jackknifes the rig, so beginners are often told to stop at half a turn. "
+          "With this switch on, the wheel does, and you're only compared with choices that do too. "
+          "You can change it while you're choosing a first roll, and it's remembered."
+        </p>
+        <p>
+          "A situation that can't be done with half a turn or less starts with another bend instead."
+        </p>
         <h3>"Three things about trailers"</h3>
         <ul>
           <li>"Steer left, and the tail goes to your right."</li>

@@ -56,3 +56,13 @@ test "the help explains lining up, when it's offered and its key" {
     == "you turned the wheel, the rig rolled on past your mark, and a second steer from there can line it up"
   expect text_of(tab, ".help dl").contains("Line it up")
 }
+
+test "the help explains gentle steering, when it can be changed and its key" {
+  tab = open_tab("/")
+  tab.click("Help")
+  help = text_of(tab, ".help p")
+  expect between(help, "told to stop at ", ".") == "half a turn"
+  expect between(help, "You can change it ", ",") == "while you're choosing a first roll"
+  expect help.contains("starts with another bend instead.")
+  expect text_of(tab, ".help dl").contains("Gentle steering on or off")
+}

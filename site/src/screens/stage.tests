@@ -117,3 +117,11 @@ test "the views from the cab show her own yard, with the rig where the judge sto
     expect_painted(tab, picture, scene.paint(end, door_mirror(end, side), mirror_reach))
   }
 }
+
+test "over the cab, switching to gentle steering redraws the rig at its stand-in bend" {
+  tab = open_at(Card { layout: :dock, bend: 1, viewpoint: :cab })
+  tab.press("g")
+  yard = Card { layout: :dock, bend: 2 }.yard()
+  polygons = Scene(yard).paint(yard.start, over_cab(yard.start), over_cab_reach * 4.0)
+  expect_painted(tab, ".over-cab", polygons)
+}
