@@ -43,8 +43,8 @@ pub view Help(on.close) {
         <h3>"Gentle steering"</h3>
         <p>
           "A whole turn soon jackknifes the rig, so beginners are often told to stop at half a turn. "
-          "With this switch on, the wheel does, and you're only compared with choices that do too. "
-          "You can change it while you're choosing a first roll, and it's remembered."
+          "The switch above the wheel's steps leaves whole turns out of your choices, the map and the "
+          "advice. You can change it while you're choosing a first roll, and it's remembered."
         </p>
         <p>
           "A situation that can't be done with half a turn or less starts with another bend instead."
