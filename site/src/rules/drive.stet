@@ -304,6 +304,8 @@ pub fn Drive.compare(edit self, other: Choice) {
 
 // Only the mark that she planned for the first roll carries over to the next card.
 pub fn Drive.clear(edit self, range: SteeringRange) {
+  claim @range == range
+
   planned_mark = if @first is some(it) { it.planned_mark } else { @planned_mark }
   self = Drive { range, planned_mark }
 }
