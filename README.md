@@ -126,43 +126,55 @@ settles a situation that had come back.
 
 ## The rules, and how each is kept
 
+Here a choice is one of those on offer: 49, or 33 with gentle steering. A step is one of the points,
+1 cm apart, at which a roll is judged.
+
 | Rule | Proved | Only tested |
 |-|-|-|
-| Every situation has an answer among the offered choices. | A yard can't become a situation unless an offered choice passes in it. That's checked each time one is set. | That the check never refuses one of the drill's own yards. The test tries all 48, with gentle steering on and off. That the bends which it swaps are just those with no gentle answer. |
+| Every situation has an answer among the offered choices. | A situation can't be set unless a choice passes in it. That's checked each time one is set. | That the check never refuses one of the drill's 24 situations, mirrored or not, with gentle steering on or off. That gentle steering swaps a bend only where it needs a whole turn. |
 | Any choice that reaches the target without a collision or jackknife passes. | A choice passes if and only if its tail is in the target at one of the roll's steps, with no collision or jackknife at any step up to then. | That the steps are 1 cm apart and cover 15 m. That nothing falls between them in the drill's yards, where every first roll is compared with a model that has no fixed step, or with its mirror image. The geometry of touching and being inside, and that no miss would pass by rolling further. |
 | A failure is rightly named. | A roll stops at the first step where there's a reason to. "Hit" names a kind of thing that the rig touches there. "Jackknifed" means that it's bent too far and touches nothing. "Missed" means that nothing stopped it in all 1,500 steps. | The geometry, the 60°, and the words and symbols that the page uses for each ending. |
 | The same start and steering always give the same path. | A path depends on the start and the choice alone, and the yard only decides where it stops. Calling the mark during a roll doesn't change the part that's been driven. | That the rig moves as a real one's equations say, and that the picture ends in the same place at different frame rates. |
 | A call straightens at the mark that the button names. | When a call is taken, the roll gets the mark that the button is given to show. A call's mark is the first whole meter at or after the step that it's made at, from 1 m to 8 m. | That the button shows that mark, that the step is where the rig is drawn, and that a press by a key, the mouse or a finger is taken before the mark changes. |
-| A mishandled situation returns, changed. | Recording a mistake puts the same layout third in line, either mirrored, differently bent or from a harder viewpoint. Recording any attempt moves the line up by one. With gentle steering's stand-in bend, it still differs from the one that she mishandled. | Which twist goes with which mistake, that the page shows the twist, that a new bend needs a new answer, and that the line survives a reload. |
-| The finding is fair. | A pass gets no fault. "Wrong way" is given just when no choice on her side passes and one on the other side does. The suggested choice passes, and differs from hers in the way that's named. After the wrong way, it's the one on the other side that's nearest to the mirror image of hers. Otherwise it's the nearest that doesn't steer to the other side, and being up to 2 m out counts as timing. A habit is a mistake that she has made at least twice, and no less than any other. | That the finding matches what the trailer really did. |
-| A choice that "also works" does pass. | The other cure is one of the passing choices, and steers to her side. It keeps her steering after the wrong amount, and her mark after bad timing. It's the nearest, with ties as given above, and there's one whenever such a choice passes. A pass and "Wrong way" have none. | That the page asks about her own roll, and that the sentence names that cure. Every sentence in the unmirrored yards is read back and rolled. That the longest explanation is in sight without scrolling, at 17 screen sizes. |
-| What's saved is the roll that she drove. | Once the rig sets off, its card, its steering and any mark that she has given stay fixed until the page clears them for another card or a second steer. The attempt has that card and choice, and the verdict that they earn, which is also true of the roll that she watched. Every roll that's given a verdict is handed over to be recorded, and nothing else ever is. | That the buttons and keys pass on what she pressed, that a roll gets its verdict when the rig stops and isn't cleared before then, that the screen gives the same verdict as the save, and that the browser then holds it. Of several tabs on one card, only the first to finish counts. |
-| "Line it up" is offered only when a choice does line up. | A first roll has a second steer just when she turned the wheel, nothing had stopped the rig by her mark, it didn't line up, and one of the offered choices does. That starts in the same yard, exactly where her own choice had the rig at her mark. The page can't enter a second steer otherwise, and she gets one for each roll. | That the button and L are there just then, and only for a roll that was counted. That the rig is drawn at that start. Every offer in the unmirrored yards is compared with the model that has no fixed step. |
-| A second steer gets the result that it earns. | It's "Lined up" just when it passes with a bend that rounds to 10° or less, and a mistake just when it doesn't pass. The mistake is found as a first roll's is, from the choices that line up. A steer that was never called ends where the one that she watched did. | The words, the map and "Watch what lines it up". The explanation of every mistake in the unmirrored yards is checked against the choices that line up. That the offer, the controls and the longest explanation are in sight at 17 screen sizes. |
-| A second steer is saved once, with its own roll, and changes nothing else. | Only a second steer that has just ended is recorded. It goes on a saved roll that equals its first roll and has none yet, in a drill with the given count of restarts, and it's refused only if there's no such roll. Nothing else in the drill changes, and a second steer is never replaced. Taking the offer and skipping it can't write to the storage. | That the page gives the count from when the first roll was saved, that the browser then holds the result, and that she's told of a refusal. The findings and the log. That a save from before second steers still opens. |
-| With gentle steering, a whole turn is never offered, rolled or suggested. | The wheel's steps and a situation's rolls are just those of half a turn or less. She can't have a whole turn picked, rolling or shown for comparison, and neither the suggested choice nor the other cure is one. | That the wheel, the map, the tracks and the words show those, and that the page is gentle just when the switch is on. Every gentle answer and offer in the unmirrored yards is compared with the model that has no fixed step, and every explanation is read back. |
-| The setting changes no roll. | In the same yard, a choice has the very same path and ending under either setting. A roll's steps stay fixed from when it sets off until the next situation. Changing them drops a whole turn that she had picked, and leaves the rest of her choice alone. The switch saves nothing unless she's choosing a first roll. With it off, every choice is offered and no card is changed. | That the switch leaves the saved drill alone, outlasts a reload and "Start over", and is followed by other tabs. G, and that the switch is in sight and takes a tap at 17 screen sizes. |
-| Looking at other choices saves nothing. | Comparing, replaying, scrubbing and changing the viewpoint can't write to the storage. A roll gives its attempt just once, so a replay that runs to its end has none to record. | |
-| The latest 100 rolls are kept. | Recording a roll adds it to the earlier ones, and keeps the latest 100 unchanged and in order. Only saving a roll, saving a second steer, starting over and the gentle steering switch write to the storage, and starting over needs her yes. | That saving does no more than record the roll, and that the save reads back. That a damaged one starts a new drill, and when its notice comes and goes. |
+| A mishandled situation returns, changed. | Recording a mistake puts the same yard third in line, either mirrored, differently bent or from a harder viewpoint. Recording any roll moves the line up by one. Even if gentle steering swaps its bend, it differs from the situation that she has just mishandled. | Which twist goes with which mistake, that the page shows the twist, that a new bend needs a new answer, and that the line survives a reload. |
+| The finding is fair. | A pass is never a mistake. "Wrong way" is given just when no choice on her side passes and one on the other side does. The suggested choice passes, and differs from hers in the way that's named. After the wrong way, it's the one on the other side that's nearest to the mirror image of hers. Otherwise it's the nearest that doesn't steer to the other side, where one notch of the wheel counts as 2.5 m. Being up to 2 m out counts as timing. A habit is a mistake that she has made at least twice, and at least as often as any other. | That a first roll's finding matches what the trailer really did. That Findings counts the right rolls for a round. |
+| A choice that "also works" does pass. | The other cure is one of the passing choices, and steers to her side. It keeps her steering after the wrong amount, and her mark after bad timing. It's the nearest, with ties as given above, and there's one whenever such a choice passes. A pass and "Wrong way" have none. | That the sentence names that cure. Every sentence in the unmirrored yards is read back and rolled. That the longest explanation is in sight without scrolling, at 17 screen sizes. |
+| What's saved is the roll that she drove. | During a roll, its situation, its steering and any mark that she has given can't change. Its record has that situation and choice, and the verdict that they earn, which is also true of the roll that she watched. Every roll that's given a verdict is handed over to be recorded, and nothing else ever is. | That a roll gets its verdict when the rig stops. That of several tabs on one situation, only the first to finish counts. |
+| "Line it up" is offered only when a choice does line up. | A second steer can follow a first roll just when she turned the wheel, nothing had stopped the rig by her mark, the roll didn't line up, and some second steer would. It starts in the same yard, exactly where the rig was at her mark. She gets at most one for each roll. | That the button and L are there just then, and only for a roll that was counted. That the rig is drawn at that start. Every offer in the unmirrored yards is compared with the model that has no fixed step. |
+| A second steer gets the result that it earns. | It's "Lined up" just when it passes with a bend that rounds to 10° or less, and a mistake just when it doesn't pass. The mistake is found as a first roll's is, from the choices that line up. If she never calls it, it's still judged where she saw it end. | The words, the map and "Watch what lines it up". The explanation of every mistake in the unmirrored yards is checked against the choices that line up. That the offer, the controls and the longest explanation are in sight at 17 screen sizes. |
+| A second steer is saved once, with its own roll, and changes nothing else. | Only a second steer that has just ended is recorded. It's added to a saved roll that matches its first roll and has no second steer yet. Adding it changes nothing else in the drill. Taking the offer and skipping it can't write to the storage. | That it's refused after "Start over" even if the very same roll has been driven since, and that she's told of a refusal. The findings and the log. That a save from before second steers still opens. |
+| With gentle steering, a whole turn is never offered, rolled or suggested. | The choices are just those of half a turn or less. She can't have a whole turn picked, rolling or shown for comparison, and neither the suggested choice nor the other cure is one. | That the wheel, the map, the tracks and the words show those, and that the page is gentle just when the switch is on. Every gentle answer and offer in the unmirrored yards is compared with the model that has no fixed step, and every explanation is read back. |
+| Gentle steering changes no roll. | From the same start, a choice has the very same path and ending under either setting. The start itself differs in the 8 situations whose bend is swapped. A roll keeps the choices that it set off with, through its comparison and its second steer. Switching on drops a whole turn that she had picked, and leaves the rest of her choice alone. The switch saves nothing unless she's choosing a first roll. With it off, all 49 choices are offered and no bend is swapped. | That the switch leaves the saved drill alone, outlasts a reload and "Start over", and is followed by other tabs. G, and that the switch is in sight and takes a tap at 17 screen sizes. |
+| Looking at other choices saves nothing. | Comparing, replaying, scrubbing and changing the viewpoint can't write to the storage. A roll is handed over to be recorded just once, so a replay that runs to its end records nothing. | |
+| The latest 100 rolls are kept. | Recording a roll adds it to the earlier ones, and keeps the latest 100 unchanged and in order. Only saving a roll, saving a second steer, starting over and the gentle steering switch write to the storage, and "Start over" needs her yes. | That the save reads back. That a damaged one starts a new drill, and when its notice comes and goes. |
 | What she sees is what's judged. | Until a roll is over, the roll that's picked to be drawn is her own. | All of the drawing. The rig, the target and every obstacle are measured against their outlines, to 1 cm from above in Chromium, and to 3 cm in the models that are seen from the cab. Every hit by the truck is drawn touching, to 4 cm. |
 | The advice is true of the rig. | Nothing. | The tests do what the coaching and the help say, and see where the trailer goes. The explanation of every mistake in the unmirrored yards is checked against the choices that pass. Where a first roll's says that the bend was already taking the tail that way, a straight wheel does. |
 
 **Where the proofs stop.** They take the rig's motion, bend and outlines, touching, being inside and each
-card's yard as the code gives them, so a slip in those would change the claims too. That's why the
+situation's yard as the code gives them, so a slip in those would change the claims too. That's why the
 model with no fixed step has its own figures for the rig and its own geometry. The claims about the
 page assume that Stet's runtime for pages, which is experimental, behaves as it's described.
 
-**Checked at run time.** A card is checked to have an answer among the offered steps each time it's
-set, and a choice is checked to be one of those whenever its roll is looked up. A save is checked as
-it's read, so that it only has choices that are offered, a fault for just the rolls that failed, a
-second steer's bend that suits its result, and a turn and counts of new cards and restarts that are
-at most a billion.
+Several of the rules also rely on these, which are only tested:
+
+- The buttons and keys pass on what she pressed.
+- The page doesn't drop a roll, its comparison or its second steer before she moves on or starts over,
+  as it might when another tab saves or works the switch.
+- The finding and the advice on the screen are worked out for her own roll, and agree with the save.
+- Saving a roll or a second steer does no more than record it, and the browser then holds it. So it
+  isn't proved that only "Start over" can erase her rolls.
+
+**Checked at run time.** A situation is checked to have an answer each time it's set, and a choice is
+checked to be on offer whenever its roll is looked up. A save is checked as it's read. It may only have
+choices among the 49, a mistake for just the rolls that failed, a second steer's bend that suits its
+result, and counts of rolls, new situations and restarts that are at most a billion.
 
 Nothing that the page draws or says is proved. Page tests read back its figures, verdicts and
 drawings, and cover the keyboard, several tabs at once, damaged or full storage and screens from 320
 pixels wide, upright and sideways. Other tests check that every target can be seen over the cab, and
 at least half of it in the mirrors. A double click is tested, but a double tap isn't, since the tests'
-browser counts each tap as a first one.
+browser counts each tap as a first one. The 17 screen sizes are tested without a touch screen. With one,
+the controls are taller, and on the smallest screens not everything is in sight (see REVIEWS.md).
 
 ## The code
 
