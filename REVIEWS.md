@@ -1,5 +1,50 @@
 # Reviews
 
+## 2027-01-09, a second look, at 42fcc86
+
+The code is the same as in the review below, whose two bugs are still open. I found no wrong verdict,
+lost roll or panic, and one more small bug in the layout on phones.
+
+**Tried,** on the built page in Chromium, where that review didn't look. No real phone was tried.
+- 552 comparisons, in all 24 situations and after second steers, mixed with replays, scrubbing,
+  viewpoints and Findings. The distance, bend, slider and ring matched a model that I wrote from the
+  rules, and the save never changed.
+- 32 calls in real time, by Space, Enter, mouse and finger. Each got the mark that the button named.
+- A tab that's frozen, or left and then reached by Back, in each phase, while another tab rolls and
+  works the switch. Storage wiped during a second steer, and a save in the older format.
+- Sorting the log and changing its rolls, keys after erasing, and a double click or tap on "Finish the
+  round". At 19 sizes, "Erase them" is never where "Start over" was.
+- The target in the mirrors in all 24 situations, and from above in every yard at the 17 sizes.
+- Modifier keys, Caps Lock, three other locales, high contrast and the equivalent of 400% zoom.
+- The six second steers whose arrival is too brief to see. They hit, as README.md says and the owner
+  has accepted.
+
+### Bugs
+
+1. **On a small phone, the readout covers the words that say which side is her right.**
+   - Input: a screen of 320 × 568, with touch or a mouse, and a new drill. Go on to situation 4, the
+     gateway, which is seen over the cab.
+   - Right: she can read "← Your right" and "Your left →". This viewpoint swaps her left and right,
+     and those labels are all that says so, in a drill that judges whether she steers the wrong way.
+   - Seen: as she chooses, "Reversed" covers half of "← Your right", and it can't be read. "Your left →"
+     still can. After the roll, pick "Over the cab": with touch, neither can be read (83% and 92% are
+     covered). In that comparison, 83% of "← Your right" is also covered at 360 × 640, 375 × 667 and
+     568 × 320.
+
+### For the owner to decide
+
+- **The coaching for "wrong way" can tell her to do what she's already doing.** In a new drill, always
+  send the tail toward the target, with ½ turn for 3 m. Rolls 2, 5, 7 and 10 are "Wrong way", since the
+  bend was already taking it there. Findings then says "You tend to steer the wrong way. Hold the bottom
+  of the wheel, and move your hand the way you want the tail to go." That gives the very steering that
+  failed. Each roll's own explanation mentions the bend, but Findings treats her as a driver who mixes
+  up left and right.
+- **Comparing by the arrow keys forgets the mark at the straight wheel.** In situation 1, pass with
+  ¼ turn left for 6 m, and press right and then left. She's shown ¼ turn left for 1 m, which hits a cone,
+  and not her own roll. It's rightly labeled, but she can't go along a row of the map.
+- **In high contrast, the round's lights show only her misses.** With forced colors, the lights for a
+  pass, the current roll and those to come are all invisible.
+
 ## 2027-01-09, at 8f080e1
 
 I found no wrong verdict, lost roll or panic. There are two small bugs, both in the layout on phones.
