@@ -50,6 +50,50 @@ test "a round ends with its findings, and the next round is counted apart" {
   expect text_of(tab, ".score") == "7 of 11 passed"
 }
 
+const wheel_coaching =
+  "Hold the bottom of the wheel, and move your hand the way you want the tail to go."
+
+const bend_coaching =
+  "You send the tail toward the target when the bend is already taking it there. "
+    + "To take some bend out, steer toward the side that the trailer is on."
+
+fn habits_shown(tab: BrowserTab) -> List<Text> { tab.texts(css(".habit, .habit ~ p")) }
+
+// Half a turn for 3 m in every situation, which sends the tail toward the target or away from it.
+fn play_one_way(tab: BrowserTab, is_toward: Bool) {
+  for turn in 0..10 {
+    is_on_right = tab.has_text(css(".stage"), "m to the right.")
+    roll(tab, if is_on_right == is_toward { "½ turn left" } else { "½ turn right" }, 3)
+    tab.click(if turn == 9 { "Finish the round" } else { "Next situation" })
+  }
+}
+
+fn wrong_way_rolls(tab: BrowserTab) -> List<Int> {
+  verdicts = tab.texts(css("tbody .badge"))
+  List.filled_by(verdicts.size, i => i + 1).filter(number => verdicts[number - 1] == "Wrong way")
+}
+
+test "a driver who always sends the tail toward the target is coached about the bend" {
+  set_time_limit(120s)
+  tab = open_tab("/")
+  play_one_way(tab, true)
+  expect wrong_way_rolls(tab) == [2, 5, 7, 10] and text_of(tab, ".score") == "2 of 10 passed"
+  expect habits_shown(tab) == [
+    "You tend to steer the wrong way.",
+    bend_coaching,
+    "You tend to straighten too late.",
+    "The trailer goes on swinging after you straighten. Do it before things look right.",
+  ]
+}
+
+test "a driver who always sends the tail away from the target is coached about the wheel" {
+  set_time_limit(120s)
+  tab = open_tab("/")
+  play_one_way(tab, false)
+  expect wrong_way_rolls(tab) == [1, 3, 4, 5, 6, 8]
+  expect habits_shown(tab) == ["You tend to steer the wrong way.", wheel_coaching]
+}
+
 test "one mistake isn't called a habit, and its roll is in the log" {
   tab = open_tab("/")
   tab.click("Findings")
