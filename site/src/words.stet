@@ -3,6 +3,8 @@ import ./rules/aim { Aim, final_bend }
 import ./rules/card { Twist, Viewpoint }
 import ./rules/choice { Choice, Steering }
 import ./rules/diagnosis { Diagnosis, Fault }
+import ./rules/drill { Attempt }
+import ./rules/findings { wrong_ways }
 import ./rules/lining_up { Verdict }
 import ./rules/rig { Pose, steps_per_meter }
 import ./rules/yard { Ending, Roll, Thing, Yard }
@@ -107,7 +109,17 @@ pub table habit(fault: Fault) -> Str {
   :too_early  => "You tend to straighten too early."
 }
 
-pub table coaching(fault: Fault) -> Str {
+// What the driver of these rolls is told to do about a habit.
+pub fn coaching_for(fault: Fault, attempts: [Attempt]) -> List<Str> {
+  if fault != :wrong_way { return [coaching(fault)] }
+  wrong_ways(attempts).map(way => if way == :away { coaching(fault) } else { bend_coaching })
+}
+
+const bend_coaching =
+  "You send the tail toward the target when the bend is already taking it there. "
+    + "To take some bend out, steer toward the side that the trailer is on."
+
+table coaching(fault: Fault) -> Str {
   :wrong_way  => "Hold the bottom of the wheel, and move your hand the way you want the tail to go."
   :too_much   => "A bend grows by itself in reverse, so start with one step less than feels right."
   :too_late   => "The trailer goes on swinging after you straighten. Do it before things look right."

@@ -1,7 +1,7 @@
 // Advice that's the wrong way round would teach her a bad habit. So where a sentence says what the
 // rig does, these tests read it, do as it says and see what happens.
 import ./rules/aim { lines_up }
-import ./rules/card { cards_and_ranges }
+import ./rules/card { Card, cards_and_ranges }
 import ./rules/choice { offered }
 import ./rules/diagnosis { diagnose }
 import ./rules/layout { Layout }
@@ -48,6 +48,34 @@ test "holding the wheel where the coaching says, the tail goes the way that her 
   steering = steering_called(if is_clockwise { "¼ turn right" } else { "¼ turn left" })
   expect (steering.turns > 0.0) == is_clockwise
   expect tail_goes(steering) == way
+}
+
+// The steering of a driver who does as the coaching says, at the start of this yard.
+fn steering_coached(advice: Str, yard: Yard) -> Steering {
+  is_right = if advice.ends_with("move your hand the way you want the tail to go.") {
+    tail_goes(:half_right) == side(yard.target.frame.origin.x > 0.0)
+  } else {
+    expect advice.ends_with("steer toward the side that the trailer is on.")
+
+    // It also says that the bend was taking the tail toward the target, and that there is one.
+    expect yard.start.bend_degrees() * yard.target.frame.origin.x > 0.0
+    yard.start.bend_degrees() > 0.0
+  }
+
+  if is_right { :half_right } else { :half_left }
+}
+
+test "after any roll that goes the wrong way, doing as she's coached steers the way that works" {
+  (unmirrored, range) = each(cards_and_ranges())
+  card = Card { ..unmirrored, is_mirrored: each(false, true) }
+  situation = card.situation(range: range)
+  for roll in situation.rolls {
+    found = diagnose(roll.choice, situation.answers()) else continue
+    if found.fault != :wrong_way { continue }
+    attempt = Attempt { turn: 0, card, choice: roll.choice, ending: roll.ending, fault: :wrong_way }
+    [advice] = coaching_for(:wrong_way, [attempt]) else panic("one roll is no tie")
+    expect steering_coached(advice, situation.yard).notch * found.fix.steering.notch > 0
+  }
 }
 
 test "the rest of the coaching pushes against the habit, and what it says of the rig is so" {

@@ -28,6 +28,36 @@ pub fn habits(attempts: [Attempt]) -> List<Fault> {
   })
 }
 
+// A roll can go the wrong way by sending the tail away from the target's side, or by sending it
+// toward that side when the bend is already doing so. Each needs its own coaching.
+pub type WrongWay = away | toward
+
+// The kind that she goes in for most, or both on a tie.
+pub fn wrong_ways(attempts: [Attempt]) -> List<WrongWay> {
+  spec toward = attempts.count(it => it.fault == :wrong_way and turns_toward_target(it) > 0.0)
+  spec away = attempts.count(it => it.fault == :wrong_way and turns_toward_target(it) < 0.0)
+  claim if away > toward { result == [:away] }
+  claim if toward > away { result == [:toward] }
+  claim if toward == away { result == [:away, :toward] }
+
+  // Nobody is coached only for a kind of mistake that she never made.
+  claim if result == [:away] {
+    any it in attempts { it.fault == :wrong_way and turns_toward_target(it) < 0.0 }
+  }
+
+  claim if result == [:toward] {
+    any it in attempts { it.fault == :wrong_way and turns_toward_target(it) > 0.0 }
+  }
+
+  [:away]
+}
+
+// In reverse, a turn to the left sends the tail to her right.
+spec fn turns_toward_target(attempt: Attempt) -> F64 {
+  turns = attempt.choice.steering.turns
+  if attempt.card.is_target_on_right() { -turns } else { turns }
+}
+
 pub data Score { passed: Int, total: Int }
 
 pub fn score(attempts: [Attempt]) -> Score {
