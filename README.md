@@ -63,6 +63,10 @@ settles a situation that had come back.
   - Nothing is added after a pass or "Wrong way".
 - **"Wrong way" says why the tail needed no help,** with "The bend was already taking it that way",
   where the steer starts bent by 1° or more, when rounded, toward the side that she sent the tail to.
+- **The coaching for "Wrong way"** goes by the first rolls in view that are named so. If more of them
+  sent the tail away from the target's side, it's about holding the bottom of the wheel. If more sent
+  it toward that side, it's about allowing for the bend. On a tie she gets both, in that order. It's
+  one habit either way.
 - **A mishandled situation returns** after two others, until it's passed. The wrong way brings it
   back mirrored, the wrong amount with another bend, and bad timing from a harder viewpoint. It gets
   another twist if it has just had that one, or if it's already in the mirrors.
@@ -138,6 +142,7 @@ Here a choice is one of those on offer: 49, or 33 with gentle steering. A step i
 | A call straightens at the mark that the button names. | When a call is taken, the roll gets the mark that the button is given to show. A call's mark is the first whole meter at or after the step that it's made at, from 1 m to 8 m. | That the button shows that mark, that the step is where the rig is drawn, and that a press by a key, the mouse or a finger is taken before the mark changes. |
 | A mishandled situation returns, changed. | Recording a mistake puts the same yard third in line, either mirrored, differently bent or from a harder viewpoint. Recording any roll moves the line up by one. Even if gentle steering swaps its bend, it differs from the situation that she has just mishandled. | Which twist goes with which mistake, that the page shows the twist, that a new bend needs a new answer, and that the line survives a reload. |
 | The finding is fair. | A pass is never a mistake. "Wrong way" is given just when no choice on her side passes and one on the other side does. The suggested choice passes, and differs from hers in the way that's named. After the wrong way, it's the one on the other side that's nearest to the mirror image of hers. Otherwise it's the nearest that doesn't steer to the other side, where one notch of the wheel counts as 2.5 m. Being up to 2 m out counts as timing. A habit is a mistake that she has made at least twice, and at least as often as any other. | That a first roll's finding matches what the trailer really did. That Findings counts the right rolls for a round. |
+| The coaching for "Wrong way" fits her rolls. | Of the rolls that it's given, the kind of wrong way that's picked is the commoner one, or both on a tie. One that she never made is never picked alone. | That Findings gives it the rolls in view, and shows each kind's own words. Which side the target is on. That after any one wrong-way roll in the drill, doing as she's coached steers the way that works. |
 | A choice that "also works" does pass. | The other cure is one of the passing choices, and steers to her side. It keeps her steering after the wrong amount, and her mark after bad timing. It's the nearest, with ties as given above, and there's one whenever such a choice passes. A pass and "Wrong way" have none. | That the sentence names that cure. Every sentence in the unmirrored yards is read back and rolled. That the longest explanation is in sight without scrolling, at 17 screen sizes. |
 | What's saved is the roll that she drove. | During a roll, its situation, its steering and any mark that she has given can't change. Its record has that situation and choice, and the verdict that they earn, which is also true of the roll that she watched. Every roll that's given a verdict is handed over to be recorded, and nothing else ever is. | That a roll gets its verdict when the rig stops. That of several tabs on one situation, only the first to finish counts. |
 | "Line it up" is offered only when a choice does line up. | A second steer can follow a first roll just when she turned the wheel, nothing had stopped the rig by her mark, the roll didn't line up, and some second steer would. It starts in the same yard, exactly where the rig was at her mark. She gets at most one for each roll. | That the button and L are there just then, and only for a roll that was counted. That the rig is drawn at that start. Every offer in the unmirrored yards is compared with the model that has no fixed step. |

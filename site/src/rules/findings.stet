@@ -49,7 +49,18 @@ pub fn wrong_ways(attempts: [Attempt]) -> List<WrongWay> {
     any it in attempts { it.fault == :wrong_way and turns_toward_target(it) > 0.0 }
   }
 
-  [:away]
+  lead = times_wrong(attempts, :away) - times_wrong(attempts, :toward)
+  if lead > 0 { [:away] } else if lead < 0 { [:toward] } else { [:away, :toward] }
+}
+
+fn times_wrong(attempts: [Attempt], way: WrongWay) -> Int {
+  attempts.count(attempt => attempt.fault == :wrong_way and way_of(attempt) == way)
+}
+
+fn way_of(attempt: Attempt) -> WrongWay? {
+  notch = attempt.choice.steering.notch
+  if notch == 0 { return none }
+  if (notch < 0) == attempt.card.is_target_on_right() { :toward } else { :away }
 }
 
 // In reverse, a turn to the left sends the tail to her right.

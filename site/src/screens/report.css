@@ -16,7 +16,7 @@ h2, h3, p { margin: 0 }
 .score { flex: none; text-align: center }
 .score b { display: block; color: var(--foreground); font-size: 2.75rem; line-height: 1 }
 .habit { color: var(--signal); font-size: 1.25rem }
-p + .habit { margin-top: 0.6rem }
+p + .habit, .habit + p + p { margin-top: 0.6rem }
 
 .charts {
   display: grid;

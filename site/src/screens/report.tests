@@ -60,8 +60,8 @@ const bend_coaching =
 fn habits_shown(tab: BrowserTab) -> List<Text> { tab.texts(css(".habit, .habit ~ p")) }
 
 // Half a turn for 3 m in every situation, which sends the tail toward the target or away from it.
-fn play_one_way(tab: BrowserTab, is_toward: Bool) {
-  for turn in 0..10 {
+fn play_one_way(tab: BrowserTab, is_toward: Bool, rolls: Int = 10) {
+  for turn in 0..rolls {
     is_on_right = tab.has_text(css(".stage"), "m to the right.")
     roll(tab, if is_on_right == is_toward { "½ turn left" } else { "½ turn right" }, 3)
     tab.click(if turn == 9 { "Finish the round" } else { "Next situation" })
@@ -91,6 +91,51 @@ test "a driver who always sends the tail away from the target is coached about t
   tab = open_tab("/")
   play_one_way(tab, false)
   expect wrong_way_rolls(tab) == [1, 3, 4, 5, 6, 8]
+  expect habits_shown(tab) == ["You tend to steer the wrong way.", wheel_coaching]
+}
+
+test "a tie between the two wrong ways gets both coachings under one heading, until it's broken" {
+  set_time_limit(120s)
+  heading = "You tend to steer the wrong way."
+  tab = open_tab("/")
+  roll(tab, "½ turn right", 3)
+  tab.click("Next situation")
+  roll(tab, "½ turn left", 3)
+  for _ in 0..2 {
+    tab.click("Findings")
+    expect habits_shown(tab) == [heading, wheel_coaching, bend_coaching]
+    expect figures(tab).starts_with("2 | 0 | 0 | 0 | 0")
+    tab.reload()
+  }
+
+  roll(tab, "½ turn left", 3)
+  tab.click("Findings")
+  expect habits_shown(tab) == [heading, wheel_coaching]
+}
+
+test "sending the tail away from the target is coached as that, even if the bend was doing so too" {
+  set_time_limit(120s)
+  tab = open_at(Card { layout: :cone_box, bend: 2 })
+  expect text_of(tab, "#bend") == "7° left" and tab.has_text(css(".stage"), "m to the right.")
+  for _ in 0..2 {
+    roll(tab, "½ turn right", 3)
+    expect tab.has_text(css(".advice"), "The bend was already taking it that way.")
+    tab.click("Next situation")
+  }
+
+  tab.click("Findings")
+  expect habits_shown(tab) == ["You tend to steer the wrong way.", wheel_coaching]
+}
+
+test "the coaching goes by the rolls in view" {
+  set_time_limit(120s)
+  tab = open_tab("/")
+  play_one_way(tab, false)
+  tab.click("Keep practicing")
+  play_one_way(tab, true, rolls: 4)
+  tab.click("Findings")
+  expect habits_shown(tab)[1] == bend_coaching
+  tab.click("Last 14 rolls")
   expect habits_shown(tab) == ["You tend to steer the wrong way.", wheel_coaching]
 }
 
