@@ -1,11 +1,21 @@
 // What the page tests have in common.
 import json
-import test_tabs { BrowserTab, css, open_tab }
+import test_tabs { BrowserTab, css, open_blank_tab, open_tab }
 import ./rules/card { Card }
 
+// What she points with. The page's controls are taller on a touch screen.
+pub type Pointer = mouse | touch
+
+pub fn open_on(pointer: Pointer) -> BrowserTab {
+  tab = open_blank_tab()
+  if pointer == :touch { tab.add_touch_screen() }
+  tab.visit("/")
+  tab
+}
+
 // Opens the page on a saved drill in which this card is due.
-pub fn open_at(card: Card, turn: Int = 0) -> BrowserTab {
-  tab = open_tab("/")
+pub fn open_at(card: Card, turn: Int = 0, pointer: Pointer = :mouse) -> BrowserTab {
+  tab = open_on(pointer)
   saved = json.fill(
     `{"turn":?,"current":?,"next":?,"later":?,"new_cards":3,"attempts":[]}`,
     turn,
@@ -26,6 +36,12 @@ pub fn open_with(saved: Str) -> BrowserTab {
 }
 
 pub fn text_of(tab: BrowserTab, selector: Str) -> Text { tab.texts(css(selector)).join(" | ") }
+
+// Whether any match of the first selector overlaps one of the second's.
+pub fn covers(tab: BrowserTab, over: Str, under: Str) -> Bool {
+  hidden = tab.bounding_boxes(css(under))
+  tab.bounding_boxes(css(over)).any(cover => hidden.any(box => cover.overlaps(box)))
+}
 
 pub fn placement_of(tab: BrowserTab, selector: Str) -> Text {
   tab.attribute(css(selector), "transform") else panic("it has no transform")

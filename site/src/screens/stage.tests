@@ -1,5 +1,5 @@
 import test_tabs { BoundingBox, BrowserTab, css, open_tab, wait }
-import ../driving { open_at, roll, start_roll, text_of }
+import ../driving { covers, open_at, roll, start_roll, text_of }
 import ../pictures/scene { Polygon, Scene, door_mirror, mirror_reach, over_cab, over_cab_reach }
 import ../rules/card { Card, Viewpoint }
 import ../rules/choice { Choice }
@@ -124,4 +124,19 @@ test "over the cab, switching to gentle steering redraws the rig at its stand-in
   yard = Card { layout: :dock, bend: 2 }.yard()
   polygons = Scene(yard).paint(yard.start, over_cab(yard.start), over_cab_reach * 4.0)
   expect_painted(tab, ".over-cab", polygons)
+}
+
+test "on a small touch screen, the tabs hide nothing of a jackknife or its replay" {
+  set_time_limit(120s)
+  (width, height) = each((320, 568), (360, 640), (568, 320))
+  tab = open_at(Card { layout: :workshop, bend: 1 }, pointer: :touch)
+  tab.resize(width, height)
+  roll(tab, "1 turn left", 4)
+  expect text_of(tab, ".verdict p") == "1 turn left for 4 m. Jackknifed after 3.3 m."
+  expect not covers(tab, ".viewpoints", ".harm")
+  for tenth in 0..=33 by 3 {
+    tab.type("Point in the roll", "{tenth}")
+    expect not covers(tab, ".viewpoints", ".truck, .trailer")
+    expect not covers(tab, ".viewpoints, .dashboard > *", ".target")
+  }
 }
