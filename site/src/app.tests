@@ -1,5 +1,5 @@
 import test_tabs { BrowserTab, css, open_tab, wait }
-import ./driving { open_at, open_with, placement_of, roll, start_roll, text_of }
+import ./driving { common_sizes, open_at, open_with, placement_of, roll, start_roll, text_of }
 import ./rules/card { Card, Twist }
 import ./rules/layout { Layout }
 
@@ -303,11 +303,6 @@ test "at any common size, the gentle steering switch is in sight, covers nothing
     tab.tap(css(".gentle"))
     expect tab.is_checked("Gentle steering") != was_on
   }
-}
-
-fn common_sizes() -> List<(Int, Int)> {
-  upright = [(320, 568), (360, 640), (360, 800), (375, 667), (390, 844), (600, 960), (768, 1024)]
-  upright + upright.map(size => (size.1, size.0)) + [(800, 600), (932, 430), (1366, 650)]
 }
 
 fn fits_in_panel(tab: BrowserTab, target: Str) -> Bool {

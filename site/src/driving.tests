@@ -3,6 +3,11 @@ import json
 import test_tabs { BrowserTab, css, open_blank_tab, open_tab }
 import ./rules/card { Card }
 
+pub fn common_sizes() -> List<(Int, Int)> {
+  upright = [(320, 568), (360, 640), (360, 800), (375, 667), (390, 844), (600, 960), (768, 1024)]
+  upright + upright.map(size => (size.1, size.0)) + [(800, 600), (932, 430), (1366, 650)]
+}
+
 // What she points with. The page's controls are taller on a touch screen.
 pub type Pointer = mouse | touch
 

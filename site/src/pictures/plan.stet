@@ -7,10 +7,7 @@ import ./sprites { Outline, Rig, Scenery, placement }
 // The viewBox is the part that always shows, and a wider or taller stage shows more around it. The
 // ground is drawn under the rig and the overlay above it, both in meters.
 pub view Plan(yard: Yard, pose: Pose, turns: F64, ground: view(), overlay: view()) {
-  // A second steer that misses can run on past the bottom edge, and the picture then follows it.
-  live overrun = max(pose.tail().frame.origin.y - 24.85, 0.0)
-
-  <svg class="plan" viewBox="-9 {(@overrun - 7.0).round_to(2)} 18 32" aria-hidden="true">
+  <svg class="plan" viewBox="-9 {(overrun(pose) - 7.0).round_to(2)} 18 32" aria-hidden="true">
     <rect class="grass" x="-200" y="-200" width="400" height="400"/>
     <rect class="asphalt" x={-yard_half_width} y="-200" width={yard_half_width * 2.0} height="400"/>
     <path class="joints" d={joints()}/>
@@ -24,6 +21,9 @@ pub view Plan(yard: Yard, pose: Pose, turns: F64, ground: view(), overlay: view(
     overlay()
   </svg>
 }
+
+// A second steer that misses can run on past the bottom edge, and the picture then follows it.
+fn overrun(pose: Pose) -> F64 { max(pose.tail().frame.origin.y - 24.85, 0.0) }
 
 // The joints between the yard's slabs, which give the eye something to judge distance by.
 fn joints() -> Text {

@@ -1,10 +1,11 @@
 // She decides by the picture, so these measure what the browser draws against what's judged.
 import test_tabs { BrowserTab, css }
-import ../driving { open_at, roll }
+import ../driving { Pointer, common_sizes, open_at, roll }
 import ../rules/card { Card }
 import ../rules/choice { Choice }
 import ../rules/geometry { Bounds, Point, Rectangle }
 import ../rules/layout { Layout }
+import ../rules/lining_up { second_situation }
 import ../rules/yard { Roll, Thing }
 import ./models
 
@@ -82,6 +83,52 @@ test "the target is in sight, and it and every obstacle are drawn as they're jud
     expect tab.count(css(selector)) == outlines.size
     if not outlines.is_empty() { expect_drawn(tab, selector, outlines) }
   }
+}
+
+// The next two tests show that the tabs never cover the rig or a ring. One keeps those below this
+// line, which is in meters and moves with the picture, and the other keeps the tabs above it.
+const clear_line = -5.2
+
+test "no first roll or second steer takes the rig or its ring above the clear line" {
+  set_time_limit(120s)
+
+  // A mirror image reaches just as high.
+  first = Card { layout: each(Layout.all), bend: each(0..3) }.situation()
+  seconds = first.rolls.filter_map(it => second_situation(first, it.choice))
+  for situation in [first] + seconds {
+    for shown in situation.rolls {
+      for tenth in 0..=shown.last_tenth() {
+        pose = shown.path[shown.step_at(tenth)]
+        truck = Rectangle { ..pose.truck_outline(), width: 3.24 }
+        top = min(truck.bounds().top, pose.trailer_outline().bounds().top)
+        expect top - overrun(pose) > clear_line
+      }
+
+      // A ring reaches less than 2.5 m from the hitch, or from the thing that was hit.
+      end = shown.end()
+      hit = situation.yard.obstacles.filter(it => it.is_hit_by(end))
+      for top in hit.map(it => it.outline.bounds().top) + [end.hitch.y] {
+        expect top - 2.5 - overrun(end) > clear_line
+      }
+    }
+  }
+}
+
+test "at any common size, the tabs stay above the clear line, in a comparison and a second steer" {
+  set_time_limit(120s)
+  tab = open_at(Card { layout: :cone_box }, pointer: each(Pointer.all))
+  var problems = List<Text>()
+  for stage in ["comparing", "choosing again", "comparing again"] {
+    if stage == "choosing again" { tab.click("Line it up") } else { roll(tab, "½ turn left", 4) }
+    for (width, height) in common_sizes() {
+      tab.resize(width, height)
+      if drawn(tab, ".viewpoints")[0].bottom > clear_line {
+        problems.push("{width}x{height} {stage}")
+      }
+    }
+  }
+
+  expect problems == []
 }
 
 // Corners are judged square. One that's rounded by 15 cm falls about 6 cm short of that.
