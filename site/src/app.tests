@@ -1,5 +1,7 @@
 import test_tabs { BrowserTab, css, open_tab, wait }
-import ./driving { common_sizes, open_at, open_with, placement_of, roll, start_roll, text_of }
+import ./driving {
+  Pointer, common_sizes, open_at, open_with, placement_of, roll, start_roll, text_of,
+}
 import ./rules/card { Card, Twist }
 import ./rules/layout { Layout }
 
@@ -174,7 +176,7 @@ test "at any common size, the page fits, the wheel's buttons show and nothing co
   // These targets are the furthest to each side, and the furthest back.
   (layout, is_mirrored) =
     each((Layout.workshop, false), (Layout.workshop, true), (Layout.far_bay, true))
-  tab = open_at(Card { layout, is_mirrored })
+  tab = open_at(Card { layout, is_mirrored }, pointer: each(Pointer.all))
   var problems = List<Text>()
   for is_over in [false, true] {
     if is_over { roll(tab, "½ turn left", 3) }
@@ -207,7 +209,7 @@ test "at any common size, the longest explanation can be read without scrolling"
       "that way. No turn to the left works here. It will come back with a different bend.",
     ),
   )
-  tab = open_at(Card { layout: :trailer_park, bend, twist })
+  tab = open_at(Card { layout: :trailer_park, bend, twist }, pointer: each(Pointer.all))
   roll(tab, steering, mark)
   expect tab.has_text(css(".advice"), advice)
   var problems = List<Text>()

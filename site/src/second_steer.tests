@@ -251,7 +251,7 @@ test "a miss has 15 m from the new start, and the picture follows it to the end"
   tab.resize(1280, 720)
   roll(tab, "1 turn right", 4)
   tab.click("Line it up")
-  expect tab.attribute(css(".plan"), "viewBox") == "-9 -7 18 32"
+  expect tab.attribute(css(".plan"), "viewBox") == "-9 -5.2 18 30.2"
   roll(tab, "1 turn right", 2)
   expect text_of(tab, ".verdict p") == "1 turn right for 2 m. Missed the target."
   expect text_of(tab, "#reversed") == "15.0 m"

@@ -2,8 +2,8 @@
 .plan {
   display: block;
   width: 100%;
-  height: calc(100% - var(--headroom, 0rem) - var(--footroom));
-  margin-top: var(--headroom, 0rem);
+  height: calc(100% - var(--headroom) - var(--footroom));
+  margin-top: var(--headroom);
   overflow: visible;
 }
 .grass { fill: #55784a }

@@ -5,9 +5,10 @@ import ../rules/yard { Yard }
 import ./sprites { Outline, Rig, Scenery, placement }
 
 // The viewBox is the part that always shows, and a wider or taller stage shows more around it. The
-// ground is drawn under the rig and the overlay above it, both in meters.
+// truck never reaches its top. The ground is drawn under the rig and the overlay above it, both in
+// meters.
 pub view Plan(yard: Yard, pose: Pose, turns: F64, ground: view(), overlay: view()) {
-  <svg class="plan" viewBox="-9 {(overrun(pose) - 7.0).round_to(2)} 18 32" aria-hidden="true">
+  <svg class="plan" viewBox="-9 {(overrun(pose) - 5.2).round_to(2)} 18 30.2" aria-hidden="true">
     <rect class="grass" x="-200" y="-200" width="400" height="400"/>
     <rect class="asphalt" x={-yard_half_width} y="-200" width={yard_half_width * 2.0} height="400"/>
     <path class="joints" d={joints()}/>

@@ -1,4 +1,11 @@
 .stage {
+  --tabs-inset: 0.75rem;
+  --tabs-height: calc(var(--control-height) + 0.375rem);
+
+  /* The tabs' room is kept while they're away too, so the picture doesn't jump as a roll ends. */
+  --headroom: calc(var(--tabs-inset) + var(--tabs-height) + 1px);
+  --footroom: 2.25rem;
+
   position: relative;
   min-width: 0;
   min-height: 0;
@@ -56,11 +63,11 @@
 .key .dashes::before { height: 0.65rem; border: 2px dashed var(--tone) }
 .key .thin::before { border-top: 1px solid #b9aeb0 }
 
-.frame { --footroom: 2.25rem; position: absolute; inset: 0; margin: 0; padding: 0 }
+.frame { position: absolute; inset: 0; margin: 0; padding: 0 }
 
 .viewpoint, .viewpoints {
   position: absolute;
-  inset: 0.75rem auto auto 0.75rem;
+  inset: var(--tabs-inset) auto auto var(--tabs-inset);
   z-index: 1;
   margin: 0;
   padding: 0 0.8rem;
@@ -69,19 +76,17 @@
   background: var(--background);
 }
 .viewpoint { font-weight: 600; line-height: 2.25rem }
+.viewpoints :global([role="tab"]) { height: var(--tabs-height); min-height: 0; padding-block: 0 }
 
 @media (max-width: 1000px) {
   .key { top: 3.5rem; padding: 0.25rem 0.5rem; font-size: 0.7rem }
-
-  /* She has to see the truck to choose a second steer, so the tabs mustn't cover it. */
-  .second { --headroom: 1.4rem }
 }
 
 @media (max-width: 760px), (max-height: 500px) {
-  .viewpoint, .viewpoints { inset: 0.4rem auto auto 0.4rem; font-size: 0.8rem }
+  .stage { --tabs-inset: 0.4rem; --tabs-height: 1.75rem }
+  .viewpoint, .viewpoints { font-size: 0.8rem }
   .viewpoint { line-height: 1.75rem }
   .key { display: none }
-  .second .viewpoints :global([role="tab"]) { height: 1.75rem; min-height: 0; padding-block: 0 }
   .dashboard { inset: auto 0.4rem 0.4rem; align-items: end; pointer-events: none }
   .dashboard > * { padding: 0.2rem 0.5rem }
   .instruments { flex-direction: column; gap: 0 }
@@ -91,5 +96,16 @@
   /* These are small enough to sit on either side of the target. */
   @container (min-width: 23rem) {
     .frame { --footroom: 0rem }
+
+    /* On a tall touch screen, the target is wide enough to reach the taller slider. */
+    @media (pointer: coarse) and (min-height: 671px) {
+      .frame { --footroom: 0.75rem }
+    }
   }
+}
+
+/* On the smallest stages, a lower slider gives the picture back most of the tabs' room. */
+@media (max-width: 760px) and (max-height: 670px) {
+  .stage { --footroom: 1.5rem }
+  .playback > * { height: 1.75rem; min-height: 0 }
 }

@@ -12,7 +12,7 @@ import ../session
 import ../words
 
 pub view Stage() {
-  <section class="stage" class.second={session.is_second} aria-label="The yard">
+  <section class="stage" aria-label="The yard">
     if session.can_look_around {
       <tabs.Tabs
         id="viewpoints"
