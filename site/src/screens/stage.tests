@@ -1,5 +1,5 @@
 import test_tabs { BoundingBox, BrowserTab, css, open_tab, wait }
-import ../driving { covers, open_at, roll, start_roll, text_of }
+import ../driving { covers, open_at, open_on, roll, start_roll, text_of }
 import ../pictures/scene { Polygon, Scene, door_mirror, mirror_reach, over_cab, over_cab_reach }
 import ../rules/card { Card, Viewpoint }
 import ../rules/choice { Choice }
@@ -139,4 +139,28 @@ test "on a small touch screen, the tabs hide nothing of a jackknife or its repla
     expect not covers(tab, ".viewpoints", ".truck, .trailer")
     expect not covers(tab, ".viewpoints, .dashboard > *", ".target")
   }
+}
+
+const covers_on_stage = ".dashboard > *, .viewpoint, .viewpoints"
+
+test "on a small touch screen, nothing covers her right or her left at the gateway" {
+  set_time_limit(120s)
+  (width, height) = each((320, 568), (360, 640), (568, 320))
+  tab = open_on(:touch)
+  tab.resize(width, height)
+  tab.set_frame_rate(10)
+  for _ in 0..3 {
+    roll(tab, "½ turn left", 3)
+    tab.click("Next situation")
+  }
+
+  expect text_of(tab, "h2") == "The gateway" and text_of(tab, ".viewpoint") == "Over the cab"
+  expect not covers(tab, covers_on_stage, ".hand")
+  start_roll(tab, "½ turn left", 3)
+  wait(1s)
+  expect not covers(tab, covers_on_stage, ".hand")
+  tab.click("Skip to the end")
+  wait(1100ms)
+  tab.click("Over the cab")
+  expect not covers(tab, covers_on_stage, ".hand")
 }
