@@ -1,6 +1,6 @@
 // What the page tests have in common.
 import json
-import test_tabs { BrowserTab, css, open_blank_tab, open_tab }
+import test_tabs { BoundingBox, BrowserTab, css, open_blank_tab, open_tab }
 import ./rules/card { Card }
 
 pub fn common_sizes() -> List<(Int, Int)> {
@@ -46,6 +46,11 @@ pub fn text_of(tab: BrowserTab, selector: Str) -> Text { tab.texts(css(selector)
 pub fn covers(tab: BrowserTab, over: Str, under: Str) -> Bool {
   hidden = tab.bounding_boxes(css(under))
   tab.bounding_boxes(css(over)).any(cover => hidden.any(box => cover.overlaps(box)))
+}
+
+pub fn is_within(box: BoundingBox, outer: BoundingBox) -> Bool {
+  outer.x <= box.x and box.x + box.width <= outer.x + outer.width
+    and outer.y <= box.y and box.y + box.height <= outer.y + outer.height
 }
 
 pub fn placement_of(tab: BrowserTab, selector: Str) -> Text {

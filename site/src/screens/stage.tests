@@ -1,5 +1,7 @@
 import test_tabs { BoundingBox, BrowserTab, css, open_tab, wait }
-import ../driving { covers, open_at, open_on, roll, start_roll, text_of }
+import ../driving {
+  Pointer, common_sizes, covers, is_within, open_at, open_on, roll, start_roll, text_of,
+}
 import ../pictures/scene { Polygon, Scene, door_mirror, mirror_reach, over_cab, over_cab_reach }
 import ../rules/card { Card, Viewpoint }
 import ../rules/choice { Choice }
@@ -163,4 +165,30 @@ test "on a small touch screen, nothing covers her right or her left at the gatew
   wait(1100ms)
   tab.click("Over the cab")
   expect not covers(tab, covers_on_stage, ".hand")
+}
+
+test "at any common size, her right and left are marked over the cab, and no two labels overlap" {
+  set_time_limit(120s)
+  tab = open_at(Card { layout: :gateway, viewpoint: :cab }, pointer: each(Pointer.all))
+  expect crowded_sizes(tab) == []
+
+  // This has the widest readout, with two digits in each figure.
+  roll(tab, "½ turn left", 4)
+  tab.click("Over the cab")
+  expect text_of(tab, "#reversed").size == "10.0 m".size
+  expect text_of(tab, "#bend").size == "10° right".size
+  expect crowded_sizes(tab) == []
+  tab.click("Line it up")
+  expect crowded_sizes(tab) == []
+}
+
+fn crowded_sizes(tab: BrowserTab) -> List<(Int, Int)> {
+  expect text_of(tab, ".hand") == "← Your right | Your left →"
+  common_sizes().filter(((width, height)) => {
+    tab.resize(width, height)
+    stage = tab.bounding_box(css(".stage"))
+    labels = tab.bounding_boxes(css(".stage :is(.hand, {covers_on_stage})"))
+    labels.any(label => labels.count(other => other.overlaps(label)) > 1)
+      or not tab.bounding_boxes(css(".hand")).all(hand => is_within(hand, stage))
+  })
 }
