@@ -52,6 +52,8 @@ settles a situation that had come back.
 - **"From the cab's direction"** is two viewpoints: looking back over the cab, and the mirrors.
 - **From above, the viewpoint tabs never cover the rig** or the ring that marks the harm. Their room
   is kept while they're away too, so the picture stays still as a roll ends.
+- **Over the cab, nothing covers "← Your right" or "Your left →".** On a narrow screen, the readout's
+  two figures sit side by side to leave them room.
 - **A mistake is named** by comparing it with the nearest choice that passes. Where either less
   wheel or an earlier mark would do, being up to 2 m out counts as timing. "Too little" and "too
   early" are named too, so that those mistakes aren't forced into one of the brief's three.

@@ -23,5 +23,7 @@
 
 @media (max-width: 760px) {
   .mirror text { display: none }
-  .hand { top: 70% }
+
+  /* They stay just above the readout and the slider on the lowest stage. */
+  .hand { top: min(70%, 100% - 3.75rem); padding-block: 0.1rem; line-height: 1.1 }
 }

@@ -104,6 +104,12 @@
   }
 }
 
+/* The readout lies flat under "Your right", which would cover the target if it moved up instead. */
+@media (max-width: 760px) {
+  .stage:has(:global(.hand)) .instruments { flex-direction: row; gap: 0.5rem; line-height: 1.1 }
+  .stage:has(:global(.hand)) .instruments div { min-width: 0 }
+}
+
 /* On the smallest stages, a lower slider gives the picture back most of the tabs' room. */
 @media (max-width: 760px) and (max-height: 670px) {
   .stage { --footroom: 1.5rem }

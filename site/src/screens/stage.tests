@@ -169,11 +169,11 @@ test "on a small touch screen, nothing covers her right or her left at the gatew
 
 test "at any common size, her right and left are marked over the cab, and no two labels overlap" {
   set_time_limit(120s)
-  tab = open_at(Card { layout: :gateway, viewpoint: :cab }, pointer: each(Pointer.all))
+  tab = open_at(Card { layout: :cone_box, viewpoint: :cab }, pointer: each(Pointer.all))
   expect crowded_sizes(tab) == []
 
   // This has the widest readout, with two digits in each figure.
-  roll(tab, "½ turn left", 4)
+  roll(tab, "½ turn left", 5)
   tab.click("Over the cab")
   expect text_of(tab, "#reversed").size == "10.0 m".size
   expect text_of(tab, "#bend").size == "10° right".size
