@@ -1,5 +1,5 @@
-import test_tabs { BrowserTab, css, open_tab, wait }
-import ../driving { open_at, placement_of, start_roll, text_of }
+import test_tabs { BoundingBox, BrowserTab, css, open_tab, wait }
+import ../driving { is_within, open_at, open_on, placement_of, roll, start_roll, text_of }
 import ../rules/card { Card }
 import ../words { between }
 
@@ -228,4 +228,24 @@ test "a finger that's still down when a roll is skipped doesn't call the next on
   wait(700ms)
   expect text_of(tab, ".place") == "Situation 2 of 10"
   expect text_of(tab, "#go") == "Straighten at 2 m"
+}
+
+// Whether the steps, the marks, the call button, any switch and the buttons under them all show.
+fn are_controls_in_sight(tab: BrowserTab, width: Int, height: Int) -> Bool {
+  screen = BoundingBox { x: 0.0, y: 0.0, width: F64(width), height: F64(height) }
+  content = tab.bounding_box(css(".content"))
+  tab.bounding_boxes(css("fieldset button, .gentle")).all(box => is_within(box, content))
+    and tab.bounding_boxes(css(".panel button")).all(box => is_within(box, screen))
+}
+
+test "on a small touch screen held sideways, every control is in sight for both steers" {
+  set_time_limit(120s)
+  tab = open_on(:touch)
+  tab.resize(568, 320)
+  expect tab.texts(css("fieldset button")).size == 7 + 8 + 1 and tab.is_visible("Gentle steering")
+  expect are_controls_in_sight(tab, 568, 320)
+  roll(tab, "½ turn left", 4)
+  tab.tap("Line it up")
+  expect tab.texts(css("fieldset button")).size == 7 + 8 + 1 and tab.is_visible("Skip it")
+  expect are_controls_in_sight(tab, 568, 320)
 }
