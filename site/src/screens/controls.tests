@@ -1,6 +1,8 @@
 import test_tabs { BoundingBox, BrowserTab, css, open_tab, wait }
-import ../driving { is_within, open_at, open_on, placement_of, roll, start_roll, text_of }
-import ../rules/card { Card }
+import ../driving {
+  Pointer, common_sizes, is_within, open_at, open_on, placement_of, roll, start_roll, text_of,
+}
+import ../rules/card { Card, Twist }
 import ../words { between }
 
 with test_tabs
@@ -248,4 +250,26 @@ test "on a small touch screen held sideways, every control is in sight for both 
   tab.tap("Line it up")
   expect tab.texts(css("fieldset button")).size == 7 + 8 + 1 and tab.is_visible("Skip it")
   expect are_controls_in_sight(tab, 568, 320)
+}
+
+test "at any common size, she can choose without scrolling, and no button is under 28 pixels high" {
+  set_time_limit(120s)
+
+  // This has the longest heading, and the longest twist can follow it.
+  twist = each<Twist?>(none, some(:harder_view))
+  card = Card { layout: :trailer_park, bend: 1, twist }
+  tab = open_at(card, turn: 9, pointer: each(Pointer.all))
+  expect cramped_sizes(tab) == []
+  roll(tab, "1 turn left", 1)
+  tab.click("Line it up")
+  expect cramped_sizes(tab) == []
+}
+
+fn cramped_sizes(tab: BrowserTab) -> List<(Int, Int)> {
+  common_sizes().filter(((width, height)) => {
+    tab.resize(width, height)
+    buttons = tab.bounding_boxes(css("fieldset button, #go"))
+    expect buttons.size == 7 + 8 + 1 + 1
+    buttons.any(box => box.height < 28.0) or not are_controls_in_sight(tab, width, height)
+  })
 }
