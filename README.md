@@ -39,6 +39,9 @@ settles a situation that had come back.
   a finger that's still down at 1 m.
 - **The target is reached** when the trailer's last meter is wholly inside it, at any angle and with
   any bend short of a jackknife. A **jackknife** is a bend of 60°. A roll ends after 15 m at the most.
+- **Whenever she's choosing, every control is in sight** without scrolling, unless the notice of a lost
+  save is showing. To make room, the smallest screens have buttons as low as 28 pixels. The sentence
+  that sets the task goes on the very lowest, and on any phone when a situation has come back.
 - **A roll is judged at every centimeter** of reversing, and stops as soon as it reaches the target,
   touches something or jackknifes. So an arrival or a touch that lasts less than 1 cm can go unseen,
   and harm in the same centimeter as the arrival counts first. Neither changes a first roll's

@@ -1,6 +1,6 @@
 import test_tabs { BrowserTab, css, open_tab, wait }
 import ./driving {
-  Pointer, common_sizes, open_at, open_with, placement_of, roll, start_roll, text_of,
+  Pointer, common_sizes, open_at, open_on, open_with, placement_of, roll, start_roll, text_of,
 }
 import ./rules/card { Card, Twist }
 import ./rules/layout { Layout }
@@ -230,7 +230,7 @@ test "at any common size, the offer, a second steer's controls and its explanati
   // This has the longest heading, the longest label on the main button and the longest
   // explanations.
   (twist, next) = each((Twist.mirrored, "with a different bend"), (Twist.harder_view, "mirrored"))
-  tab = open_at(Card { layout: :trailer_park, bend: 1, twist }, turn: 9)
+  tab = open_at(Card { layout: :trailer_park, bend: 1, twist }, turn: 9, pointer: each(Pointer.all))
   roll(tab, "1 turn left", 1)
   expect text_of(tab, ".advice")
     .ends_with("that way. No turn to the left works here. It will come back {next}.")
@@ -272,7 +272,7 @@ fn problems_at_any_size(tab: BrowserTab, targets: [Text], button: Str) -> List<T
 
 test "at any common size, the notice of a lost save is in sight and covers nothing" {
   set_time_limit(120s)
-  tab = open_with("not a drill")
+  tab = open_with("not a drill", pointer: each(Pointer.all))
   var problems = List<Text>()
   for (width, height) in common_sizes() {
     tab.resize(width, height)
@@ -289,10 +289,11 @@ test "at any common size, the notice of a lost save is in sight and covers nothi
 
 test "at any common size, the gentle steering switch is in sight, covers nothing and takes a tap" {
   set_time_limit(120s)
-  tab = if each(true, false) {
-    open_at(Card { layout: :trailer_park, bend: 1, twist: :harder_view })
-  } else {
-    open_with("not a drill")
+  pointer = each(Pointer.all)
+  tab = match each(0..3) {
+    0 => open_on(pointer)
+    1 => open_at(Card { layout: :trailer_park, bend: 1, twist: :harder_view }, pointer: pointer)
+    else => open_with("not a drill", pointer: pointer)
   }
 
   for (width, height) in common_sizes() {

@@ -1,6 +1,6 @@
 // What the page tests have in common.
 import json
-import test_tabs { BoundingBox, BrowserTab, css, open_blank_tab, open_tab }
+import test_tabs { BoundingBox, BrowserTab, css, open_blank_tab }
 import ./rules/card { Card }
 
 pub fn common_sizes() -> List<(Int, Int)> {
@@ -33,8 +33,8 @@ pub fn open_at(card: Card, turn: Int = 0, pointer: Pointer = :mouse) -> BrowserT
 }
 
 // Loads the page with this text as its save.
-pub fn open_with(saved: Str) -> BrowserTab {
-  tab = open_tab("/")
+pub fn open_with(saved: Str, pointer: Pointer = :mouse) -> BrowserTab {
+  tab = open_on(pointer)
   tab.store(:local, "drill", saved)
   tab.reload()
   tab

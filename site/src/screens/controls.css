@@ -56,9 +56,15 @@ button[aria-pressed="true"] {
   .gentle { padding: 0.25rem 0 }
 }
 
-/* These leave room for all of a second steer's controls on the smallest screens. */
-@media (max-width: 760px) and (max-height: 660px), (max-height: 500px) {
-  .aim, .aim ~ fieldset legend { font-size: 0.8rem; line-height: 1.2 }
-  .aim ~ fieldset .steps button { height: clamp(2rem, 10dvh, 2.25rem) }
-  .aim ~ fieldset .ends { margin-top: 0.1rem }
+/* These leave room for all of the controls on the smallest screens. */
+@media (max-width: 760px) and (max-height: 630px), (max-height: 500px) {
+  .aim, legend { font-size: 0.8rem; line-height: 1.2 }
+  .task { line-height: 1.3 }
+  .gentle { padding: 0.15rem 0 }
+  .steps button, .call { height: clamp(1.75rem, 10dvh - 0.25rem, 2.25rem); min-height: 0 }
+  .ends { margin-top: 0.1rem }
+}
+
+@media (max-height: 350px) {
+  .task { display: none }
 }

@@ -47,13 +47,19 @@ h2 { margin: 0; font-size: 1.45rem }
   .buttons { margin: 0.5rem 0.75rem }
   .buttons button { height: 2.75rem }
   #side, #side + #go { padding-inline: 0; font-size: 0.95rem }
-
-  /* She has been here before, so the notice takes the task's room and not a control's. */
   .lost-save { padding: 0.15rem 0.6rem; font-size: 0.8rem; line-height: 1.3 }
-  .lost-save ~ :global(.task) { display: none }
+
+  /* She has been here before, so a notice or a twist takes the task's room and not a control's. */
+  .lost-save ~ :global(.task), hgroup:has(.returned) ~ :global(.task) { display: none }
 }
 
-/* She has just driven this situation, so its heading gives way to the second steer. */
 @media (max-height: 370px) {
+  .place, h2 { line-height: 1.15 }
+
+  /* She has just driven this situation, so its heading gives way to the second steer. */
   hgroup.second { position: absolute; clip-path: inset(50%) }
+}
+
+@media (max-height: 350px) {
+  .buttons button { height: 2.125rem; min-height: 0 }
 }
