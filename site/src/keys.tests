@@ -127,3 +127,25 @@ test "after a roll, a key works wherever the focus is, unless a control there ha
   tab.press("space")
   expect (text_of(tab, ".place") == "Situation 1 of 10") == keeps_space
 }
+
+test "the arrows keep her mark as they cross the straight wheel" {
+  tab = open_tab("/")
+  roll(tab, "¼ turn left", 6)
+  for key in ["right", "down", "up"] {
+    tab.press(key)
+    expect text_of(tab, ".showing").starts_with("Straight all the way.")
+  }
+
+  tab.press("right")
+  expect text_of(tab, ".showing") == "¼ turn right for 6 m. Hit a cone after 8.8 m."
+  press_all(tab, "left left")
+  expect text_of(tab, ".showing") == "" and tab.attribute(css(".hers"), "aria-pressed") == "true"
+}
+
+test "after a straight roll, the arrows start at 1 m, whatever mark she had planned" {
+  tab = open_tab("/")
+  tab.click("6 m")
+  roll(tab, "Straight", 1)
+  press_all(tab, "down left")
+  expect text_of(tab, ".showing").starts_with("¼ turn left for 1 m.")
+}
