@@ -78,11 +78,11 @@ pub fn ignore_if_held(event: KeyEvent) {
 }
 
 fn nudge(steps: Int, meters: Int) {
-  from = session.shown.choice
+  from = session.shown.choice.steering
   wheel = session.range.steps()
-  steering = wheel[(session.range.place_of(from.steering) + steps).clamp(0, wheel.size - 1)]
+  steering = wheel[(session.range.place_of(from) + steps).clamp(0, wheel.size - 1)]
   if session.phase == :reviewing {
-    session.compare(Choice(steering, (from.mark + meters).clamp(1, last_mark)))
+    session.compare(Choice(steering, (session.map_row + meters).clamp(1, last_mark)))
   } else if steps != 0 {
     session.steer(steering)
   } else {

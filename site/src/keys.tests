@@ -1,6 +1,9 @@
+import random
 import test_tabs { BrowserTab, css, open_tab, role, wait }
 import ./driving { open_at, press_all, roll, text_of }
 import ./rules/card { Card }
+import ./rules/choice { Choice, SteeringRange }
+import ./words
 
 with test_tabs
 
@@ -148,4 +151,56 @@ test "after a straight roll, the arrows start at 1 m, whatever mark she had plan
   roll(tab, "Straight", 1)
   press_all(tab, "down left")
   expect text_of(tab, ".showing").starts_with("¼ turn left for 1 m.")
+}
+
+test "however she moves about a map, an arrow leaves the straight wheel at the last turned mark" {
+  set_time_limit(120s)
+  range = each(SteeringRange.all)
+  tab = open_tab("/")
+  if range == :gentle { tab.press("g") }
+  roll(tab, "½ turn left", 4)
+  wander(tab, range, Choice(:half_left, 4))
+
+  // Neither a second steer nor the next situation takes its place from the map before.
+  for (button, hers) in [
+    ("Line it up", Choice(:straight, 1)),
+    ("Next situation", Choice(:quarter_right, 7)),
+  ] {
+    pick(tab, Choice(:half_left, 5))
+    pick(tab, Choice(:straight, 1))
+    tab.click(button)
+    roll(tab, words.steering_name(hers.steering), hers.mark)
+    wander(tab, range, hers)
+  }
+}
+
+fn pick(tab: BrowserTab, choice: Choice) {
+  tab.click(css(`.cell[aria-label^="` + words.choice_name(choice) + `"]`))
+}
+
+// Presses arrows and picks cells at random, and works out what should show from all that has.
+fn wander(tab: BrowserTab, range: SteeringRange, hers: Choice) {
+  var rng = random.new(hers.mark), seen: List<Choice> = [hers]
+  wheel = range.steps()
+  for move in 0..40 {
+    now = seen[seen.size - 1]
+    mark = seen.last_where(it => it.steering != :straight)?.mark else 1
+    place = wheel.find(now.steering) else panic("it's offered")
+
+    // She starts by going left, and often heads for the middle.
+    inward = if now.steering.notch < 0 { "right" } else { "left" }
+    keys = ["left", "right", "up", "down", inward, inward, "a cell"]
+    key = if move == 0 { "left" } else { keys[rng.below(keys.size)] }
+    next = match key {
+      "left" => Choice(wheel[max(place - 1, 0)], mark)
+      "right" => Choice(wheel[min(place + 1, wheel.size - 1)], mark)
+      "up" => Choice(now.steering, max(mark - 1, 1))
+      "down" => Choice(now.steering, min(mark + 1, 8))
+      else => Choice(wheel[rng.below(wheel.size)], rng.below(8) + 1)
+    }
+
+    if key == "a cell" { pick(tab, next) } else { tab.press(key) }
+    expect tab.name_of(css(`.cell[aria-pressed="true"]`)).cut(':').0 == words.choice_name(next)
+    seen.push(next)
+  }
 }

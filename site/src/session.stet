@@ -94,6 +94,7 @@ pub var was_counted = true
 var restarts: Size = 0
 
 pub live shown = @situation.roll(@drive.shown())
+pub live map_row = @drive.map_row()
 
 // The roll that's drawn in outline is hers while she looks at another, and otherwise the fix.
 pub live outlined = if @shown.choice != @choice { some(@choice) } else { @diagnosis?.fix }

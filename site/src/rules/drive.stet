@@ -123,6 +123,16 @@ pub fn Drive.shown(self) -> Choice {
   @compared else @choice()
 }
 
+// The row of the map that the arrow keys go on from. The straight wheel's cell spans them all.
+pub fn Drive.map_row(self) -> Mark {
+  claim if @shown().steering != :straight { result == @shown().mark }
+
+  // A comparison starts in her own roll's row, and takes nothing from an earlier one.
+  claim if @compared is none and @choice().steering == :straight { result == 1 }
+
+  @shown().mark
+}
+
 pub fn Drive.can_set_range(self) -> Bool { @phase == :choosing and @aim == :pass }
 
 // What she has picked stays, unless it's no longer offered.
@@ -299,6 +309,11 @@ pub fn Drive.finish_second(edit self, situation: Situation) -> Continuation? {
 }
 
 pub fn Drive.compare(edit self, other: Choice) {
+  claim if @phase == :reviewing and @range.allows(other.steering) { @shown() == other }
+
+  // Looking at the straight wheel never loses her place.
+  claim if other.steering == :straight { @map_row() == old @map_row() }
+
   if @phase == :reviewing and @range.allows(other.steering) { @compared = other }
 }
 
