@@ -77,6 +77,9 @@ settles a situation that had come back.
 - **A mishandled situation returns** after two others, until it's passed. The wrong way brings it
   back mirrored, the wrong amount with another bend, and bad timing from a harder viewpoint. It gets
   another twist if it has just had that one, or if it's already in the mirrors.
+- **In a comparison, the arrow keys keep her place.** They leave the straight wheel at the mark of the
+  last turned choice that was shown in that comparison, her own included, or at 1 m if there was none.
+  Up and down pick no other choice at the straight wheel.
 - **A reload in the middle of a first roll** records nothing, and sets the same situation again.
 - **A save that can't be read** starts a new drill, with a notice that says so. The notice takes no
   focus and covers nothing, and it goes once a roll is saved or she starts over. The old text isn't
@@ -158,6 +161,7 @@ Here a choice is one of those on offer: 49, or 33 with gentle steering. A step i
 | With gentle steering, a whole turn is never offered, rolled or suggested. | The choices are just those of half a turn or less. She can't have a whole turn picked, rolling or shown for comparison, and neither the suggested choice nor the other cure is one. | That the wheel, the map, the tracks and the words show those, and that the page is gentle just when the switch is on. Every gentle answer and offer in the unmirrored yards is compared with the model that has no fixed step, and every explanation is read back. |
 | Gentle steering changes no roll. | From the same start, a choice has the very same path and ending under either setting. The start itself differs in the 8 situations whose bend is swapped. A roll keeps the choices that it set off with, through its comparison and its second steer. Switching on drops a whole turn that she had picked, and leaves the rest of her choice alone. The switch saves nothing unless she's choosing a first roll. With it off, all 49 choices are offered and no bend is swapped. | That the switch leaves the saved drill alone, outlasts a reload and "Start over", and is followed by other tabs. G, and that the switch is in sight and takes a tap at 17 screen sizes. |
 | Looking at other choices saves nothing. | Comparing, replaying, scrubbing and changing the viewpoint can't write to the storage. A roll is handed over to be recorded just once, so a replay that runs to its end records nothing. | |
+| The arrow keys keep her place in the map. | Her row is the mark of the turned choice that's shown, and looking at the straight wheel leaves it as it was. After a straight roll of her own, it starts at 1 m. | That the arrows go on from that row. |
 | The latest 100 rolls are kept. | Recording a roll adds it to the earlier ones, and keeps the latest 100 unchanged and in order. Only saving a roll, saving a second steer, starting over and the gentle steering switch write to the storage, and "Start over" needs her yes. | That the save reads back. That a damaged one starts a new drill, and when its notice comes and goes. |
 | What she sees is what's judged. | Until a roll is over, the roll that's picked to be drawn is her own. | All of the drawing. The rig, the target and every obstacle are measured against their outlines, to 1 cm from above in Chromium, and to 3 cm in the models that are seen from the cab. Every hit by the truck is drawn touching, to 4 cm. |
 | The advice is true of the rig. | Nothing. | The tests do what the coaching and the help say, and see where the trailer goes. The explanation of every mistake in the unmirrored yards is checked against the choices that pass. Where a first roll's says that the bend was already taking the tail that way, a straight wheel does. |

@@ -36,6 +36,9 @@ pub type Drive {
 
   // The picture shows her own roll, unless she has picked another to compare it with.
   compared: Choice? = none,
+
+  // The row of the map that she was in before she picked that one.
+  earlier_row: Mark = 1,
 }
   claim (@held is none) == (@phase == :choosing and @aim == :pass)
   claim (@first is none) == (@phase != :reviewing and @aim == :pass)
@@ -46,6 +49,7 @@ pub type Drive {
 
   // Until the roll is over, the rig that she watches is her own.
   claim @phase == :reviewing or @compared is none
+  claim @compared is not none or @earlier_row == 1
 
   // With gentle steering, she can't pick, roll or look at a whole turn, or be left on a card that
   // needs one.
@@ -130,7 +134,7 @@ pub fn Drive.map_row(self) -> Mark {
   // A comparison starts in her own roll's row, and takes nothing from an earlier one.
   claim if @compared is none and @choice().steering == :straight { result == 1 }
 
-  @shown().mark
+  if @shown().steering == :straight { @earlier_row } else { @shown().mark }
 }
 
 pub fn Drive.can_set_range(self) -> Bool { @phase == :choosing and @aim == :pass }
@@ -314,7 +318,9 @@ pub fn Drive.compare(edit self, other: Choice) {
   // Looking at the straight wheel never loses her place.
   claim if other.steering == :straight { @map_row() == old @map_row() }
 
-  if @phase == :reviewing and @range.allows(other.steering) { @compared = other }
+  if @phase != :reviewing or not @range.allows(other.steering) { return }
+  @earlier_row = @map_row()
+  @compared = other
 }
 
 // Only the mark that she planned for the first roll carries over to the next card.
