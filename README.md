@@ -79,7 +79,7 @@ settles a situation that had come back.
   another twist if it has just had that one, or if it's already in the mirrors.
 - **In a comparison, the arrow keys keep her place.** They leave the straight wheel at the mark of the
   last turned choice that was shown in that comparison, her own included, or at 1 m if there was none.
-  Up and down pick no other choice at the straight wheel.
+  Up and down do nothing at the straight wheel.
 - **A reload in the middle of a first roll** records nothing, and sets the same situation again.
 - **A save that can't be read** starts a new drill, with a notice that says so. The notice takes no
   focus and covers nothing, and it goes once a roll is saved or she starts over. The old text isn't

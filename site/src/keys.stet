@@ -82,6 +82,7 @@ fn nudge(steps: Int, meters: Int) {
   wheel = session.range.steps()
   steering = wheel[(session.range.place_of(from) + steps).clamp(0, wheel.size - 1)]
   if session.phase == :reviewing {
+    if from == :straight and steps == 0 { return }
     session.compare(Choice(steering, (session.map_row + meters).clamp(1, last_mark)))
   } else if steps != 0 {
     session.steer(steering)

@@ -153,6 +153,15 @@ test "after a straight roll, the arrows start at 1 m, whatever mark she had plan
   expect text_of(tab, ".showing").starts_with("¼ turn left for 1 m.")
 }
 
+test "up and down leave a replay of the straight wheel running" {
+  tab = open_tab("/")
+  roll(tab, "Straight", 1)
+  tab.press("r")
+  wait(1s)
+  press_all(tab, "down up")
+  expect text_of(tab, "#reversed") == "2.0 m" and tab.is_visible("Pause")
+}
+
 test "however she moves about a map, an arrow leaves the straight wheel at the last turned mark" {
   set_time_limit(120s)
   range = each(SteeringRange.all)
