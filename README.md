@@ -19,14 +19,11 @@ It's written in Stet, whose pages are experimental. It needs Node 22.15 or later
 only been tried in Chromium. The rig is a simple model whose tires never slip, and it hasn't been
 compared with a real transporter.
 
-## An open question
+## Known limits
 
-**What should gentle steering do with a situation that only a whole turn can solve?** The ticket
-doesn't say, and 8 of the 24 are like that: one of each yard's three bends, first met as situation 5
-of a new drill. The brief says that every situation has an answer among the offered steps, so while
-the switch is on, that yard is set with its next bend. The other way would be to hold the situation
-back until she switches off. As it is, a gentle driver meets 16 of the 24, and passing the stand-in
-settles a situation that had come back.
+- **With a full storage,** the notice that her changes couldn't be saved covers the main button on an
+  upright phone until she dismisses it. Later rolls then go unsaved with no new notice.
+- **In high contrast,** with forced colors, the round's lights show only her misses.
 
 ## Rules that the brief doesn't give
 
@@ -134,6 +131,8 @@ settles a situation that had come back.
 - **A situation that needs a whole turn is set with its yard's next bend,** on the same side and from
   the same viewpoint. Switching off before she rolls brings the first bend back. The roll is saved
   with the bend that she drove, and that's the one that returns if she mishandles it.
+  - One of each yard's three bends is like that, so a gentle driver meets 16 of the 24 situations.
+  - Passing the stand-in settles a situation that had come back.
   - A situation that comes back "with a different bend" still never has the one that she mishandled.
   - One that she mishandled with the switch off can come back with another bend as well as its twist.
 - **"Line it up" is offered** only if one of the 33 lines it up.
@@ -189,8 +188,12 @@ Nothing that the page draws or says is proved. Page tests read back its figures,
 drawings, and cover the keyboard, several tabs at once, damaged or full storage and screens from 320
 pixels wide, upright and sideways. Other tests check that every target can be seen over the cab, and
 at least half of it in the mirrors. A double click is tested, but a double tap isn't, since the tests'
-browser counts each tap as a first one. The 17 screen sizes are tested without a touch screen. With one,
-the controls are taller, and on the smallest screens not everything is in sight (see REVIEWS.md).
+browser counts each tap as a first one.
+
+The 17 screen sizes are each tested with a mouse and with an emulated touch screen, but no real phone
+has been tried. Those tests show that the controls are in sight, that no two labels over the cab overlap,
+and that from above nothing covers the outermost targets. They also show that the tabs stay above a line
+which neither the rig nor its ring crosses, in any first roll or second steer.
 
 ## The code
 
