@@ -41,7 +41,7 @@ test "G leaves five steps and 33 choices, and the arrows stop at half a turn" {
   press_all(tab, "left left")
   expect text_of(tab, ".showing") == "" and not shows_whole_turn(tab)
   press_all(tab, "right right right right right right")
-  expect text_of(tab, ".showing").starts_with("½ turn right for 1 m.")
+  expect text_of(tab, ".showing").starts_with("½ turn right for 4 m.")
   expect not shows_whole_turn(tab)
 }
 
