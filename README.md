@@ -151,7 +151,7 @@ Here a choice is one of those on offer: 49, or 33 with gentle steering. A step i
 | A call straightens at the mark that the button names. | When a call is taken, the roll gets the mark that the button is given to show. A call's mark is the first whole meter at or after the step that it's made at, from 1 m to 8 m. | That the button shows that mark, that the step is where the rig is drawn, and that a press by a key, the mouse or a finger is taken before the mark changes. |
 | A mishandled situation returns, changed. | Recording a mistake puts the same yard third in line, either mirrored, differently bent or from a harder viewpoint. Recording any roll moves the line up by one. Even if gentle steering swaps its bend, it differs from the situation that she has just mishandled. | Which twist goes with which mistake, that the page shows the twist, that a new bend needs a new answer, and that the line survives a reload. |
 | The finding is fair. | A pass is never a mistake. "Wrong way" is given just when no choice on her side passes and one on the other side does. The suggested choice passes, and differs from hers in the way that's named. After the wrong way, it's the one on the other side that's nearest to the mirror image of hers. Otherwise it's the nearest that doesn't steer to the other side, where one notch of the wheel counts as 2.5 m. Being up to 2 m out counts as timing. A habit is a mistake that she has made at least twice, and at least as often as any other. | That a first roll's finding matches what the trailer really did. That Findings counts the right rolls for a round. |
-| The coaching for "Wrong way" fits her rolls. | Of the rolls that it's given, the kind of wrong way that's picked is the commoner one, or both on a tie. One that she never made is never picked alone. | That Findings gives it the rolls in view, and shows each kind's own words. Which side the target is on. That after any one wrong-way roll in the drill, doing as she's coached steers the way that works. |
+| The coaching for "Wrong way" fits her rolls. | Her wrong-way rolls are split by whether they sent the tail toward the target's side or away, and the commoner kind is picked, or both on a tie. A kind that she never made is never picked alone. | That Findings splits the rolls in view, and shows the coaching for what's picked. Which side the target is on. That after any one wrong-way roll in the drill, doing as she's coached steers the way that works. |
 | A choice that "also works" does pass. | The other cure is one of the passing choices, and steers to her side. It keeps her steering after the wrong amount, and her mark after bad timing. It's the nearest, with ties as given above, and there's one whenever such a choice passes. A pass and "Wrong way" have none. | That the sentence names that cure. Every sentence in the unmirrored yards is read back and rolled. That the longest explanation is in sight without scrolling, at 17 screen sizes. |
 | What's saved is the roll that she drove. | During a roll, its situation, its steering and any mark that she has given can't change. Its record has that situation and choice, and the verdict that they earn, which is also true of the roll that she watched. Every roll that's given a verdict is handed over to be recorded, and nothing else ever is. | That a roll gets its verdict when the rig stops. That of several tabs on one situation, only the first to finish counts. |
 | "Line it up" is offered only when a choice does line up. | A second steer can follow a first roll just when she turned the wheel, nothing had stopped the rig by her mark, the roll didn't line up, and some second steer would. It starts in the same yard, exactly where the rig was at her mark. She gets at most one for each roll. | That the button and L are there just then, and only for a roll that was counted. That the rig is drawn at that start. Every offer in the unmirrored yards is compared with the model that has no fixed step. |
@@ -160,7 +160,7 @@ Here a choice is one of those on offer: 49, or 33 with gentle steering. A step i
 | With gentle steering, a whole turn is never offered, rolled or suggested. | The choices are just those of half a turn or less. She can't have a whole turn picked, rolling or shown for comparison, and neither the suggested choice nor the other cure is one. | That the wheel, the map, the tracks and the words show those, and that the page is gentle just when the switch is on. Every gentle answer and offer in the unmirrored yards is compared with the model that has no fixed step, and every explanation is read back. |
 | Gentle steering changes no roll. | From the same start, a choice has the very same path and ending under either setting. The start itself differs in the 8 situations whose bend is swapped. A roll keeps the choices that it set off with, through its comparison and its second steer. Switching on drops a whole turn that she had picked, and leaves the rest of her choice alone. The switch saves nothing unless she's choosing a first roll. With it off, all 49 choices are offered and no bend is swapped. | That the switch leaves the saved drill alone, outlasts a reload and "Start over", and is followed by other tabs. G, and that the switch is in sight and takes a tap at 17 screen sizes. |
 | Looking at other choices saves nothing. | Comparing, replaying, scrubbing and changing the viewpoint can't write to the storage. A roll is handed over to be recorded just once, so a replay that runs to its end records nothing. | |
-| The arrow keys keep her place in the map. | Her row is the mark of the turned choice that's shown, and looking at the straight wheel leaves it as it was. After a straight roll of her own, it starts at 1 m. | That the arrows go on from that row. |
+| The arrow keys keep her place in the map. | Her place is the mark of the turned choice that's shown, and looking at the straight wheel leaves it as it was. After a straight roll of her own, it's 1 m until she picks another. | That the arrows go on from that place, and that each comparison starts with her own roll. |
 | The latest 100 rolls are kept. | Recording a roll adds it to the earlier ones, and keeps the latest 100 unchanged and in order. Only saving a roll, saving a second steer, starting over and the gentle steering switch write to the storage, and "Start over" needs her yes. | That the save reads back. That a damaged one starts a new drill, and when its notice comes and goes. |
 | What she sees is what's judged. | Until a roll is over, the roll that's picked to be drawn is her own. | All of the drawing. The rig, the target and every obstacle are measured against their outlines, to 1 cm from above in Chromium, and to 3 cm in the models that are seen from the cab. Every hit by the truck is drawn touching, to 4 cm. |
 | The advice is true of the rig. | Nothing. | The tests do what the coaching and the help say, and see where the trailer goes. The explanation of every mistake in the unmirrored yards is checked against the choices that pass. Where a first roll's says that the bend was already taking the tail that way, a straight wheel does. |
