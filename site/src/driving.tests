@@ -49,8 +49,10 @@ pub fn covers(tab: BrowserTab, over: Str, under: Str) -> Bool {
 }
 
 pub fn is_within(box: BoundingBox, outer: BoundingBox) -> Bool {
-  outer.x <= box.x and box.x + box.width <= outer.x + outer.width
-    and outer.y <= box.y and box.y + box.height <= outer.y + outer.height
+  outer.x <= box.x
+    and box.x + box.width <= outer.x + outer.width
+    and outer.y <= box.y
+    and box.y + box.height <= outer.y + outer.height
 }
 
 pub fn placement_of(tab: BrowserTab, selector: Str) -> Text {
