@@ -308,6 +308,31 @@ test "at any common size, the gentle steering switch is in sight, covers nothing
   }
 }
 
+test "the drawn wheel and the picture's key give way on a phone, and then the task's sentence" {
+  set_time_limit(120s)
+  has_returned = each(false, true)
+  tab = open_at(Card { layout: :cone_box, twist: if has_returned { :mirrored } else { none } })
+  showing = [
+    ((1280, 720), true, true),
+    ((768, 1024), true, true),
+    ((360, 640), not has_returned, false),
+    ((320, 568), not has_returned, false),
+    ((844, 390), not has_returned, false),
+    ((568, 320), false, false),
+  ]
+  for (size, has_task, is_roomy) in showing {
+    tab.resize(size.0, size.1)
+    expect (size, tab.is_visible(css(".task")), tab.is_visible(css(".wheel")))
+      == (size, has_task, is_roomy)
+  }
+
+  roll(tab, "½ turn left", 3)
+  for (size, _, is_roomy) in showing {
+    tab.resize(size.0, size.1)
+    expect (size, tab.is_visible(css(".key"))) == (size, is_roomy)
+  }
+}
+
 fn fits_in_panel(tab: BrowserTab, target: Str) -> Bool {
   (box, panel) = (tab.bounding_box(target), tab.bounding_box(css(".content")))
   box.y + box.height <= panel.y + panel.height and box.x + box.width <= panel.x + panel.width

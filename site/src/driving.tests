@@ -76,6 +76,10 @@ pub fn take_offer(tab: BrowserTab) {
   tab.click("Line it up")
 }
 
+pub fn start_over(tab: BrowserTab) {
+  for button in ["Findings", "Start over", "Erase them", "Keep practicing"] { tab.click(button) }
+}
+
 pub const five_steps = "½ | ¼ | 0 | ¼ | ½"
 pub const seven_steps = "1 | ½ | ¼ | 0 | ¼ | ½ | 1"
 

@@ -27,6 +27,21 @@ test "the arrows stop at the ends, and do nothing once the rig is rolling" {
   expect tab.count(role(:dialog)) == 0
 }
 
+test "after C, the arrows go on from 8 m, and her mark carries over until a reload" {
+  picked = `fieldset:last-of-type [aria-pressed="true"]`
+  tab = open_tab("/")
+  press_all(tab, "left c up")
+  expect text_of(tab, picked) == "7 m"
+  press_all(tab, "c down")
+  expect text_of(tab, picked) == "8 m"
+  press_all(tab, "space space")
+  expect text_of(tab, ".verdict p") == "¼ turn left for 8 m. Reached the target after 9.8 m."
+  tab.press("space")
+  expect text_of(tab, ".place") == "Situation 2 of 10" and text_of(tab, picked) == "8 m"
+  tab.reload()
+  expect text_of(tab, ".place") == "Situation 2 of 10" and text_of(tab, picked) == "4 m"
+}
+
 test "after choosing with the pointer, Space rolls and then straightens" {
   tab = open_tab("/")
   tab.click("½ turn left")

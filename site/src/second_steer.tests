@@ -195,6 +195,22 @@ test "it starts in the situation's viewpoint, which she may change, and Space st
   expect tab.count(css(".mirrors")) == 1 and not tab.is_visible("From above")
 }
 
+test "a second steer's comparison turns to the view from above, unless she has picked a viewpoint" {
+  set_time_limit(120s)
+  (has_picked, as_it_ends, delay, afterward) =
+    each((false, ".mirrors", 1200ms, ".plan"), (true, ".over-cab", 3s, ".over-cab"))
+  tab = open_at(Card { layout: :cone_box, viewpoint: :mirrors })
+  take_offer(tab)
+  if has_picked { tab.click("Over the cab") }
+  roll(tab, "½ turn right", 6)
+  expect text_of(tab, ".verdict h3") == "Lined up"
+  expect text_of(tab, ".verdict p")
+    == "½ turn right for 6 m. Reached the target after 5.7 m, with a bend of 7°."
+  expect tab.count(css(as_it_ends)) == 1
+  wait(delay)
+  expect tab.count(css(afterward)) == 1
+}
+
 test "a second steer can be taken or skipped from the keyboard" {
   set_time_limit(120s)
   tab = open_tab("/")

@@ -139,6 +139,41 @@ test "the coaching goes by the rolls in view" {
   expect habits_shown(tab) == ["You tend to steer the wrong way.", wheel_coaching]
 }
 
+test "steering too much is found and coached, and the log has its badges and sorts by yard" {
+  set_time_limit(120s)
+  tab = open_tab("/")
+  for (steering, mark) in [("1 turn left", 4), ("1 turn right", 4), ("¼ turn right", 2)] {
+    roll(tab, steering, mark)
+    tab.click("Next situation")
+  }
+
+  tab.click("Findings")
+  expect text_of(tab, ".score") == "1 of 3 passed"
+  expect habits_shown(tab) == [
+    "You tend to steer too much.",
+    "A bend grows by itself in reverse, so start with one step less than feels right.",
+  ]
+  expect text_of(tab, "tbody .badge.danger") == "Too much | Too much"
+  expect text_of(tab, "tbody .badge.success") == "Passed"
+  tab.click("Yard")
+  expect text_of(tab, "td:first-child") == "Between two cars | The cone box | The loading dock"
+  tab.click("Yard")
+  expect text_of(tab, "td:first-child") == "The loading dock | The cone box | Between two cars"
+}
+
+test "straightening too early is found and coached" {
+  tab = open_tab("/")
+  roll(tab, "½ turn left", 1)
+  tab.click("Next situation")
+  roll(tab, "½ turn right", 2)
+  tab.click("Findings")
+  expect text_of(tab, ".score") == "0 of 2 passed"
+  expect habits_shown(tab) == [
+    "You tend to straighten too early.",
+    "The trailer is slow to answer. Hold the wheel until you've seen the bend change.",
+  ]
+}
+
 test "one mistake isn't called a habit, and its roll is in the log" {
   tab = open_tab("/")
   tab.click("Findings")

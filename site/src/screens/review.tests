@@ -1,5 +1,5 @@
 import test_tabs { BrowserTab, css, open_tab, wait }
-import ../driving { open_at, placement_of, roll, take_offer, text_of }
+import ../driving { open_at, placement_of, roll, start_over, start_roll, take_offer, text_of }
 import ../rules/card { Card }
 import ../rules/choice { offered }
 
@@ -99,6 +99,54 @@ test "nothing is added after a pass or the wrong way, or where no other cure wor
   tab = open_at(card)
   roll(tab, steering, mark)
   expect text_of(tab, ".verdict h3") == verdict and not tab.has_text(css(".panel"), "also works")
+}
+
+test "a miss runs the whole 15 m, rings nothing and is named like any other mistake" {
+  tab = open_at(Card { layout: :gateway, bend: 1 })
+  expect text_of(tab, "#bend") == "11° right"
+  roll(tab, "½ turn right", 3)
+  expect text_of(tab, ".verdict h3") == "Too late"
+  expect text_of(tab, ".verdict p") == "½ turn right for 3 m. Missed the target."
+  expect text_of(tab, "#reversed") == "15.0 m" and tab.count(css(".harm")) == 0
+  expect text_of(tab, ".fix") == "Watch what works: ½ turn right for 2 m"
+  tab.click("Findings")
+  expect text_of(tab, "tbody td").ends_with(" | Missed the target | Too late")
+}
+
+// What the panel says above the map, in order.
+fn review_of(tab: BrowserTab) -> List<Text> {
+  tab.texts(css(".verdict > *, .advice, .fix, .panel .alert"))
+}
+
+test "a first roll that wasn't counted says so last, and promises no return or second steer" {
+  (tab, other) = (open_tab("/"), open_tab("/"))
+  start_roll(tab, "½ turn left", 5)
+  roll(other, "½ turn left", 3)
+  tab.click("Skip to the end")
+  expect review_of(tab) == [
+    "Too late",
+    "½ turn left for 5 m. Hit a cone after 12.5 m.",
+    "The steering was good, but you straightened 1 m too late. "
+      + "Your timing also works with ¼ turn left.",
+    "Watch what works: ½ turn left for 4 m",
+    "This roll wasn't counted, since the drill has moved on in another tab.",
+  ]
+  expect not tab.is_visible("Line it up")
+}
+
+test "a second steer that wasn't counted says so before its explanation" {
+  set_time_limit(120s)
+  (tab, other) = (open_tab("/"), open_tab("/"))
+  take_offer(tab)
+  start_over(other)
+  roll(tab, "1 turn right", 3)
+  expect review_of(tab) == [
+    "Too late",
+    "1 turn right for 3 m. Hit a cone after 7.4 m.",
+    "This second steer wasn't counted, since its roll is no longer saved.",
+    "The steering was good, but you straightened 1 m too late.",
+    "Watch what lines it up: 1 turn right for 2 m",
+  ]
 }
 
 test "the map and the tracks show which choices pass, and only after the roll" {
