@@ -6,7 +6,7 @@ import ./rules/choice { Choice, Mark, Steering, SteeringRange }
 import ./rules/diagnosis { diagnose }
 import ./rules/drill { Attempt, Continuation, Drill, from_saved, round_size }
 import ./rules/drive { Drive }
-import ./rules/lining_up { judge, second_situation }
+import ./rules/lining_up { second_situation }
 import ./rules/rig { steps_per_meter, turns_at }
 
 const save_key = "drill"
@@ -84,7 +84,6 @@ var is_call_undecided = false
 
 pub live roll = @situation.roll(@choice)
 pub live diagnosis = diagnose(@choice, @situation.answers())
-pub live second_verdict = if @is_second { some(judge(@situation, @choice)) } else { none }
 
 // False if another tab answered this card while it was rolling here, or erased the roll that a
 // second steer continues.

@@ -5,7 +5,7 @@ import ./rules/choice { Choice, Steering }
 import ./rules/diagnosis { Diagnosis, Fault }
 import ./rules/drill { Attempt }
 import ./rules/findings { wrong_ways }
-import ./rules/lining_up { Verdict }
+import ./rules/results { Result }
 import ./rules/rig { Pose, steps_per_meter }
 import ./rules/yard { Ending, Roll, Thing, Yard }
 
@@ -56,12 +56,26 @@ pub table fault_name(fault: Fault) -> Str {
   :too_early  => "Too early"
 }
 
-pub fn verdict_name(verdict: Verdict) -> Str {
-  match verdict {
+pub fn result_name(result: Result) -> Str {
+  match result {
+    :passed => "Passed"
     :lined_up(_) => "Lined up"
     :still_bent(_) => "Passed, still bent"
     :mistake(fault) => fault_name(fault)
   }
+}
+
+pub fn result_in_log(result: Result) -> Text {
+  match result {
+    :lined_up(degrees) | :still_bent(degrees) => "{result_name(result)} at {degrees}°"
+    :passed | :mistake(_) => result_name(result)
+  }
+}
+
+// The map says how each choice ends, unless it's a second steer's pass, of which there are two kinds.
+pub fn result_in_map(ending: Ending, result: Result?) -> Text {
+  if result is some(it) and it is :lined_up(_) | :still_bent(_) { return result_name(it) }
+  ending_name(ending)
 }
 
 pub fn explanation(start: Pose, choice: Choice, found: Diagnosis, aim: Aim = :pass) -> Text {
@@ -157,7 +171,11 @@ pub fn ending_name(ending: Ending) -> Text {
   }
 }
 
-pub fn outcome(roll: Roll, aim: Aim = :pass) -> Text {
+pub fn summary(roll: Roll, aim: Aim) -> Text {
+  "{choice_name(roll.choice)}. {outcome(roll, aim: aim)}."
+}
+
+fn outcome(roll: Roll, aim: Aim = :pass) -> Text {
   if roll.ending == :missed { return ending_name(roll.ending) }
   text = "{ending_name(roll.ending)} after {distance(F64(roll.last_step()))}"
   if aim == :line_up and roll.passes() {

@@ -1,8 +1,7 @@
 // Every choice and how it ends, with the steering across and the marks down.
 import icons { Icon }
-import ../rules/aim { lines_up }
 import ../rules/choice { last_mark }
-import ../rules/lining_up { judge }
+import ../rules/results { result_in }
 import ../rules/yard { Ending, Roll }
 import ../session
 import ../words
@@ -44,7 +43,7 @@ pub view ChoiceMap() {
     </ul>
     <p class="showing" role="status">
       if session.shown.choice != session.choice {
-        "{words.choice_name(session.shown.choice)}. {words.outcome(session.shown, aim: session.situation.aim)}."
+        {words.summary(session.shown, session.situation.aim)}
       }
     </p>
   </section>
@@ -52,23 +51,20 @@ pub view ChoiceMap() {
 
 view Cell(roll: Roll) {
   live is_hers = roll.choice == session.choice
-  live is_lined_up = session.is_second and lines_up(roll)
-  live is_still_bent = session.is_second and roll.passes() and not @is_lined_up
-  live result = if session.is_second and roll.passes() {
-    words.verdict_name(judge(session.situation, roll.choice))
-  } else {
-    words.ending_name(roll.ending)
-  }
+
+  // The map doesn't name mistakes, so only a pass has to be judged.
+  live result = if roll.passes() { some(result_in(session.situation, roll.choice)) } else { none }
+  live ending = words.result_in_map(roll.ending, @result)
 
   <button
     class="cell plain"
     class.passes={roll.passes()}
-    class.bent={@is_still_bent}
+    class.bent={@result is some(:still_bent(_))}
     class.hers={@is_hers}
     style.grid-column="{session.range.place_of(roll.choice.steering) + 2}"
     style.grid-row-start="{roll.choice.mark + 1}"
     style.grid-row-end="span {if roll.choice.steering == :straight { last_mark } else { 1 }}"
-    aria-label="{words.choice_name(roll.choice)}: {@result}{if @is_hers { " (yours)" } else { "" }}"
+    aria-label="{words.choice_name(roll.choice)}: {@ending}{if @is_hers { " (yours)" } else { "" }}"
     aria-pressed={roll.choice == session.shown.choice}
     tabindex={if roll.choice == session.shown.choice { 0 } else { -1 }}
     on.click={session.compare(roll.choice)}
@@ -76,7 +72,7 @@ view Cell(roll: Roll) {
     if @is_hers {
       "You"
     } else {
-      <Symbol ending={roll.ending} is_lined_up={@is_lined_up}/>
+      <Symbol ending={roll.ending} is_lined_up={@result is some(:lined_up(_))}/>
     }
   </button>
 }

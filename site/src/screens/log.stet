@@ -2,7 +2,7 @@
 import fields
 import extra/data_table
 import ../rules/drill { Attempt }
-import ../rules/lining_up { Verdict }
+import ../rules/results { Result }
 import ../words
 
 data Row {
@@ -12,6 +12,7 @@ data Row {
   choice: Text,
   ending: Text,
   finding: Text,
+  passes: Bool,
   second_choice: Text,
   second_result: Text,
 }
@@ -25,17 +26,10 @@ fn row_for(attempt: Attempt) -> Row {
     viewpoint: words.viewpoint_name(attempt.card.viewpoint),
     choice: words.choice_name(attempt.choice),
     ending: words.ending_name(attempt.ending),
-    finding: if attempt.fault is some(fault) { words.fault_name(fault) } else { "Passed" },
+    finding: words.result_in_log(Result.of_first_roll(attempt.fault)),
+    passes: attempt.passes(),
     second_choice: if attempt.second is some(it) { words.choice_name(it.choice) } else { "" },
-    second_result: if attempt.second is some(it) { result_name(it.verdict) } else { "" },
-  }
-}
-
-fn result_name(verdict: Verdict) -> Text {
-  match verdict {
-    :lined_up(bend) => "{words.verdict_name(verdict)} at {bend}°"
-    :still_bent(bend) => "{words.verdict_name(verdict)} at {bend}°"
-    :mistake(_) => words.verdict_name(verdict)
+    second_result: if attempt.second is some(it) { words.result_in_log(Result.of_second_steer(it.verdict)) } else { "" },
   }
 }
 
@@ -58,8 +52,8 @@ pub view Log(attempts: List<Attempt>) {
       if field == "finding" {
         <span
           class="badge"
-          class.success={row.finding == "Passed"}
-          class.danger={row.finding != "Passed"}
+          class.success={row.passes}
+          class.danger={not row.passes}
         >
           {row.finding}
         </span>

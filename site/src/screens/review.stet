@@ -1,24 +1,15 @@
 // What the page has to say once a roll has ended.
 import icons { Icon }
 import ../rules/diagnosis { Diagnosis }
+import ../rules/results { result_in }
 import ../session
 import ../words
 import ./choice_map { ChoiceMap }
 
 pub view Review() {
   <div class="verdict" class.passed={session.roll.passes()} role="status">
-    <h3>
-      if session.second_verdict is some(verdict) {
-        {words.verdict_name(verdict)}
-      } else if session.diagnosis is some(found) {
-        {words.fault_name(found.fault)}
-      } else {
-        "Passed"
-      }
-    </h3>
-    <p>
-      "{words.choice_name(session.choice)}. {words.outcome(session.roll, aim: session.situation.aim)}."
-    </p>
+    <h3>{words.result_name(result_in(session.situation, session.choice))}</h3>
+    <p>{words.summary(session.roll, session.situation.aim)}</p>
   </div>
   if session.is_second and not session.was_counted {
     <p class="alert">"This second steer wasn't counted, since its roll is no longer saved."</p>
