@@ -41,7 +41,7 @@ fn action_for(event: KeyEvent) -> Action? {
 pub fn press(event: KeyEvent) {
   action = action_for(event) else return
   if action == :line_up and not session.can_line_up { return }
-  if action == :gentle and (event.repeat or not session.can_switch) { return }
+  if action == :gentle and (event.repeat or not session.is_choosing_first_roll) { return }
   Window.focus("go")
   match action {
     :left => nudge(-1, 0)

@@ -17,7 +17,7 @@ live saved = storage.slot(
   save_key,
   Drill(),
   from_text: from_saved,
-  on.outside_change: if @phase == :choosing and not @is_second { deal() },
+  on.outside_change: if @is_choosing_first_roll { deal() },
 )
 
 pub live drill = @saved.value
@@ -40,16 +40,16 @@ live saved_range: SteeringRange = if @gentle_setting.value { :gentle } else { :f
 
 var drive = Drive(range: @saved_range)
 pub live phase = @drive.phase
+pub live aim = @drive.aim
+pub live is_choosing_first_roll = @drive.is_choosing_first_roll()
 
 // The steps that are offered now. They lag behind the setting if another tab changes it mid-roll.
 pub live range = @drive.range
-pub live can_switch = @drive.can_set_range()
 
 pub live turn: Size = @drive.deal(@drill).turn
 pub live card = @drive.deal(@drill).card
 pub live ends_round = (@turn + 1) % round_size == 0
 
-pub live is_second = @drive.aim == :line_up
 live first_situation = @card.situation(range: @range)
 live first_choice = @drive.first?.attempt.choice
 
@@ -59,14 +59,13 @@ live from_her_mark = if @first_choice is some(it) {
   none
 }
 
-pub live situation = if @is_second {
-  @from_her_mark else panic("it was offered")
-} else {
-  @first_situation
+pub live situation = match @aim {
+  :pass => @first_situation
+  :line_up => @from_her_mark else panic("it was offered")
 }
 
-pub live can_line_up = not @is_second and @was_counted and @from_her_mark is not none
-pub live can_skip = @is_second and @phase == :choosing
+pub live can_line_up = @aim == :pass and @was_counted and @from_her_mark is not none
+pub live can_skip = @aim == :line_up and @phase == :choosing
 
 pub live steering = @drive.steering
 pub live planned_mark = @drive.planned_mark
@@ -99,7 +98,7 @@ pub live map_row = @drive.map_row()
 pub live outlined = if @shown.choice != @choice { some(@choice) } else { @diagnosis?.fix }
 
 // The card sets the viewpoint until the first roll is over.
-pub live can_look_around = @phase == :reviewing or @is_second
+pub live can_look_around = @phase == :reviewing or @aim == :line_up
 var chosen_viewpoint: Viewpoint? = none
 pub live viewpoint = @chosen_viewpoint else @card.viewpoint
 
@@ -152,7 +151,7 @@ pub fn skip_second() {
 pub fn switch_gentle(is_on: Bool) {
   claim if old @drive.phase != :choosing or old @drive.aim == :line_up { Storage.set never called }
 
-  if not @can_switch { return }
+  if not @is_choosing_first_roll { return }
   @gentle_setting.set(is_on)
   @drive.set_range(@saved_range)
 }
@@ -218,13 +217,16 @@ fn finish_roll() {
     if old @drive.aim == :pass { save called } else { save_second called }
   }
 
-  if @is_second {
-    steer = @drive.finish_second(@situation) else return
-    @was_counted = save_second(steer, @restarts)
-  } else {
-    attempt = @drive.finish(@situation) else return
-    @was_counted = save(attempt, @range)
-    @restarts = @drill.restarts
+  match @aim {
+    :pass => {
+      attempt = @drive.finish(@situation) else return
+      @was_counted = save(attempt, @range)
+      @restarts = @drill.restarts
+    }
+    :line_up => {
+      steer = @drive.finish_second(@situation) else return
+      @was_counted = save_second(steer, @restarts)
+    }
   }
 
   seek(@shown.last_step())

@@ -115,6 +115,14 @@ fn wrong_way(start: Pose, steering: Steering, aim: Aim) -> Text {
     + "No turn to the {side(is_right)} {if aim == :pass { "works here" } else { "lines it up" }}."
 }
 
+pub fn offer_to_watch(fix: Choice, aim: Aim) -> Text {
+  "Watch what {if aim == :pass { "works" } else { "lines it up" }}: {choice_name(fix)}"
+}
+
+pub fn answer_count(answers: Int, choices: Int, aim: Aim) -> Text {
+  "{answers} of {choices} choices {if aim == :pass { "pass" } else { "line up" }}."
+}
+
 pub table habit(fault: Fault) -> Str {
   :wrong_way  => "You tend to steer the wrong way."
   :too_much   => "You tend to steer too much."

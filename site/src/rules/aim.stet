@@ -1,4 +1,5 @@
-// What a roll sets out to do. A first roll only has to pass, and a second steer has to line up.
+// What a roll sets out to do, which is also how the whole page tells its two kinds apart. A first
+// roll only has to pass, and a second steer has to line up.
 import ./choice { Choice }
 import ./rig { last_step, pose_after }
 import ./yard { Roll, Yard, ends_at, succeeds_in }

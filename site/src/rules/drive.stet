@@ -99,6 +99,9 @@ pub type Drive {
 
 pub fn Drive.new(range: SteeringRange = :full) -> Drive { Drive { range } }
 
+// Nothing is settled yet, so the card and the steps on offer may still change.
+pub fn Drive.is_choosing_first_roll(self) -> Bool { @phase == :choosing and @aim == :pass }
+
 pub fn Drive.deal(self, drill: Drill) -> Deal {
   claim if @phase == :choosing and @aim == :pass {
     result.turn == drill.turn and result.card == drill.current.suited_to(@range)
@@ -137,8 +140,6 @@ pub fn Drive.map_row(self) -> Mark {
   if @shown().steering == :straight { @earlier_row } else { @shown().mark }
 }
 
-pub fn Drive.can_set_range(self) -> Bool { @phase == :choosing and @aim == :pass }
-
 // What she has picked stays, unless it's no longer offered.
 pub fn Drive.set_range(edit self, range: SteeringRange) {
   spec is_dropped = range == :gentle and old @steering is some(:full_left | :full_right)
@@ -148,7 +149,7 @@ pub fn Drive.set_range(edit self, range: SteeringRange) {
     self == old self
   }
 
-  if not @can_set_range() { return }
+  if not @is_choosing_first_roll() { return }
   if @steering is some(it) and not range.allows(it) { @steering = none }
   @range = range
 }

@@ -11,7 +11,7 @@ pub view ChoiceMap() {
 
   <section aria-label="Every choice">
     <h3>
-      "{session.situation.answers().size} of {@rolls.size} choices {if session.is_second { "line up" } else { "pass" }}."
+      {words.answer_count(session.situation.answers().size, @rolls.size, session.aim)}
       " " <small>"Pick one to compare."</small>
     </h3>
     <div class="map">
@@ -33,17 +33,20 @@ pub view ChoiceMap() {
       for roll in @rolls key roll.choice { <Cell roll={roll}/> }
     </div>
     <ul class="legend" aria-hidden="true">
-      if session.is_second {
-        <li class="passes"><Symbol ending={:reached} is_lined_up={true}/>"Lines up"</li>
+      match session.aim {
+        :pass => <li class="passes"><Symbol ending={:reached}/>"Passes"</li>
+        :line_up => {
+          <li class="passes"><Symbol ending={:reached} is_lined_up={true}/>"Lines up"</li>
+          <li class="passes bent"><Symbol ending={:reached}/>"Passes"</li>
+        }
       }
-      <li class="passes" class.bent={session.is_second}><Symbol ending={:reached}/>"Passes"</li>
       <li><Symbol ending={:collided(:cone)}/>"Hits"</li>
       <li><Symbol ending={:jackknifed}/>"Jackknifes"</li>
       <li><Symbol ending={:missed}/>"Misses"</li>
     </ul>
     <p class="showing" role="status">
       if session.shown.choice != session.choice {
-        {words.summary(session.shown, session.situation.aim)}
+        {words.summary(session.shown, session.aim)}
       }
     </p>
   </section>

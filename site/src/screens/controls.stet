@@ -8,21 +8,20 @@ import ../words
 pub view Controls() {
   live is_locked = session.phase != :choosing
 
-  if session.is_second {
-    <p class="aim" role="status">
+  match session.aim {
+    :pass => <p class="task">
+      "Reverse the trailer's striped tail into the green target, without hitting anything or jackknifing."
+    </p>
+    :line_up => <p class="aim" role="status">
       <b>"Second steer."</b>
       " The aim is to arrive in line, with a bend of {most_bend_in_line}° or less."
-    </p>
-  } else {
-    <p class="task">
-      "Reverse the trailer's striped tail into the green target, without hitting anything or jackknifing."
     </p>
   }
   <Wheel turns={session.turns}/>
   <fieldset disabled={@is_locked}>
     <legend>"Turn the wheel"</legend>
     <div class="steps">
-      if not session.is_second { <GentleSwitch/> }
+      if session.aim == :pass { <GentleSwitch/> }
       for steering in session.range.steps() {
         <Step
           aria-label={words.steering_name(steering)}

@@ -9,13 +9,13 @@ import ./review { Review }
 pub view Panel() {
   <section class="panel" aria-label="The drill">
     // The key scrolls the panel back to its top for each new situation and each result.
-    <div class="content" key={(session.is_second, session.phase == :reviewing)}>
+    <div class="content" key={(session.aim, session.phase == :reviewing)}>
       if session.is_save_lost {
         <p class="alert warning lost-save" role="alert">
           "Your saved rolls couldn't be read, so a new drill has started."
         </p>
       }
-      <hgroup class.second={session.is_second}>
+      <hgroup class.second={session.aim == :line_up}>
         <p class="place">
           "Situation {session.turn % round_size + 1} of {round_size}"
           if session.card.twist is some(twist) {

@@ -1,6 +1,5 @@
 // What the page has to say once a roll has ended.
 import icons { Icon }
-import ../rules/diagnosis { Diagnosis }
 import ../rules/results { result_in }
 import ../session
 import ../words
@@ -9,36 +8,41 @@ import ./choice_map { ChoiceMap }
 pub view Review() {
   <div class="verdict" class.passed={session.roll.passes()} role="status">
     <h3>{words.result_name(result_in(session.situation, session.choice))}</h3>
-    <p>{words.summary(session.roll, session.situation.aim)}</p>
+    <p>{words.summary(session.roll, session.aim)}</p>
   </div>
-  if session.is_second and not session.was_counted {
-    <p class="alert">"This second steer wasn't counted, since its roll is no longer saved."</p>
-  }
-  if session.diagnosis is some(found) {
-    if not session.roll.passes() { <Advice found={found}/> }
-    <button class="fix" on.click={session.watch(found.fix)}>
-      <Icon name={icons.play}/>
-      "Watch what {if session.is_second { "lines it up" } else { "works" }}: {words.choice_name(found.fix)}"
-    </button>
-  }
-  if not session.is_second and not session.was_counted {
-    <p class="alert">"This roll wasn't counted, since the drill has moved on in another tab."</p>
+  match session.aim {
+    :pass => {
+      <Advice will_return={session.was_counted}/>
+      if not session.was_counted {
+        <p class="alert">
+          "This roll wasn't counted, since the drill has moved on in another tab."
+        </p>
+      }
+    }
+    :line_up => {
+      if not session.was_counted {
+        <p class="alert">"This second steer wasn't counted, since its roll is no longer saved."</p>
+      }
+      <Advice will_return={false}/>
+    }
   }
   <ChoiceMap/>
 }
 
-view Advice(found: Diagnosis) {
-  live will_return = session.was_counted and not session.is_second
+// A second steer that passes but is still bent has something to watch, and no mistake to explain.
+view Advice(will_return: Bool) {
+  found = session.diagnosis else return
 
-  <p class="advice">
-    {words.explanation(
-      session.situation.yard.start,
-      session.choice,
-      found,
-      aim: session.situation.aim,
-    )}
-    if @will_return and session.card.returned(found.fault).twist is some(twist) {
-      " " <span class="muted">"It will come back {words.twist_name(twist)}."</span>
-    }
-  </p>
+  if not session.roll.passes() {
+    <p class="advice">
+      {words.explanation(session.situation.yard.start, session.choice, found, aim: session.aim)}
+      if will_return and session.card.returned(found.fault).twist is some(twist) {
+        " " <span class="muted">"It will come back {words.twist_name(twist)}."</span>
+      }
+    </p>
+  }
+  <button class="fix" on.click={session.watch(found.fix)}>
+    <Icon name={icons.play}/>
+    {words.offer_to_watch(found.fix, session.aim)}
+  </button>
 }
