@@ -9,7 +9,7 @@ import ./screens/panel { Panel }
 import ./screens/progress { Progress }
 import ./screens/report { Report }
 import ./screens/stage { Stage }
-import ./session
+import ./state/session
 
 // Progress is only ever erased after she has said yes.
 claim before session.start_over() { dialog.confirm returned true }

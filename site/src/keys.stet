@@ -1,7 +1,7 @@
 // The keyboard. The arrows pick a choice before a roll, and one to compare with after it.
 import widgets/shortcuts { Command }
 import ./rules/choice { Choice, last_mark }
-import ./session
+import ./state/session
 
 pub type Action =
   | left

@@ -3,7 +3,7 @@ import icons { Icon }
 import ../rules/choice { last_mark }
 import ../rules/results { result_in }
 import ../rules/yard { Ending, Roll }
-import ../session
+import ../state/session
 import ../words
 
 pub view ChoiceMap() {

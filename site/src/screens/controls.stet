@@ -2,7 +2,7 @@
 import icons { Icon }
 import ../rules/aim { most_bend_in_line }
 import ../rules/choice { last_mark }
-import ../session
+import ../state/session
 import ../words
 
 pub view Controls() {
@@ -17,7 +17,7 @@ pub view Controls() {
       " The aim is to arrive in line, with a bend of {most_bend_in_line}° or less."
     </p>
   }
-  <Wheel turns={session.turns}/>
+  <Wheel turns={session.wheel_turns}/>
   <fieldset disabled={@is_locked}>
     <legend>"Turn the wheel"</legend>
     <div class="steps">

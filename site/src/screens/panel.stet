@@ -1,7 +1,7 @@
 // The column beside the picture. Its one main button stays in place, and so keeps the focus.
 import ../keys
 import ../rules/drill { round_size }
-import ../session
+import ../state/session
 import ../words
 import ./controls { Controls }
 import ./review { Review }
@@ -17,7 +17,7 @@ pub view Panel() {
       }
       <hgroup class.second={session.aim == :line_up}>
         <p class="place">
-          "Situation {session.turn % round_size + 1} of {round_size}"
+          "Situation {session.place_in_round + 1} of {round_size}"
           if session.card.twist is some(twist) {
             " " <span class="returned">"Back again, {words.twist_name(twist)}"</span>
           }

@@ -6,7 +6,7 @@ import ../rules/card { Viewpoint }
 import ../rules/diagnosis { Fault }
 import ../rules/drill { Attempt, round_size }
 import ../rules/findings { Score, habits, lining_up, score, times }
-import ../session
+import ../state/session
 import ../words
 import ./log { Log }
 

@@ -1,7 +1,7 @@
 // What the page has to say once a roll has ended.
 import icons { Icon }
 import ../rules/results { result_in }
-import ../session
+import ../state/session
 import ../words
 import ./choice_map { ChoiceMap }
 

@@ -8,7 +8,7 @@ import ../pictures/tracks { BoldTrack, Fan, Ghost, Harm, Ruler }
 import ../rules/card { Viewpoint }
 import ../rules/choice { Choice }
 import ../rules/yard { steps_per_tenth }
-import ../session
+import ../state/session
 import ../words
 
 pub view Stage() {
@@ -60,7 +60,7 @@ view Picture() {
 view FromAbove() {
   live yard = session.situation.yard
 
-  <Plan yard={@yard} pose={session.pose} turns={session.turns}>
+  <Plan yard={@yard} pose={session.pose} turns={session.wheel_turns}>
     view ground() {
       if session.phase == :reviewing {
         <Fan situation={session.situation}/>

@@ -1,13 +1,13 @@
 // The page's state, as the driver goes from choosing to rolling to looking back at the roll.
 import storage
-import ./rules/call { mark_after }
-import ./rules/card { Viewpoint }
-import ./rules/choice { Choice, Mark, Steering, SteeringRange }
-import ./rules/diagnosis { diagnose }
-import ./rules/drill { Attempt, Continuation, Drill, from_saved, round_size }
-import ./rules/drive { Drive }
-import ./rules/lining_up { second_situation }
-import ./rules/rig { steps_per_meter, turns_at }
+import ../rules/call { mark_after }
+import ../rules/card { Viewpoint }
+import ../rules/choice { Choice, Mark, Steering, SteeringRange }
+import ../rules/diagnosis { diagnose }
+import ../rules/drill { Attempt, Continuation, Drill, from_saved, round_size }
+import ../rules/drive { Drive }
+import ../rules/lining_up { second_situation }
+import ../rules/rig { steps_per_meter, turns_at }
 
 const save_key = "drill"
 const meters_per_second = 2.0
@@ -17,7 +17,7 @@ live saved = storage.slot(
   save_key,
   Drill(),
   from_text: from_saved,
-  on.outside_change: if @is_choosing_first_roll { deal() },
+  on.outside_change: if @is_choosing_first_roll { clear_for_next_card() },
 )
 
 pub live drill = @saved.value
@@ -46,9 +46,13 @@ pub live is_choosing_first_roll = @drive.is_choosing_first_roll()
 // The steps that are offered now. They lag behind the setting if another tab changes it mid-roll.
 pub live range = @drive.range
 
-pub live turn: Size = @drive.deal(@drill).turn
-pub live card = @drive.deal(@drill).card
-pub live ends_round = (@turn + 1) % round_size == 0
+live deal = @drive.deal(@drill)
+pub live card = @deal.card
+
+// Both of these count from 0.
+pub live round = @deal.turn / round_size
+pub live place_in_round = @deal.turn % round_size
+pub live ends_round = @place_in_round == round_size - 1
 
 live first_situation = @card.situation(range: @range)
 live first_choice = @drive.first?.attempt.choice
@@ -71,7 +75,7 @@ pub live steering = @drive.steering
 pub live planned_mark = @drive.planned_mark
 pub live mark = @drive.mark()
 pub live choice = @drive.choice()
-pub live is_awaiting_call = @phase == :rolling and @mark is none and @turns != 0.0
+pub live is_awaiting_call = @phase == :rolling and @mark is none and @wheel_turns != 0.0
 
 // Where a call would be made if she pressed now, and where it would straighten the wheel.
 live call_step: Size = @position.ceil().to_int_clamped(0, rig.last_step)
@@ -107,7 +111,7 @@ pub var position = 0.0
 pub var is_playing = false
 pub live is_at_end = @position >= F64(@shown.last_step())
 pub live pose = @shown.pose_at(@position)
-pub live turns = turns_at(@shown.choice, @position.floor().to_int_clamped())
+pub live wheel_turns = turns_at(@shown.choice, @position.floor().to_int_clamped())
 
 pub type Sheet = findings | help
 pub var sheet: Sheet? = none
@@ -131,7 +135,7 @@ pub fn go_on() {
 
 fn move_on() {
   if @ends_round { open(:findings) }
-  deal()
+  clear_for_next_card()
 }
 
 pub fn line_up() {
@@ -289,8 +293,8 @@ pub fn seek(step: Int) {
   @position = F64(step)
 }
 
-// Sets the card that's due.
-fn deal() {
+// Lets go of the card on the screen, so that the one that's due in the drill takes its place.
+fn clear_for_next_card() {
   @drive.clear(@saved_range)
   reset_stage()
 }
@@ -307,5 +311,5 @@ pub fn start_over() {
   if @saved.is_unreadable { _ = Storage.set(:local, save_key, none) }
   @is_save_lost = false
   @saved.change(drill => drill.start_over())
-  deal()
+  clear_for_next_card()
 }
