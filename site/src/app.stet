@@ -9,6 +9,8 @@ import ./screens/panel { Panel }
 import ./screens/progress { Progress }
 import ./screens/report { Report }
 import ./screens/stage { Stage }
+import ./state/gentle
+import ./state/save
 import ./state/session
 
 // Progress is only ever erased after she has said yes.
@@ -24,10 +26,10 @@ claim never uses Drive.finish_second except [session.finish_roll]
 
 // There's no other way to change what's saved.
 claim never uses Storage.set except [
-  session.save,
-  session.save_second,
+  save.record,
+  save.record_second,
   session.start_over,
-  session.switch_gentle,
+  gentle.switch,
 ]
 
 view Page() {

@@ -1,6 +1,7 @@
 // The keyboard. The arrows pick a choice before a roll, and one to compare with after it.
 import widgets/shortcuts { Command }
 import ./rules/choice { Choice, last_mark }
+import ./state/gentle
 import ./state/session
 
 pub type Action =
@@ -49,7 +50,7 @@ pub fn press(event: KeyEvent) {
     :earlier => nudge(0, -1)
     :later => nudge(0, 1)
     :call => session.plan(none)
-    :gentle => session.switch_gentle(session.range != :gentle)
+    :gentle => gentle.switch(session.range != :gentle)
     :go_on => session.go_on()
     :line_up => session.line_up()
     :replay => session.play_or_pause()

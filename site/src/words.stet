@@ -72,7 +72,7 @@ pub fn result_in_log(result: Result) -> Text {
   }
 }
 
-// The map says how each choice ends, unless it's a second steer's pass, of which there are two kinds.
+// The map gives each choice's ending, but tells a second steer's two kinds of pass apart.
 pub fn result_in_map(ending: Ending, result: Result?) -> Text {
   if result is some(it) and it is :lined_up(_) | :still_bent(_) { return result_name(it) }
   ending_name(ending)

@@ -45,9 +45,7 @@ pub view ChoiceMap() {
       <li><Symbol ending={:missed}/>"Misses"</li>
     </ul>
     <p class="showing" role="status">
-      if session.shown.choice != session.choice {
-        {words.summary(session.shown, session.aim)}
-      }
+      if session.shown.choice != session.choice { {words.summary(session.shown, session.aim)} }
     </p>
   </section>
 }

@@ -2,6 +2,7 @@
 import icons { Icon }
 import ../rules/aim { most_bend_in_line }
 import ../rules/choice { last_mark }
+import ../state/gentle
 import ../state/session
 import ../words
 
@@ -64,7 +65,7 @@ view GentleSwitch() {
       checked={session.range == :gentle}
       on.click={@is_by_pointer = event.click_count > 0 and not event.touch}
       on.change={
-        session.switch_gentle(checked)
+        gentle.switch(checked)
         if @is_by_pointer { Window.focus("go") }
       }
     />

@@ -29,7 +29,11 @@ fn row_for(attempt: Attempt) -> Row {
     finding: words.result_in_log(Result.of_first_roll(attempt.fault)),
     passes: attempt.passes(),
     second_choice: if attempt.second is some(it) { words.choice_name(it.choice) } else { "" },
-    second_result: if attempt.second is some(it) { words.result_in_log(Result.of_second_steer(it.verdict)) } else { "" },
+    second_result: if attempt.second is some(it) {
+      words.result_in_log(Result.of_second_steer(it.verdict))
+    } else {
+      ""
+    },
   }
 }
 
@@ -50,11 +54,7 @@ pub view Log(attempts: List<Attempt>) {
   <data_table.Table table={@table} label="Your rolls">
     view cell(row, field) {
       if field == "finding" {
-        <span
-          class="badge"
-          class.success={row.passes}
-          class.danger={not row.passes}
-        >
+        <span class="badge" class.success={row.passes} class.danger={not row.passes}>
           {row.finding}
         </span>
       } else {

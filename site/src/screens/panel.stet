@@ -1,6 +1,7 @@
 // The column beside the picture. Its one main button stays in place, and so keeps the focus.
 import ../keys
 import ../rules/drill { round_size }
+import ../state/save
 import ../state/session
 import ../words
 import ./controls { Controls }
@@ -10,7 +11,7 @@ pub view Panel() {
   <section class="panel" aria-label="The drill">
     // The key scrolls the panel back to its top for each new situation and each result.
     <div class="content" key={(session.aim, session.phase == :reviewing)}>
-      if session.is_save_lost {
+      if save.is_lost {
         <p class="alert warning lost-save" role="alert">
           "Your saved rolls couldn't be read, so a new drill has started."
         </p>

@@ -1,10 +1,11 @@
 // A light for each roll of the round.
 import ../rules/drill { round_size }
 import ../rules/findings { score }
+import ../state/save
 import ../state/session
 
 pub view Progress() {
-  live attempts = session.drill.round(session.round)
+  live attempts = save.drill.round(session.round)
   live so_far = score(@attempts)
 
   <div

@@ -6,6 +6,7 @@ import ../rules/card { Viewpoint }
 import ../rules/diagnosis { Fault }
 import ../rules/drill { Attempt, round_size }
 import ../rules/findings { Score, habits, lining_up, score, times }
+import ../state/save
 import ../state/session
 import ../words
 import ./log { Log }
@@ -14,9 +15,9 @@ type Scope = latest_round | everything
 
 pub view Report(on.close) {
   var scope = Scope.latest_round
-  live all = session.drill.attempts
+  live all = save.drill.attempts
   live round = (@all.last()?.turn else 0) / round_size
-  live attempts = if @scope == :everything { @all } else { session.drill.round(@round) }
+  live attempts = if @scope == :everything { @all } else { save.drill.round(@round) }
 
   <dialog.Dialog class="report" aria-label="Your findings" on.close={on.close()}>
     <header>
@@ -50,7 +51,7 @@ pub view Report(on.close) {
       </tabs.Tabs>
       <tabs.Panel id="scopes"><Findings attempts={@attempts}/></tabs.Panel>
     }
-    if not @all.is_empty() or session.is_save_lost {
+    if not @all.is_empty() or save.is_lost {
       <button
         class="ghost danger erase"
         on.click={if await confirm_erasing() { session.start_over() }}

@@ -1,5 +1,4 @@
 // The page's state, as the driver goes from choosing to rolling to looking back at the roll.
-import storage
 import ../rules/call { mark_after }
 import ../rules/card { Viewpoint }
 import ../rules/choice { Choice, Mark, Steering, SteeringRange }
@@ -8,37 +7,13 @@ import ../rules/drill { Attempt, Continuation, Drill, from_saved, round_size }
 import ../rules/drive { Drive }
 import ../rules/lining_up { second_situation }
 import ../rules/rig { steps_per_meter, turns_at }
+import ./gentle
+import ./save
 
-const save_key = "drill"
 const meters_per_second = 2.0
 const steps_in_double_click = steps_per_meter / 2
 
-live saved = storage.slot(
-  save_key,
-  Drill(),
-  from_text: from_saved,
-  on.outside_change: if @is_choosing_first_roll { clear_for_next_card() },
-)
-
-pub live drill = @saved.value
-
-// Whether a new drill stands in for a save that can't be read.
-pub var is_save_lost = false
-
-// A page that already has her drill keeps it when the save is damaged, so nothing is lost there.
-task notice_lost_save {
-  restart on @saved.is_unreadable
-
-  @is_save_lost = @saved.is_unreadable and @saved.found is none
-}
-
-// This is kept apart from the drill, so that neither can change the other.
-live gentle_setting =
-  storage.slot("gentle", false, on.outside_change: @drive.set_range(@saved_range))
-
-live saved_range: SteeringRange = if @gentle_setting.value { :gentle } else { :full }
-
-var drive = Drive(range: @saved_range)
+var drive = Drive()
 pub live phase = @drive.phase
 pub live aim = @drive.aim
 pub live is_choosing_first_roll = @drive.is_choosing_first_roll()
@@ -46,7 +21,7 @@ pub live is_choosing_first_roll = @drive.is_choosing_first_roll()
 // The steps that are offered now. They lag behind the setting if another tab changes it mid-roll.
 pub live range = @drive.range
 
-live deal = @drive.deal(@drill)
+live deal = @drive.deal(save.drill)
 pub live card = @deal.card
 
 // Both of these count from 0.
@@ -152,20 +127,14 @@ pub fn skip_second() {
   if @can_skip { move_on() }
 }
 
-pub fn switch_gentle(is_on: Bool) {
-  claim if old @drive.phase != :choosing or old @drive.aim == :line_up { Storage.set never called }
-
-  if not @is_choosing_first_roll { return }
-  @gentle_setting.set(is_on)
-  @drive.set_range(@saved_range)
-}
+pub fn set_range(range: SteeringRange) { @drive.set_range(range) }
 
 pub fn steer(steering: Steering) { @drive.steer(steering) }
 
 pub fn plan(mark: Mark?) { @drive.plan(mark) }
 
 fn start_roll() {
-  if @drive.start(@drill) { @is_playing = true }
+  if @drive.start(save.drill) { @is_playing = true }
 }
 
 task play {
@@ -218,34 +187,22 @@ fn straighten() {
 // A replay ends here too, with nothing to save.
 fn finish_roll() {
   claim if old @drive.phase == :rolling {
-    if old @drive.aim == :pass { save called } else { save_second called }
+    if old @drive.aim == :pass { save.record called } else { save.record_second called }
   }
 
   match @aim {
     :pass => {
       attempt = @drive.finish(@situation) else return
-      @was_counted = save(attempt, @range)
-      @restarts = @drill.restarts
+      @was_counted = save.record(attempt, @range)
+      @restarts = save.drill.restarts
     }
     :line_up => {
       steer = @drive.finish_second(@situation) else return
-      @was_counted = save_second(steer, @restarts)
+      @was_counted = save.record_second(steer, @restarts)
     }
   }
 
   seek(@shown.last_step())
-}
-
-fn save(attempt: Attempt, range: SteeringRange) -> Bool {
-  claim Drill.record(attempt: attempt, range: range) returned result
-
-  @saved.change(drill => drill.record(attempt, range: range))
-}
-
-fn save_second(steer: Continuation, restarts: Size) -> Bool {
-  claim Drill.record_second(steer: steer, restarts: restarts) returned result
-
-  @saved.change(drill => drill.record_second(steer, restarts))
 }
 
 // After a moment to see how the roll ended, she's shown the comparison, which is drawn from above.
@@ -295,7 +252,7 @@ pub fn seek(step: Int) {
 
 // Lets go of the card on the screen, so that the one that's due in the drill takes its place.
 fn clear_for_next_card() {
-  @drive.clear(@saved_range)
+  @drive.clear(gentle.range)
   reset_stage()
 }
 
@@ -306,10 +263,12 @@ fn reset_stage() {
   @is_playing = false
 }
 
+// Another tab has changed the save. A roll that has set off here keeps its card.
+pub fn follow_other_tab() {
+  if @is_choosing_first_roll { clear_for_next_card() }
+}
+
 pub fn start_over() {
-  // A damaged save and its notice have to go even if there's no room to save the new drill.
-  if @saved.is_unreadable { _ = Storage.set(:local, save_key, none) }
-  @is_save_lost = false
-  @saved.change(drill => drill.start_over())
+  save.erase()
   clear_for_next_card()
 }
