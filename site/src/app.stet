@@ -1,4 +1,4 @@
-// The page's frame. The rules are in rules/, the state in session.stet and the views in screens/.
+// The page's frame. The rules are in rules/, the state in state/ and the views in screens/.
 import icons { Icon }
 import widgets/dialog
 import ./keys
@@ -9,6 +9,7 @@ import ./screens/panel { Panel }
 import ./screens/progress { Progress }
 import ./screens/report { Report }
 import ./screens/stage { Stage }
+import ./state/dialogs
 import ./state/gentle
 import ./state/save
 import ./state/session
@@ -36,8 +37,8 @@ view Page() {
   <div class="app dark" on.keydown={keys.press(event)}>
     <TopBar/>
     <main class="drill"><Stage/><Panel/></main>
-    if session.sheet == :findings { <Report on.close={session.close_sheet()}/> }
-    if session.sheet == :help { <Help on.close={session.close_sheet()}/> }
+    if dialogs.shown == :findings { <Report on.close={dialogs.close()}/> }
+    if dialogs.shown == :help { <Help on.close={dialogs.close()}/> }
     <dialog.ConfirmDialog/>
   </div>
 }
@@ -53,12 +54,12 @@ view TopBar() {
       class="ghost"
       aria-label="Findings"
       disabled={@is_rolling}
-      on.click={session.open(:findings)}
+      on.click={dialogs.open(:findings)}
     >
       <Icon name={icons.clipboard_list}/>
       <span class="wide-only">"Findings"</span>
     </button>
-    <button class="ghost" aria-label="Help" disabled={@is_rolling} on.click={session.open(:help)}>
+    <button class="ghost" aria-label="Help" disabled={@is_rolling} on.click={dialogs.open(:help)}>
       <Icon name={icons.circle_question_mark}/>
       <span class="wide-only">"Help"</span>
     </button>

@@ -1,7 +1,9 @@
 // The keyboard. The arrows pick a choice before a roll, and one to compare with after it.
 import widgets/shortcuts { Command }
 import ./rules/choice { Choice, last_mark }
+import ./state/dialogs
 import ./state/gentle
+import ./state/playback
 import ./state/session
 
 pub type Action =
@@ -53,9 +55,9 @@ pub fn press(event: KeyEvent) {
     :gentle => gentle.switch(session.range != :gentle)
     :go_on => session.go_on()
     :line_up => session.line_up()
-    :replay => session.play_or_pause()
-    :findings => session.open(:findings)
-    :help => session.open(:help)
+    :replay => playback.play_or_pause()
+    :findings => dialogs.open(:findings)
+    :help => dialogs.open(:help)
   }
 }
 

@@ -3,6 +3,7 @@ import icons { Icon }
 import ../rules/aim { most_bend_in_line }
 import ../rules/choice { last_mark }
 import ../state/gentle
+import ../state/playback
 import ../state/session
 import ../words
 
@@ -18,7 +19,7 @@ pub view Controls() {
       " The aim is to arrive in line, with a bend of {most_bend_in_line}° or less."
     </p>
   }
-  <Wheel turns={session.wheel_turns}/>
+  <Wheel turns={playback.wheel_turns}/>
   <fieldset disabled={@is_locked}>
     <legend>"Turn the wheel"</legend>
     <div class="steps">

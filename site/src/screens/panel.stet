@@ -1,6 +1,7 @@
 // The column beside the picture. Its one main button stays in place, and so keeps the focus.
 import ../keys
 import ../rules/drill { round_size }
+import ../state/playback
 import ../state/save
 import ../state/session
 import ../words
@@ -41,7 +42,7 @@ view SideButton() {
     id="side"
     class.offer={session.can_line_up}
     on.click={
-      if event.click_count > 1 or (session.can_line_up and session.is_settling) { return }
+      if event.click_count > 1 or (session.can_line_up and playback.is_settling) { return }
       Window.focus("go")
       if session.can_line_up { session.line_up() } else { session.skip_second() }
     }

@@ -8,19 +8,21 @@ import ../pictures/tracks { BoldTrack, Fan, Ghost, Harm, Ruler }
 import ../rules/card { Viewpoint }
 import ../rules/choice { Choice }
 import ../rules/yard { steps_per_tenth }
+import ../state/playback
 import ../state/session
+import ../state/viewpoints
 import ../words
 
 pub view Stage() {
   <section class="stage" aria-label="The yard">
-    if session.can_look_around {
+    if viewpoints.can_choose {
       <tabs.Tabs
         id="viewpoints"
         class="viewpoints"
         aria-label="Viewpoint"
         items={Viewpoint.all}
-        selected={session.viewpoint}
-        on.select={session.look_from(value)}
+        selected={viewpoints.current}
+        on.select={viewpoints.choose(value)}
         on.keydown={
           keys.keep_arrows(event)
           keys.pass_on_space(event)
@@ -34,7 +36,7 @@ pub view Stage() {
         <Picture/>
       </tabs.Panel>
     } else {
-      <p class="viewpoint">{words.viewpoint_name(session.viewpoint)}</p>
+      <p class="viewpoint">{words.viewpoint_name(viewpoints.current)}</p>
       <Picture/>
     }
     <div class="dashboard">
@@ -49,10 +51,10 @@ view Picture() {
 
   <div class="frame">
     <p class="sr-only">{words.description(@yard)}</p>
-    match session.viewpoint {
+    match viewpoints.current {
       :above => <FromAbove/>
-      :cab => <OverCab yard={@yard} pose={session.pose}/>
-      :mirrors => <Mirrors yard={@yard} pose={session.pose}/>
+      :cab => <OverCab yard={@yard} pose={playback.pose}/>
+      :mirrors => <Mirrors yard={@yard} pose={playback.pose}/>
     }
   </div>
 }
@@ -60,7 +62,7 @@ view Picture() {
 view FromAbove() {
   live yard = session.situation.yard
 
-  <Plan yard={@yard} pose={session.pose} turns={session.wheel_turns}>
+  <Plan yard={@yard} pose={playback.pose} turns={playback.wheel_turns}>
     view ground() {
       if session.phase == :reviewing {
         <Fan situation={session.situation}/>
@@ -72,7 +74,7 @@ view FromAbove() {
       if session.phase != :reviewing { return }
       if session.outlined is some(choice) { <Ghost roll={session.situation.roll(choice)}/> }
       <BoldTrack roll={session.shown}/>
-      if session.is_at_end { <Harm yard={@yard} roll={session.shown}/> }
+      if playback.is_at_end { <Harm yard={@yard} roll={session.shown}/> }
     }
   </Plan>
   if session.phase == :reviewing { <Key/> }
@@ -96,36 +98,38 @@ fn name_in_key(choice: Choice) -> Text {
 
 view Instruments() {
   <dl class="instruments">
-    <div><dt>"Reversed"</dt><dd id="reversed">{words.distance(session.position)}</dd></div>
+    <div><dt>"Reversed"</dt><dd id="reversed">{words.distance(playback.position)}</dd></div>
 
     // From the cab, judging the bend is part of the drill.
-    if session.viewpoint == :above or session.phase == :reviewing {
-      <div><dt>"Trailer bend"</dt><dd id="bend">{words.bend(session.pose.bend_degrees())}</dd></div>
+    if viewpoints.current == :above or session.phase == :reviewing {
+      <div>
+        <dt>"Trailer bend"</dt><dd id="bend">{words.bend(playback.pose.bend_degrees())}</dd>
+      </div>
     }
   </dl>
 }
 
 view Playback() {
   live last = session.shown.last_tenth()
-  live nearest = (session.position / F64(steps_per_tenth)).round().to_int_clamped()
-  live tenth = if session.is_at_end { @last } else { @nearest }
+  live nearest = (playback.position / F64(steps_per_tenth)).round().to_int_clamped()
+  live tenth = if playback.is_at_end { @last } else { @nearest }
 
   <div class="playback">
     <button
       class="icon ghost"
-      aria-label={if session.is_playing { "Pause" } else { "Replay" }}
-      on.click={session.play_or_pause()}
+      aria-label={if playback.is_playing { "Pause" } else { "Replay" }}
+      on.click={playback.play_or_pause()}
     >
-      <Icon name={if session.is_playing { icons.pause } else { icons.play }}/>
+      <Icon name={if playback.is_playing { icons.pause } else { icons.play }}/>
     </button>
     <input
       type="range"
       aria-label="Point in the roll"
-      aria-valuetext={words.distance(session.position)}
+      aria-valuetext={words.distance(playback.position)}
       min="0"
       max={@last}
       value={@tenth}
-      on.input={session.seek(session.shown.step_at(value))}
+      on.input={playback.seek(session.shown.step_at(value))}
       on.keydown={keys.keep_arrows(event)}
     />
   </div>

@@ -1,16 +1,17 @@
 // The page's state, as the driver goes from choosing to rolling to looking back at the roll.
 import ../rules/call { mark_after }
-import ../rules/card { Viewpoint }
 import ../rules/choice { Choice, Mark, Steering, SteeringRange }
 import ../rules/diagnosis { diagnose }
 import ../rules/drill { Attempt, Continuation, Drill, from_saved, round_size }
 import ../rules/drive { Drive }
 import ../rules/lining_up { second_situation }
-import ../rules/rig { steps_per_meter, turns_at }
+import ../rules/rig { steps_per_meter }
+import ./dialogs
 import ./gentle
+import ./playback
 import ./save
+import ./viewpoints
 
-const meters_per_second = 2.0
 const steps_in_double_click = steps_per_meter / 2
 
 var drive = Drive()
@@ -50,10 +51,10 @@ pub live steering = @drive.steering
 pub live planned_mark = @drive.planned_mark
 pub live mark = @drive.mark()
 pub live choice = @drive.choice()
-pub live is_awaiting_call = @phase == :rolling and @mark is none and @wheel_turns != 0.0
+pub live is_awaiting_call = @phase == :rolling and @mark is none and playback.wheel_turns != 0.0
 
 // Where a call would be made if she pressed now, and where it would straighten the wheel.
-live call_step: Size = @position.ceil().to_int_clamped(0, rig.last_step)
+live call_step: Size = playback.position.ceil().to_int_clamped(0, rig.last_step)
 pub live call_mark = mark_after(@call_step)
 
 // In the first half meter, a press may be the second half of a double click on "Roll back". It's a
@@ -76,40 +77,18 @@ pub live map_row = @drive.map_row()
 // The roll that's drawn in outline is hers while she looks at another, and otherwise the fix.
 pub live outlined = if @shown.choice != @choice { some(@choice) } else { @diagnosis?.fix }
 
-// The card sets the viewpoint until the first roll is over.
-pub live can_look_around = @phase == :reviewing or @aim == :line_up
-var chosen_viewpoint: Viewpoint? = none
-pub live viewpoint = @chosen_viewpoint else @card.viewpoint
-
-// How many steps along the shown roll the picture is.
-pub var position = 0.0
-pub var is_playing = false
-pub live is_at_end = @position >= F64(@shown.last_step())
-pub live pose = @shown.pose_at(@position)
-pub live wheel_turns = turns_at(@shown.choice, @position.floor().to_int_clamped())
-
-pub type Sheet = findings | help
-pub var sheet: Sheet? = none
-
-// A roll doesn't wait, so nothing may cover it.
-pub fn open(sheet: Sheet) {
-  if @phase != :rolling { @sheet = sheet }
-}
-
-pub fn close_sheet() { @sheet = none }
-
 // What the main button does.
 pub fn go_on() {
   match @phase {
     :choosing => start_roll()
     :rolling if @is_awaiting_call => straighten()
     :rolling => finish_roll()
-    :reviewing => if not @is_settling { move_on() }
+    :reviewing => if not playback.is_settling { move_on() }
   }
 }
 
 fn move_on() {
-  if @ends_round { open(:findings) }
+  if @ends_round { dialogs.open(:findings) }
   clear_for_next_card()
 }
 
@@ -134,40 +113,15 @@ pub fn steer(steering: Steering) { @drive.steer(steering) }
 pub fn plan(mark: Mark?) { @drive.plan(mark) }
 
 fn start_roll() {
-  if @drive.start(save.drill) { @is_playing = true }
+  if @drive.start(save.drill) { playback.play() }
 }
-
-task play {
-  run while @is_playing
-
-  var last_frame = await Window.next_frame()
-  while not @is_at_end {
-    now = await Window.next_frame()
-
-    // A hidden tab gets no frames, so a long gap counts as a short one.
-    seconds = min(now - last_frame, 100.0) / 1000.0
-    last_frame = now
-    steps = seconds * meters_per_second * F64(steps_per_meter)
-    if @is_call_undecided and @position + steps > F64(steps_per_meter) { decide_call(1) }
-    @position = min(@position + steps, F64(@shown.last_step()))
-  }
-
-  @is_playing = false
-  if @phase == :rolling { settle() }
-  finish_roll()
-}
-
-// A press that was meant to straighten can land just after a crash, and mustn't dismiss the result.
-action settle() {
-  restart if running
-
-  await sleep(600ms)
-}
-
-pub live is_settling = settle.running
 
 pub fn call_by_pointer() {
   if @call_step > steps_in_double_click { straighten() } else { @is_call_undecided = true }
+}
+
+pub fn before_rig_moves(position: F64) {
+  if position > F64(steps_per_meter) { decide_call(1) }
 }
 
 // The browser counts a mouse's clicks as it goes down, but a finger's only as it lifts.
@@ -185,7 +139,7 @@ fn straighten() {
 }
 
 // A replay ends here too, with nothing to save.
-fn finish_roll() {
+pub fn finish_roll() {
   claim if old @drive.phase == :rolling {
     if old @drive.aim == :pass { save.record called } else { save.record_second called }
   }
@@ -202,21 +156,7 @@ fn finish_roll() {
     }
   }
 
-  seek(@shown.last_step())
-}
-
-// After a moment to see how the roll ended, she's shown the comparison, which is drawn from above.
-task reveal_comparison {
-  run while @phase == :reviewing and @chosen_viewpoint is none
-
-  await sleep(1s)
-  look_from(:above)
-}
-
-pub fn look_from(viewpoint: Viewpoint) {
-  claim never uses Storage.set
-
-  if @can_look_around { @chosen_viewpoint = viewpoint }
+  playback.seek(@shown.last_step())
 }
 
 // Shows where another choice would have ended.
@@ -224,30 +164,14 @@ pub fn compare(other: Choice) {
   claim never uses Storage.set
 
   @drive.compare(other)
-  seek(@shown.last_step())
+  playback.seek(@shown.last_step())
 }
 
 pub fn watch(other: Choice) {
   claim never uses Storage.set
 
   compare(other)
-  play_or_pause()
-}
-
-pub fn play_or_pause() {
-  claim never uses Storage.set
-
-  if @phase != :reviewing { return }
-  if @is_at_end { @position = 0.0 }
-  @is_playing = not @is_playing
-}
-
-pub fn seek(step: Int) {
-  claim never uses Storage.set
-
-  if @phase != :reviewing { return }
-  @is_playing = false
-  @position = F64(step)
+  playback.play_or_pause()
 }
 
 // Lets go of the card on the screen, so that the one that's due in the drill takes its place.
@@ -258,9 +182,8 @@ fn clear_for_next_card() {
 
 fn reset_stage() {
   @is_call_undecided = false
-  @chosen_viewpoint = none
-  @position = 0.0
-  @is_playing = false
+  viewpoints.reset()
+  playback.reset()
 }
 
 // Another tab has changed the save. A roll that has set off here keeps its card.
