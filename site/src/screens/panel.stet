@@ -1,7 +1,7 @@
 // The column beside the picture. Its one main button stays in place, and so keeps the focus.
-import ../keys
 import ../rules/drill { round_size }
 import ../state/playback
+import ../state/presses
 import ../state/save
 import ../state/session
 import ../words
@@ -51,32 +51,16 @@ view SideButton() {
   </button>
 }
 
-// The button changes its job as it's pressed, so a double click or a held key counts only once.
-// A call is taken as she presses, since a click only comes when she lets go.
 view MainButton() {
-  var has_pointer_called = false
-
   <button
     id="go"
     class="primary"
     autofocus
     aria-disabled={session.steering is none}
-    on.pointerdown={
-      @has_pointer_called = event.button == 0 and session.is_awaiting_call
-      if @has_pointer_called { session.call_by_pointer() }
-    }
-    on.mousedown={session.decide_call(event.click_count)}
-    on.click={
-      is_by_key = event.click_count == 0
-      if is_by_key or (event.click_count == 1 and not @has_pointer_called) { session.go_on() }
-    }
-    on.keydown={
-      keys.ignore_if_held(event)
-      if event.key == " " and not event.repeat and session.is_awaiting_call {
-        event.prevent_default()
-        session.go_on()
-      }
-    }
+    on.pointerdown={presses.pointer_down(event)}
+    on.mousedown={presses.mouse_down(event)}
+    on.click={presses.click(event)}
+    on.keydown={presses.key_down(event)}
   >
     match session.phase {
       :choosing => if session.steering is none { "Turn the wheel first" } else { "Roll back" }

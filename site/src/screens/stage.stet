@@ -59,6 +59,13 @@ view Picture() {
   </div>
 }
 
+// The roll that's drawn in outline is hers while she looks at another, and otherwise the fix.
+live outlined = if session.shown.choice != session.choice {
+  some(session.choice)
+} else {
+  session.diagnosis?.fix
+}
+
 view FromAbove() {
   live yard = session.situation.yard
 
@@ -72,7 +79,7 @@ view FromAbove() {
     }
     view overlay() {
       if session.phase != :reviewing { return }
-      if session.outlined is some(choice) { <Ghost roll={session.situation.roll(choice)}/> }
+      if @outlined is some(choice) { <Ghost roll={session.situation.roll(choice)}/> }
       <BoldTrack roll={session.shown}/>
       if playback.is_at_end { <Harm yard={@yard} roll={session.shown}/> }
     }
@@ -83,7 +90,7 @@ view FromAbove() {
 view Key() {
   <ul class="key">
     <li class="line" class.passes={session.shown.passes()}>{name_in_key(session.shown.choice)}</li>
-    if session.outlined is some(choice) {
+    if @outlined is some(choice) {
       <li class="dashes" class.passes={session.situation.roll(choice).passes()}>
         {name_in_key(choice)}
       </li>

@@ -1,5 +1,6 @@
 // The clock that moves the rig along the roll that's shown, as she drives it or in a replay.
 import ../rules/rig { steps_per_meter, turns_at }
+import ./presses
 import ./session
 
 const meters_per_second = 2.0
@@ -45,7 +46,7 @@ task move_rig {
     seconds = min(now - last_frame, 100.0) / 1000.0
     last_frame = now
     next = @position + seconds * meters_per_second * F64(steps_per_meter)
-    session.before_rig_moves(next)
+    presses.before_rig_moves_to(next)
     @position = min(next, F64(session.shown.last_step()))
   }
 

@@ -1,18 +1,18 @@
-// The page's state, as the driver goes from choosing to rolling to looking back at the roll.
+// The situation on the screen, as the driver goes from choosing to rolling to looking back at it.
+// The files beside this one each keep a part of the state that follows it.
 import ../rules/call { mark_after }
 import ../rules/choice { Choice, Mark, Steering, SteeringRange }
 import ../rules/diagnosis { diagnose }
 import ../rules/drill { Attempt, Continuation, Drill, from_saved, round_size }
 import ../rules/drive { Drive }
 import ../rules/lining_up { second_situation }
-import ../rules/rig { steps_per_meter }
+import ../rules/rig
 import ./dialogs
 import ./gentle
 import ./playback
+import ./presses
 import ./save
 import ./viewpoints
-
-const steps_in_double_click = steps_per_meter / 2
 
 var drive = Drive()
 pub live phase = @drive.phase
@@ -57,10 +57,7 @@ pub live is_awaiting_call = @phase == :rolling and @mark is none and playback.wh
 live call_step: Size = playback.position.ceil().to_int_clamped(0, rig.last_step)
 pub live call_mark = mark_after(@call_step)
 
-// In the first half meter, a press may be the second half of a double click on "Roll back". It's a
-// call unless the browser says so before the rig passes 1 m.
-var is_call_undecided = false
-
+// Her own roll, which stays the same while another is shown.
 pub live roll = @situation.roll(@choice)
 pub live diagnosis = diagnose(@choice, @situation.answers())
 
@@ -73,9 +70,6 @@ var restarts: Size = 0
 
 pub live shown = @situation.roll(@drive.shown())
 pub live map_row = @drive.map_row()
-
-// The roll that's drawn in outline is hers while she looks at another, and otherwise the fix.
-pub live outlined = if @shown.choice != @choice { some(@choice) } else { @diagnosis?.fix }
 
 // What the main button does.
 pub fn go_on() {
@@ -116,21 +110,7 @@ fn start_roll() {
   if @drive.start(save.drill) { playback.play() }
 }
 
-pub fn call_by_pointer() {
-  if @call_step > steps_in_double_click { straighten() } else { @is_call_undecided = true }
-}
-
-pub fn before_rig_moves(position: F64) {
-  if position > F64(steps_per_meter) { decide_call(1) }
-}
-
-// The browser counts a mouse's clicks as it goes down, but a finger's only as it lifts.
-pub fn decide_call(click_count: Int) {
-  if @is_call_undecided and click_count < 2 { straighten() }
-  @is_call_undecided = false
-}
-
-fn straighten() {
+pub fn straighten() {
   claim if old @drive.phase == :rolling and old @drive.mark() is none {
     @drive.mark() == old @call_mark
   }
@@ -181,7 +161,7 @@ fn clear_for_next_card() {
 }
 
 fn reset_stage() {
-  @is_call_undecided = false
+  presses.reset()
   viewpoints.reset()
   playback.reset()
 }
