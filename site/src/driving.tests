@@ -2,6 +2,7 @@
 import json
 import test_tabs { BoundingBox, BrowserTab, css, open_blank_tab }
 import ./rules/card { Card }
+import ./rules/drill { Drill, from_saved }
 
 pub fn common_sizes() -> List<(Int, Int)> {
   upright = [(320, 568), (360, 640), (360, 800), (375, 667), (390, 844), (600, 960), (768, 1024)]
@@ -18,17 +19,20 @@ pub fn open_on(pointer: Pointer) -> BrowserTab {
   tab
 }
 
+// A save that's written out by hand, so that a change to the format can't change it too. The card
+// fills the line of those that are waiting, and takes the place of CARD in each attempt.
+pub fn written_save(card: Str, turn: Int, new_cards: Int = 3, attempts: [Str] = []) -> Text {
+  `{"turn":TURN,"current":CARD,"next":CARD,"later":CARD,"new_cards":NEW,"attempts":[ATTEMPTS]}`
+    .replace("TURN", "{turn}")
+    .replace("NEW", "{new_cards}")
+    .replace("ATTEMPTS", attempts.join(","))
+    .replace("CARD", card)
+}
+
 // Opens the page on a saved drill in which this card is due.
 pub fn open_at(card: Card, turn: Int = 0, pointer: Pointer = :mouse) -> BrowserTab {
   tab = open_on(pointer)
-  saved = json.fill(
-    `{"turn":?,"current":?,"next":?,"later":?,"new_cards":3,"attempts":[]}`,
-    turn,
-    card,
-    card,
-    card,
-  )
-  tab.store(:local, "drill", saved)
+  tab.store(:local, "drill", written_save(json.encode(card), turn))
   tab
 }
 
@@ -38,6 +42,11 @@ pub fn open_with(saved: Str, pointer: Pointer = :mouse) -> BrowserTab {
   tab.store(:local, "drill", saved)
   tab.reload()
   tab
+}
+
+pub fn stored_drill(tab: BrowserTab) -> Drill {
+  text = tab.stored(:local, "drill") else return Drill()
+  from_saved(text) else panic("the save can't be read")
 }
 
 pub fn text_of(tab: BrowserTab, selector: Str) -> Text { tab.texts(css(selector)).join(" | ") }
@@ -68,6 +77,16 @@ pub fn start_roll(tab: BrowserTab, steering: Str, mark: Int) {
 pub fn roll(tab: BrowserTab, steering: Str, mark: Int) {
   start_roll(tab, steering, mark)
   tab.click("Skip to the end")
+}
+
+pub fn choose_to_call(tab: BrowserTab, steering: Str) {
+  tab.click(steering)
+  tab.click("I'll call it as it rolls")
+}
+
+pub fn start_called_roll(tab: BrowserTab, steering: Str) {
+  choose_to_call(tab, steering)
+  tab.click("Roll back")
 }
 
 // The second steer that most tests try follows this pass in the cone box, which arrives bent 31°.

@@ -1,10 +1,11 @@
-import test_tabs { BrowserTab, css, open_tab, wait }
+import test_tabs { BrowserTab, css, open_tab }
 import ./driving {
-  five_steps, open_at, press_all, roll, seven_steps, start_roll, take_offer, text_of, wheel_of,
+  five_steps, open_at, press_all, roll, seven_steps, start_roll, stored_drill, take_offer, text_of,
+  wheel_of,
 }
 import ./rules/card { Card }
 import ./rules/choice { Choice }
-import ./rules/drill { Drill, from_saved }
+import ./rules/drill { Drill }
 import ./words
 
 with test_tabs
@@ -203,7 +204,7 @@ test "two gentle rounds all have an answer, are all counted and never show a who
     roll(tab, words.steering_name(choice.steering), choice.mark)
     expect tab.is_visible("{situation.answers().size} of 33 choices pass. Pick one to compare.")
     expect not shows_whole_turn(tab)
-    drill = from_saved(tab.stored(:local, "drill") else "") else panic("the save can't be read")
+    drill = stored_drill(tab)
     expect drill.turn == turn + 1
     tab.press("space")
     if turn % 10 == 9 { tab.click("Keep practicing") }

@@ -1,6 +1,6 @@
 import random
 import test_tabs { BrowserTab, css, open_tab, role, wait }
-import ./driving { open_at, press_all, roll, text_of }
+import ./driving { choose_to_call, open_at, press_all, roll, text_of }
 import ./rules/card { Card }
 import ./rules/choice { Choice, SteeringRange }
 import ./words
@@ -44,8 +44,7 @@ test "after C, the arrows go on from 8 m, and her mark carries over until a relo
 
 test "after choosing with the pointer, Space rolls and then straightens" {
   tab = open_tab("/")
-  tab.click("½ turn left")
-  tab.click("I'll call it as it rolls")
+  choose_to_call(tab, "½ turn left")
   tab.press("space")
   wait(700ms)
   press_all(tab, "space space")

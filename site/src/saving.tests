@@ -3,7 +3,8 @@
 import json
 import test_tabs { BrowserTab, css, open_tab, wait }
 import ./driving {
-  five_steps, open_at, open_with, roll, seven_steps, start_roll, take_offer, text_of, wheel_of,
+  five_steps, open_at, open_with, press_all, roll, seven_steps, start_called_roll, start_over,
+  start_roll, stored_drill, take_offer, text_of, wheel_of, written_save,
 }
 import ./rules/card { Card }
 import ./rules/choice { Choice }
@@ -22,20 +23,13 @@ type Keys = List<Key> where it.size <= 4
 data Go { choice: Choice, while_rolling: Keys, afterward: Keys }
 type Goes = List<Go> where 1 <= it.size <= 2
 
-fn stored_drill(tab: BrowserTab) -> Drill {
-  text = tab.stored(:local, "drill") else return Drill()
-  json.try_decode<Drill>(text) else panic("the save can't be read")
-}
-
 test "each roll adds just itself to the save, whatever else she presses" (goes: Goes) {
   tab = open_tab("/")
   tab.set_frame_rate(10)
   for go in goes {
     before = stored_drill(tab)
     expect text_of(tab, "h2") == before.current.layout.title
-    tab.click(words.steering_name(go.choice.steering))
-    if go.choice.steering != :straight { tab.click("{go.choice.mark} m") }
-    tab.click("Roll back")
+    start_roll(tab, words.steering_name(go.choice.steering), go.choice.mark)
     for key in go.while_rolling { tab.press(key.name) }
     wait(200ms)
     expect stored_drill(tab) == before
@@ -72,9 +66,7 @@ test "a roll that's called, or never called, is saved with the mark that it come
   // The call comes after 1.4 m. With none, the rig jackknifes after 6.8 m.
   (calls, mark) = each((true, 2), (false, 7))
   tab = open_tab("/")
-  tab.click("1 turn right")
-  tab.click("I'll call it as it rolls")
-  tab.click("Roll back")
+  start_called_roll(tab, "1 turn right")
   wait(700ms)
   if calls { tab.click("Straighten at 2 m") }
   wait(8s)
@@ -130,7 +122,7 @@ test "a second steer adds just itself to the save, once it ends, whatever else s
     ),
   )
   start_roll(tab, steering, mark)
-  for key in ["left", "down", "c", "l", "r"] { tab.press(key) }
+  press_all(tab, "left down c l r")
   wait(1s)
   expect stored_drill(tab) == before
 
@@ -138,7 +130,7 @@ test "a second steer adds just itself to the save, once it ends, whatever else s
   after = stored_drill(tab)
   expect after.attempts == [Attempt { ..before.attempts[0], second: expected }]
   expect json.encode(after).replace(`,"second":` + json.encode(expected), "") == json.encode(before)
-  for key in ["left", "down", "c", "l", "r"] { tab.press(key) }
+  press_all(tab, "left down c l r")
   wait(10s)
   expect stored_drill(tab) == after and not tab.is_visible(not_counted)
 }
@@ -173,7 +165,7 @@ test "a second steer isn't counted once another tab has started over, even with 
   set_time_limit(120s)
   (tab, other) = (open_tab("/"), open_tab("/"))
   take_offer(tab)
-  for button in ["Findings", "Start over", "Erase them", "Keep practicing"] { other.click(button) }
+  start_over(other)
   mark = each(3, 4)
   roll(other, "½ turn left", mark)
   roll(tab, "½ turn right", 5)
@@ -210,7 +202,7 @@ test "starting over in the middle of a second steer sets the first situation afr
   set_time_limit(120s)
   tab = open_tab("/")
   take_offer(tab)
-  for button in ["Findings", "Start over", "Erase them", "Keep practicing"] { tab.click(button) }
+  start_over(tab)
   expect text_of(tab, "#bend") == "0°" and not tab.is_visible("Skip it")
   take_offer(tab)
   roll(tab, "½ turn right", 5)
@@ -237,15 +229,13 @@ test "a save whose turn can't go any higher starts a new drill" {
 
 test "whatever happens to a number in the save, her next rolls are judged and saved" {
   set_time_limit(120s)
-  card = `{"layout":"dock","bend":0}`
-  sound = `{"turn":1,"current":CARD,"next":CARD,"later":CARD,"new_cards":4,"attempts":[`
-    + `{"turn":0,"card":CARD,"choice":{"steering":"half_left","mark":2},"ending":"reached"}]}`
+  passed = `{"turn":0,"card":CARD,"choice":{"steering":"half_left","mark":2},"ending":"reached"}`
+  sound = written_save(`{"layout":"dock","bend":0}`, 1, new_cards: 4, attempts: [passed])
   (field, number) = each((`"turn":`, 1), (`"new_cards":`, 4), (`"turn":`, 0), (`"mark":`, 2))
   damage = each(-1, 1 << 56, (1 << 56) - 1)
-  expect json.try_decode<Drill>(sound.replace("CARD", card)) is not none
+  expect json.try_decode<Drill>(sound) is not none
   tab = open_tab("/")
-  damaged = sound.replace("{field}{number}", "{field}{damage}")
-  tab.store(:local, "drill", damaged.replace("CARD", card))
+  tab.store(:local, "drill", sound.replace("{field}{number}", "{field}{damage}"))
 
   // She passes, so that new cards are counted too.
   for _ in 0..2 {
@@ -310,10 +300,7 @@ test "starting over clears the notice for good, even when the storage is full" {
   (is_full, has_rolled) = each((false, false), (true, false), (true, true))
   tab.set_storage_full(is_full)
   if has_rolled { roll(tab, "½ turn left", 3) }
-  tab.click("Findings")
-  tab.click("Start over")
-  tab.click("Erase them")
-  tab.click("Keep practicing")
+  start_over(tab)
   expect not tab.is_visible(notice) and text_of(tab, ".place") == "Situation 1 of 10"
   tab.reload()
   expect not tab.is_visible(notice)
@@ -352,8 +339,9 @@ test "gentle steering leaves her rolls alone, and outlasts a reload and starting
   tab.click("Findings")
   expect tab.has_text(css("tbody"), "1 turn left for 1 m")
     and text_of(tab, "tbody .badge") == "Passed"
+  tab.click("Keep practicing")
 
-  for button in ["Start over", "Erase them", "Keep practicing"] { tab.click(button) }
+  start_over(tab)
   expect text_of(tab, ".place") == "Situation 1 of 10" and wheel_of(tab) == five_steps
   tab.reload()
   expect tab.is_checked("Gentle steering")

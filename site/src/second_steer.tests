@@ -1,5 +1,7 @@
 import test_tabs { BrowserTab, css, open_tab, role, wait }
-import ./driving { open_at, placement_of, roll, start_roll, take_offer, text_of }
+import ./driving {
+  open_at, placement_of, press_all, roll, start_called_roll, start_roll, take_offer, text_of,
+}
 import ./rules/card { Card }
 
 with test_tabs
@@ -26,9 +28,7 @@ test "a second steer goes back to her own mark, whatever she was comparing, and 
     == "Second steer. The aim is to arrive in line, with a bend of 10° or less."
   expect text_of(tab, ".place") == "Situation 1 of 10" and tab.is_visible("Turn the wheel first")
 
-  tab.click("½ turn right")
-  tab.click("I'll call it as it rolls")
-  tab.click("Roll back")
+  start_called_roll(tab, "½ turn right")
   wait(2050ms)
   expect text_of(tab, "#reversed") == "4.1 m" and not tab.is_visible("Skip it")
   tab.click("Straighten at 5 m")
@@ -214,11 +214,11 @@ test "a second steer's comparison turns to the view from above, unless she has p
 test "a second steer can be taken or skipped from the keyboard" {
   set_time_limit(120s)
   tab = open_tab("/")
-  for key in "left left space space l right right down space space".split(' ') { tab.press(key) }
+  press_all(tab, "left left space space l right right down space space")
   expect text_of(tab, ".verdict h3") == "Lined up"
-  for key in "space right right up space space shift+tab enter".split(' ') { tab.press(key) }
+  press_all(tab, "space right right up space space shift+tab enter")
   expect text_of(tab, ".place") == "Situation 2 of 10" and tab.is_visible("Skip it")
-  for key in "shift+tab space".split(' ') { tab.press(key) }
+  press_all(tab, "shift+tab space")
   expect text_of(tab, ".place") == "Situation 3 of 10" and tab.is_focused(css("#go"))
 }
 

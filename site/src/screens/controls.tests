@@ -1,21 +1,16 @@
 import test_tabs { BoundingBox, BrowserTab, css, open_tab, wait }
 import ../driving {
-  Pointer, common_sizes, is_within, open_at, open_on, placement_of, roll, start_roll, text_of,
+  Pointer, choose_to_call, common_sizes, is_within, open_at, open_on, placement_of, press_all, roll,
+  seven_steps, start_called_roll, start_roll, text_of, wheel_of,
 }
 import ../rules/card { Card, Twist }
 import ../words { between }
 
 with test_tabs
 
-fn roll_on_call(tab: BrowserTab, steering: Str) {
-  tab.click(steering)
-  tab.click("I'll call it as it rolls")
-  tab.click("Roll back")
-}
-
 test "a call straightens at the next meter, and ends just as that choice does when it's planned" {
   tab = open_tab("/")
-  roll_on_call(tab, "½ turn left")
+  start_called_roll(tab, "½ turn left")
   wait(1200ms)
   tab.click("Straighten at 3 m")
   expect text_of(tab, ".meter.mark") == "3"
@@ -26,7 +21,7 @@ test "a call straightens at the next meter, and ends just as that choice does wh
 
 test "a called roll that's watched stops while its tail is briefly in the target" {
   tab = open_at(Card { layout: :car_bay, is_mirrored: true })
-  roll_on_call(tab, "½ turn left")
+  start_called_roll(tab, "½ turn left")
   wait(2750ms)
   expect text_of(tab, "#reversed") == "5.5 m"
   tab.click("Straighten at 6 m")
@@ -37,7 +32,7 @@ test "a called roll that's watched stops while its tail is briefly in the target
 
 test "without a call the wheel straightens at the last mark, and an earlier call is forgotten" {
   tab = open_at(Card { layout: :cone_box })
-  roll_on_call(tab, "¼ turn left")
+  start_called_roll(tab, "¼ turn left")
   tab.click("Straighten at 1 m")
   tab.click("Skip to the end")
   expect text_of(tab, ".verdict p").starts_with("¼ turn left for 1 m.")
@@ -54,7 +49,7 @@ test "without a call the wheel straightens at the last mark, and an earlier call
 
 test "a jackknife before any call counts only the meters that she held the wheel for" {
   tab = open_at(Card { layout: :workshop, bend: 1 })
-  roll_on_call(tab, "1 turn left")
+  start_called_roll(tab, "1 turn left")
   wait(3s)
   expect text_of(tab, ".verdict p") == "1 turn left for 4 m. Jackknifed after 3.3 m."
 }
@@ -69,7 +64,7 @@ test "a straight wheel needs no call" {
 
 test "a call that comes just too late for a jackknife doesn't dismiss the result" {
   tab = open_at(Card { layout: :workshop, bend: 1 })
-  roll_on_call(tab, "1 turn left")
+  start_called_roll(tab, "1 turn left")
   wait(1900ms)
   tab.press("space")
   expect text_of(tab, ".verdict h3") == "Wrong way"
@@ -85,7 +80,7 @@ test "the buttons that steer left are on the left, over the words that say so" {
   middle = tab.bounding_box("Straight").x
   expect left.x < middle and tab.bounding_box("¼ turn left").x < middle
   expect right.x > middle and tab.bounding_box("¼ turn right").x > middle
-  expect text_of(tab, "fieldset:first-of-type button") == "1 | ½ | ¼ | 0 | ¼ | ½ | 1"
+  expect wheel_of(tab) == seven_steps
 }
 
 test "the wheel is drawn turned counterclockwise for left, until it's straightened" {
@@ -98,7 +93,7 @@ test "the wheel is drawn turned counterclockwise for left, until it's straighten
 
 test "a call at 3.8 m passes, though the key only comes up after 4 m" {
   tab = open_tab("/")
-  roll_on_call(tab, "½ turn left")
+  start_called_roll(tab, "½ turn left")
   wait(150ms)
   expect text_of(tab, "#reversed") == "0.3 m" and text_of(tab, "#go") == "Straighten at 1 m"
   wait(1750ms)
@@ -113,7 +108,7 @@ test "a call at 3.8 m passes, though the key only comes up after 4 m" {
 
 test "at 4.1 m the button says that a call will straighten at 5 m, and it does" {
   tab = open_tab("/")
-  roll_on_call(tab, "½ turn left")
+  start_called_roll(tab, "½ turn left")
   wait(2050ms)
   expect text_of(tab, "#reversed") == "4.1 m"
   expect text_of(tab, "#go") == "Straighten at 5 m"
@@ -130,7 +125,7 @@ test "on each side of every mark, the wheel straightens just where the button sa
   mark = each(1..=8)
   tab = open_tab("/")
   tab.set_frame_rate(10)
-  roll_on_call(tab, "¼ turn left")
+  start_called_roll(tab, "¼ turn left")
 
   // The rig does 20 cm in each frame, so she calls 80 cm or 20 cm before the mark.
   lead = each(400ms, 100ms)
@@ -176,8 +171,7 @@ fn press_for(tab: BrowserTab, press: Press, time: Duration) {
 
 test "a click that begins at 0.3 m straightens at 1 m, though it only ends after that" {
   tab = open_tab("/")
-  tab.click("1 turn left")
-  tab.click("I'll call it as it rolls")
+  choose_to_call(tab, "1 turn left")
   tab.press("space")
   wait(150ms)
   expect text_of(tab, "#go") == "Straighten at 1 m"
@@ -196,7 +190,7 @@ test "however she calls, it counts from the start of her press, and its end does
     each((100ms, 100ms, 1), (200ms, 400ms, 1), (0ms, 1200ms, 1), (400ms, 200ms, 1), (1400ms, 1s, 3))
   tab = open_tab("/")
   tab.set_frame_rate(10)
-  roll_on_call(tab, "½ turn left")
+  start_called_roll(tab, "½ turn left")
   wait(delay)
   expect text_of(tab, "#go") == "Straighten at {mark} m"
   press_for(tab, press, length)
@@ -209,8 +203,7 @@ test "however she calls, it counts from the start of her press, and its end does
 
 test "a double click on Roll back isn't a call, and nor is the mouse's other button" {
   tab = open_tab("/")
-  tab.click("½ turn left")
-  tab.click("I'll call it as it rolls")
+  choose_to_call(tab, "½ turn left")
   tab.double_click("Roll back")
   wait(1200ms)
   tab.right_click("Straighten at 3 m")
@@ -221,9 +214,9 @@ test "a finger that's still down when a roll is skipped doesn't call the next on
   set_time_limit(120s)
   tab = open_tab("/")
   tab.set_frame_rate(10)
-  roll_on_call(tab, "½ turn left")
+  start_called_roll(tab, "½ turn left")
   tab.finger_down(css("#go"), 20.0, 20.0)
-  for _ in 0..3 { tab.press("enter") }
+  press_all(tab, "enter enter enter")
   tab.cancel_touch()
   tab.press("right")
   tab.press("enter")

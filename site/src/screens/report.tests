@@ -1,11 +1,11 @@
 import test_tabs { BrowserTab, css, open_tab, role, wait }
-import ../driving { open_at, open_with, roll, start_roll, take_offer, text_of }
+import ../driving { open_at, open_with, roll, start_roll, take_offer, text_of, written_save }
 import ../rules/card { Card }
 
 with test_tabs
 
 // A driver who steers the wrong way three times and straightens late once.
-pub fn play_a_round(tab: BrowserTab) {
+fn play_a_round(tab: BrowserTab) {
   rolls = [
     ("½ turn right", 3),  // The cone box, the wrong way.
     ("½ turn right", 7),  // Between two cars, too late.
@@ -189,13 +189,10 @@ test "one mistake isn't called a habit, and its roll is in the log" {
 }
 
 test "a saved roll keeps the verdict that it was given, though that choice would pass today" {
-  tab = open_tab("/")
   card = `{"layout":"car_bay","bend":0,"is_mirrored":false,"viewpoint":"above"}`
-  saved = `{"turn":1,"current":CARD,"next":CARD,"later":CARD,"new_cards":3,"attempts":[`
-    + `{"turn":0,"card":CARD,"choice":{"steering":"half_right","mark":6},`
-    + `"ending":{"collided":"hedge"},"fault":"too_late"}]}`
-  tab.store(:local, "drill", saved.replace("CARD", card))
-  tab.reload()
+  failed = `{"turn":0,"card":CARD,"choice":{"steering":"half_right","mark":6},`
+    + `"ending":{"collided":"hedge"},"fault":"too_late"}`
+  tab = open_with(written_save(card, 1, attempts: [failed]))
   roll(tab, "½ turn right", 6)
   tab.click("Findings")
   expect text_of(tab, ".score") == "1 of 2 passed"
@@ -282,11 +279,10 @@ test "the log's columns for a second steer aren't cut off" {
 
 test "a save from before there were second steers opens with all its rolls, and has none" {
   card = `{"layout":"cone_box","bend":0,"is_mirrored":false,"viewpoint":"above"}`
-  saved = `{"turn":2,"current":CARD,"next":CARD,"later":CARD,"new_cards":4,"attempts":[`
-    + `{"turn":0,"card":CARD,"choice":{"steering":"half_left","mark":4},"ending":"reached"},`
-    + `{"turn":1,"card":CARD,"choice":{"steering":"half_left","mark":5},`
-    + `"ending":{"collided":"cone"},"fault":"too_late"}]}`
-  tab = open_with(saved.replace("CARD", card))
+  passed = `{"turn":0,"card":CARD,"choice":{"steering":"half_left","mark":4},"ending":"reached"}`
+  failed = `{"turn":1,"card":CARD,"choice":{"steering":"half_left","mark":5},`
+    + `"ending":{"collided":"cone"},"fault":"too_late"}`
+  tab = open_with(written_save(card, 2, new_cards: 4, attempts: [passed, failed]))
   expect text_of(tab, ".place") == "Situation 3 of 10" and not tab.is_visible("Line it up")
   tab.click("Findings")
   expect text_of(tab, ".score") == "1 of 2 passed"
