@@ -1,6 +1,8 @@
 import test_tabs { BrowserTab, css, open_tab, wait }
-import ./driving {
-  Pointer, common_sizes, open_at, open_on, open_with, placement_of, roll, start_roll, text_of,
+import ./driving { Pointer, open_at, open_on, open_with, placement_of, roll, start_roll, text_of }
+import ./measuring {
+  covering, out_of_sight, page_problems, panel_frame, problem_if, problems_at_any_size,
+  resize_screen,
 }
 import ./rules/card { Card, Twist }
 import ./rules/layout { Layout }
@@ -137,10 +139,10 @@ test "clicking and typing at random never breaks the page" {
 
 test "a phone shows the picture and every control at once, and nothing is cut off at the side" {
   tab = open_tab("/")
-  tab.resize(375, 740)
+  screen = resize_screen(tab, 375, 740)
   tab.click("½ turn left")
   (call, go) = (tab.bounding_box("I'll call it as it rolls"), tab.bounding_box("Roll back"))
-  expect call.y + call.height <= go.y and go.y + go.height <= 740.0
+  expect call.y + call.height <= go.y and out_of_sight(tab, screen, ["Roll back"]) == []
   expect not tab.overflows_horizontally(css("html"))
   roll(tab, "1 turn right", 8)
   expect not tab.overflows_horizontally(css("html"))
@@ -160,14 +162,12 @@ test "on a phone that's held sideways, the slider doesn't cover the target" {
   tab = open_tab("/")
   tab.resize(844, 390)
   roll(tab, "½ turn left", 3)
-  expect not tab.bounding_box(css(".playback")).overlaps(tab.bounding_box(css(".target")))
+  expect covering(tab, ".playback", ".target") == []
 }
 
 test "on a narrow phone, Help isn't pushed off the side" {
   tab = open_tab("/")
-  tab.resize(320, 568)
-  help = tab.bounding_box("Help")
-  expect help.x + help.width <= 320.0
+  expect out_of_sight(tab, resize_screen(tab, 320, 568), ["Help"]) == []
 }
 
 test "at any common size, the page fits, the wheel's buttons show and nothing covers the target" {
@@ -177,16 +177,12 @@ test "at any common size, the page fits, the wheel's buttons show and nothing co
   (layout, is_mirrored) =
     each((Layout.workshop, false), (Layout.workshop, true), (Layout.far_bay, true))
   tab = open_at(Card { layout, is_mirrored }, pointer: each(Pointer.all))
-  var problems = List<Text>()
-  for is_over in [false, true] {
-    if is_over { roll(tab, "½ turn left", 3) }
-    for (width, height) in common_sizes() {
-      tab.resize(width, height)
-      for problem in layout_problems(tab, is_over) { problems.push("{width}x{height} {problem}") }
-    }
-  }
+  expect problems_at_any_size(tab, _ => {
+    page_problems(tab) + out_of_sight(tab, panel_frame(tab), ["Straight"])
+  }) == []
 
-  expect problems == []
+  roll(tab, "½ turn left", 3)
+  expect problems_at_any_size(tab, _ => page_problems(tab)) == []
 }
 
 test "at any common size, the longest explanation can be read without scrolling" {
@@ -212,16 +208,12 @@ test "at any common size, the longest explanation can be read without scrolling"
   tab = open_at(Card { layout: :trailer_park, bend, twist }, pointer: each(Pointer.all))
   roll(tab, steering, mark)
   expect tab.has_text(css(".advice"), advice)
-  var problems = List<Text>()
-  for (width, height) in common_sizes() {
-    tab.resize(width, height)
-    for problem in layout_problems(tab, true) { problems.push("{width}x{height} {problem}") }
-    if not fits_in_panel(tab, css(".advice")) { problems.push("{width}x{height} cuts it off") }
-  }
+  expect problems_at_any_size(tab, _ => {
+    page_problems(tab) + out_of_sight(tab, panel_frame(tab), [css(".advice")])
+  }) == []
 
-  expect problems == []
   tab.resize(1280, 720)
-  expect fits_in_panel(tab, css(".showing"))
+  expect out_of_sight(tab, panel_frame(tab), [css(".showing")]) == []
 }
 
 test "at any common size, the offer, a second steer's controls and its explanation are in sight" {
@@ -234,57 +226,41 @@ test "at any common size, the offer, a second steer's controls and its explanati
   roll(tab, "1 turn left", 1)
   expect text_of(tab, ".advice")
     .ends_with("that way. No turn to the left works here. It will come back {next}.")
-  expect problems_at_any_size(tab, [css(".advice")], "Line it up") == []
+  expect problems_showing(tab, [css(".advice")], "Line it up") == []
   tab.click("Line it up")
-  expect problems_at_any_size(
+  expect problems_showing(
     tab,
     [css(".aim"), "Straight", "8 m", "I'll call it as it rolls"],
     "Skip it",
   ) == []
   roll(tab, "1 turn left", 1)
   expect text_of(tab, ".advice").ends_with("that way. No turn to the left lines it up.")
-  expect problems_at_any_size(tab, [css(".advice"), css(".fix")], "Finish the round") == []
+  expect problems_showing(tab, [css(".advice"), css(".fix")], "Finish the round") == []
 }
 
 // `button` is one of those under the panel.
-fn problems_at_any_size(tab: BrowserTab, targets: [Text], button: Str) -> List<Text> {
-  var problems = List<Text>()
-  for (width, height) in common_sizes() {
-    tab.resize(width, height)
-    for problem in layout_problems(tab, true) { problems.push("{width}x{height} {problem}") }
-    is_covered = tab.bounding_box(css(".viewpoints")).overlaps(tab.bounding_box(css(".truck")))
-    if is_covered { problems.push("{width}x{height} covers the truck") }
-    for target in targets {
-      if not fits_in_panel(tab, target) { problems.push("{width}x{height} cuts off {target}") }
-    }
-
-    for target in [button, css("#go")] {
-      box = tab.bounding_box(target)
-      is_off_screen = box.x + box.width > F64(width) or box.y + box.height > F64(height)
-      if is_off_screen or tab.overflows_horizontally(target) {
-        problems.push("{width}x{height} cuts off {target}")
-      }
-    }
-  }
-
-  problems
+fn problems_showing(tab: BrowserTab, targets: [Text], button: Text) -> List<Text> {
+  buttons = [button, css("#go")]
+  problems_at_any_size(tab, screen => {
+    page_problems(tab)
+      + covering(tab, ".viewpoints", ".truck")
+      + out_of_sight(tab, panel_frame(tab), targets)
+      + out_of_sight(tab, screen, buttons)
+      + problem_if(buttons.any(it => tab.overflows_horizontally(it)), "cuts off a button's words")
+  })
 }
 
 test "at any common size, the notice of a lost save is in sight and covers nothing" {
   set_time_limit(120s)
   tab = open_with("not a drill", pointer: each(Pointer.all))
-  var problems = List<Text>()
-  for (width, height) in common_sizes() {
-    tab.resize(width, height)
-    for problem in layout_problems(tab, false) { problems.push("{width}x{height} {problem}") }
-    notice = tab.bounding_box(css(".lost-save"))
-    expect fits_in_panel(tab, css(".lost-save"))
-    expect not tab.bounding_boxes(css(".stage, button")).any(box => box.overlaps(notice))
-  }
+  expect problems_at_any_size(tab, _ => {
+    page_problems(tab)
+      + out_of_sight(tab, panel_frame(tab), [css(".lost-save"), "Straight"])
+      + covering(tab, ".lost-save", ".stage, button")
+  }) == []
 
-  expect problems == []
   tab.resize(375, 740)
-  expect fits_in_panel(tab, "I'll call it as it rolls")
+  expect out_of_sight(tab, panel_frame(tab), ["I'll call it as it rolls"]) == []
 }
 
 test "at any common size, the gentle steering switch is in sight, covers nothing and takes a tap" {
@@ -296,16 +272,14 @@ test "at any common size, the gentle steering switch is in sight, covers nothing
     else => open_with("not a drill", pointer: pointer)
   }
 
-  for (width, height) in common_sizes() {
-    tab.resize(width, height)
-    switch = tab.bounding_box(css(".gentle"))
-    others = tab.bounding_boxes(css("legend, .task, .lost-save, hgroup, .stage, button"))
-    expect (width, height, others.any(box => box.overlaps(switch))) == (width, height, false)
-    expect fits_in_panel(tab, css(".gentle")) and switch.height >= 24.0
+  expect problems_at_any_size(tab, _ => {
+    problems = covering(tab, ".gentle", "legend, .task, .lost-save, hgroup, .stage, button")
+      + out_of_sight(tab, panel_frame(tab), [css(".gentle")])
+      + problem_if(tab.bounding_box(css(".gentle")).height < 24.0, "has a low switch")
     was_on = tab.is_checked("Gentle steering")
     tab.tap(css(".gentle"))
-    expect tab.is_checked("Gentle steering") != was_on
-  }
+    problems + problem_if(tab.is_checked("Gentle steering") == was_on, "loses the tap")
+  }) == []
 }
 
 test "the drawn wheel and the picture's key give way on a phone, and then the task's sentence" {
@@ -331,19 +305,4 @@ test "the drawn wheel and the picture's key give way on a phone, and then the ta
     tab.resize(size.0, size.1)
     expect (size, tab.is_visible(css(".key"))) == (size, is_roomy)
   }
-}
-
-fn fits_in_panel(tab: BrowserTab, target: Str) -> Bool {
-  (box, panel) = (tab.bounding_box(target), tab.bounding_box(css(".content")))
-  box.y + box.height <= panel.y + panel.height and box.x + box.width <= panel.x + panel.width
-}
-
-fn layout_problems(tab: BrowserTab, is_over: Bool) -> List<Str> {
-  var problems = List<Str>()
-  if tab.overflows_horizontally(css("html")) { problems.push("is too wide") }
-  target = tab.bounding_box(css(".target"))
-  labels = tab.bounding_boxes(css(".dashboard > *, .viewpoint, .viewpoints, .key"))
-  if labels.any(label => label.overlaps(target)) { problems.push("covers the target") }
-  if not is_over and not fits_in_panel(tab, "Straight") { problems.push("hides the wheel") }
-  problems
 }

@@ -1,13 +1,8 @@
-// What the page tests have in common.
+// How the page tests open the page, drive the rig and read back what shows.
 import json
-import test_tabs { BoundingBox, BrowserTab, css, open_blank_tab }
+import test_tabs { BrowserTab, css, open_blank_tab }
 import ./rules/card { Card }
 import ./rules/drill { Drill, from_saved }
-
-pub fn common_sizes() -> List<(Int, Int)> {
-  upright = [(320, 568), (360, 640), (360, 800), (375, 667), (390, 844), (600, 960), (768, 1024)]
-  upright + upright.map(size => (size.1, size.0)) + [(800, 600), (932, 430), (1366, 650)]
-}
 
 // What she points with. The page's controls are taller on a touch screen.
 pub type Pointer = mouse | touch
@@ -50,19 +45,6 @@ pub fn stored_drill(tab: BrowserTab) -> Drill {
 }
 
 pub fn text_of(tab: BrowserTab, selector: Str) -> Text { tab.texts(css(selector)).join(" | ") }
-
-// Whether any match of the first selector overlaps one of the second's.
-pub fn covers(tab: BrowserTab, over: Str, under: Str) -> Bool {
-  hidden = tab.bounding_boxes(css(under))
-  tab.bounding_boxes(css(over)).any(cover => hidden.any(box => cover.overlaps(box)))
-}
-
-pub fn is_within(box: BoundingBox, outer: BoundingBox) -> Bool {
-  outer.x <= box.x
-    and box.x + box.width <= outer.x + outer.width
-    and outer.y <= box.y
-    and box.y + box.height <= outer.y + outer.height
-}
 
 pub fn placement_of(tab: BrowserTab, selector: Str) -> Text {
   tab.attribute(css(selector), "transform") else panic("it has no transform")

@@ -2,6 +2,7 @@ import test_tabs { BrowserTab, css, open_tab, role, wait }
 import ./driving {
   open_at, placement_of, press_all, roll, start_called_roll, start_roll, take_offer, text_of,
 }
+import ./measuring { out_of_sight, stage_frame }
 import ./rules/card { Card }
 
 with test_tabs
@@ -271,6 +272,5 @@ test "a miss has 15 m from the new start, and the picture follows it to the end"
   roll(tab, "1 turn right", 2)
   expect text_of(tab, ".verdict p") == "1 turn right for 2 m. Missed the target."
   expect text_of(tab, "#reversed") == "15.0 m"
-  (trailer, stage) = (tab.bounding_box(css(".trailer")), tab.bounding_box(css(".stage")))
-  expect trailer.y + trailer.height <= stage.y + stage.height
+  expect out_of_sight(tab, stage_frame(tab), [css(".trailer")]) == []
 }

@@ -1,6 +1,7 @@
 // She decides by the picture, so these measure what the browser draws against what's judged.
 import test_tabs { BrowserTab, css }
-import ../driving { Pointer, common_sizes, open_at, roll }
+import ../driving { Pointer, open_at, roll }
+import ../measuring { problem_if, problems_at_any_size }
 import ../rules/card { Card }
 import ../rules/choice { Choice }
 import ../rules/geometry { Bounds, Point, Rectangle }
@@ -117,18 +118,12 @@ test "no first roll or second steer takes the rig or its ring above the clear li
 test "at any common size, the tabs stay above the clear line, in a comparison and a second steer" {
   set_time_limit(120s)
   tab = open_at(Card { layout: :cone_box }, pointer: each(Pointer.all))
-  var problems = List<Text>()
   for stage in ["comparing", "choosing again", "comparing again"] {
     if stage == "choosing again" { tab.click("Line it up") } else { roll(tab, "½ turn left", 4) }
-    for (width, height) in common_sizes() {
-      tab.resize(width, height)
-      if drawn(tab, ".viewpoints")[0].bottom > clear_line {
-        problems.push("{width}x{height} {stage}")
-      }
-    }
+    expect problems_at_any_size(tab, _ => {
+      problem_if(drawn(tab, ".viewpoints")[0].bottom > clear_line, "has the tabs too low, {stage}")
+    }) == []
   }
-
-  expect problems == []
 }
 
 // Corners are judged square. One that's rounded by 15 cm falls about 6 cm short of that.

@@ -1,8 +1,9 @@
 import test_tabs { BoundingBox, BrowserTab, css, open_tab, wait }
 import ../driving {
-  Pointer, choose_to_call, common_sizes, is_within, open_at, open_on, placement_of, press_all, roll,
-  seven_steps, start_called_roll, start_roll, text_of, wheel_of,
+  Pointer, choose_to_call, open_at, open_on, placement_of, press_all, roll, seven_steps,
+  start_called_roll, start_roll, text_of, wheel_of,
 }
+import ../measuring { out_of_sight, panel_frame, problem_if, problems_at_any_size, resize_screen }
 import ../rules/card { Card, Twist }
 import ../words { between }
 
@@ -225,24 +226,22 @@ test "a finger that's still down when a roll is skipped doesn't call the next on
   expect text_of(tab, "#go") == "Straighten at 2 m"
 }
 
-// Whether the steps, the marks, the call button, any switch and the buttons under them all show.
-fn are_controls_in_sight(tab: BrowserTab, width: Int, height: Int) -> Bool {
-  screen = BoundingBox { x: 0.0, y: 0.0, width: F64(width), height: F64(height) }
-  content = tab.bounding_box(css(".content"))
-  tab.bounding_boxes(css("fieldset button, .gentle")).all(box => is_within(box, content))
-    and tab.bounding_boxes(css(".panel button")).all(box => is_within(box, screen))
+// The steps, the marks, the call button, any switch and the buttons under them all have to show.
+fn hidden_controls(tab: BrowserTab, screen: BoundingBox) -> List<Text> {
+  out_of_sight(tab, panel_frame(tab), [css("fieldset button, .gentle")])
+    + out_of_sight(tab, screen, [css(".panel button")])
 }
 
 test "on a small touch screen held sideways, every control is in sight for both steers" {
   set_time_limit(120s)
   tab = open_on(:touch)
-  tab.resize(568, 320)
+  screen = resize_screen(tab, 568, 320)
   expect tab.texts(css("fieldset button")).size == 7 + 8 + 1 and tab.is_visible("Gentle steering")
-  expect are_controls_in_sight(tab, 568, 320)
+  expect hidden_controls(tab, screen) == []
   roll(tab, "½ turn left", 4)
   tab.tap("Line it up")
   expect tab.texts(css("fieldset button")).size == 7 + 8 + 1 and tab.is_visible("Skip it")
-  expect are_controls_in_sight(tab, 568, 320)
+  expect hidden_controls(tab, screen) == []
 }
 
 test "at any common size, she can choose without scrolling, and no button is under 28 pixels high" {
@@ -252,17 +251,15 @@ test "at any common size, she can choose without scrolling, and no button is und
   twist = each<Twist?>(none, some(:harder_view))
   card = Card { layout: :trailer_park, bend: 1, twist }
   tab = open_at(card, turn: 9, pointer: each(Pointer.all))
-  expect cramped_sizes(tab) == []
+  expect problems_at_any_size(tab, screen => cramped_controls(tab, screen)) == []
   roll(tab, "1 turn left", 1)
   tab.click("Line it up")
-  expect cramped_sizes(tab) == []
+  expect problems_at_any_size(tab, screen => cramped_controls(tab, screen)) == []
 }
 
-fn cramped_sizes(tab: BrowserTab) -> List<(Int, Int)> {
-  common_sizes().filter(((width, height)) => {
-    tab.resize(width, height)
-    buttons = tab.bounding_boxes(css("fieldset button, #go"))
-    expect buttons.size == 7 + 8 + 1 + 1
-    buttons.any(box => box.height < 28.0) or not are_controls_in_sight(tab, width, height)
-  })
+fn cramped_controls(tab: BrowserTab, screen: BoundingBox) -> List<Text> {
+  buttons = tab.bounding_boxes(css("fieldset button, #go"))
+  expect buttons.size == 7 + 8 + 1 + 1
+  hidden_controls(tab, screen)
+    + problem_if(buttons.any(box => box.height < 28.0), "has a low button")
 }

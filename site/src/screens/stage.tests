@@ -1,6 +1,7 @@
 import test_tabs { BoundingBox, BrowserTab, css, open_tab, wait }
-import ../driving {
-  Pointer, common_sizes, covers, is_within, open_at, open_on, roll, start_roll, text_of,
+import ../driving { Pointer, open_at, open_on, roll, start_roll, text_of }
+import ../measuring {
+  covering, out_of_sight, problem_if, problems_at_any_size, stage_frame, stage_labels,
 }
 import ../pictures/scene { Polygon, Scene, door_mirror, mirror_reach, over_cab, over_cab_reach }
 import ../rules/card { Card, Viewpoint }
@@ -135,15 +136,13 @@ test "on a small touch screen, the tabs hide nothing of a jackknife or its repla
   tab.resize(width, height)
   roll(tab, "1 turn left", 4)
   expect text_of(tab, ".verdict p") == "1 turn left for 4 m. Jackknifed after 3.3 m."
-  expect not covers(tab, ".viewpoints", ".harm")
+  expect covering(tab, ".viewpoints", ".harm") == []
   for tenth in 0..=33 by 3 {
     tab.type("Point in the roll", "{tenth}")
-    expect not covers(tab, ".viewpoints", ".truck, .trailer")
-    expect not covers(tab, ".viewpoints, .dashboard > *", ".target")
+    expect covering(tab, ".viewpoints", ".truck, .trailer") == []
+    expect covering(tab, ".viewpoints, .dashboard > *", ".target") == []
   }
 }
-
-const covers_on_stage = ".dashboard > *, .viewpoint, .viewpoints"
 
 test "on a small touch screen, nothing covers her right or her left at the gateway" {
   set_time_limit(120s)
@@ -157,38 +156,35 @@ test "on a small touch screen, nothing covers her right or her left at the gatew
   }
 
   expect text_of(tab, "h2") == "The gateway" and text_of(tab, ".viewpoint") == "Over the cab"
-  expect not covers(tab, covers_on_stage, ".hand")
+  expect covering(tab, stage_labels, ".hand") == []
   start_roll(tab, "½ turn left", 3)
   wait(1s)
-  expect not covers(tab, covers_on_stage, ".hand")
+  expect covering(tab, stage_labels, ".hand") == []
   tab.click("Skip to the end")
   wait(1100ms)
   tab.click("Over the cab")
-  expect not covers(tab, covers_on_stage, ".hand")
+  expect covering(tab, stage_labels, ".hand") == []
 }
 
 test "at any common size, her right and left are marked over the cab, and no two labels overlap" {
   set_time_limit(120s)
   tab = open_at(Card { layout: :cone_box, viewpoint: :cab }, pointer: each(Pointer.all))
-  expect crowded_sizes(tab) == []
+  expect problems_at_any_size(tab, _ => crowded_labels(tab)) == []
 
   // This has the widest readout, with two digits in each figure.
   roll(tab, "½ turn left", 5)
   tab.click("Over the cab")
   expect text_of(tab, "#reversed").size == "10.0 m".size
   expect text_of(tab, "#bend").size == "10° right".size
-  expect crowded_sizes(tab) == []
+  expect problems_at_any_size(tab, _ => crowded_labels(tab)) == []
   tab.click("Line it up")
-  expect crowded_sizes(tab) == []
+  expect problems_at_any_size(tab, _ => crowded_labels(tab)) == []
 }
 
-fn crowded_sizes(tab: BrowserTab) -> List<(Int, Int)> {
+fn crowded_labels(tab: BrowserTab) -> List<Text> {
   expect text_of(tab, ".hand") == "← Your right | Your left →"
-  common_sizes().filter(((width, height)) => {
-    tab.resize(width, height)
-    stage = tab.bounding_box(css(".stage"))
-    labels = tab.bounding_boxes(css(".stage :is(.hand, {covers_on_stage})"))
-    labels.any(label => labels.count(other => other.overlaps(label)) > 1)
-      or not tab.bounding_boxes(css(".hand")).all(hand => is_within(hand, stage))
-  })
+  labels = tab.bounding_boxes(css(".stage :is(.hand, {stage_labels})"))
+  is_crowded = labels.any(label => labels.count(other => other.overlaps(label)) > 1)
+  problem_if(is_crowded, "has labels that overlap")
+    + out_of_sight(tab, stage_frame(tab), [css(".hand")])
 }
