@@ -1,8 +1,9 @@
 import test_tabs { BrowserTab, css, open_tab }
 import ./driving {
-  five_steps, open_at, press_all, roll, seven_steps, start_roll, stored_drill, take_offer, text_of,
-  wheel_of,
+  Pointer, five_steps, open_at, open_on, open_with, press_all, roll, seven_steps, start_roll,
+  stored_drill, take_offer, text_of, wheel_of,
 }
+import ./measuring { covering, out_of_sight, panel_frame, problem_if, problems_at_any_size }
 import ./rules/card { Card }
 import ./rules/choice { Choice }
 import ./rules/drill { Drill }
@@ -164,6 +165,25 @@ test "each click on the switch or its words works it, and then Space rolls" {
 
   tab.press("space")
   expect tab.is_checked(switch) and tab.is_visible("Skip to the end")
+}
+
+test "at any common size, the gentle steering switch is in sight, covers nothing and takes a tap" {
+  set_time_limit(120s)
+  pointer = each(Pointer.all)
+  tab = match each(0..3) {
+    0 => open_on(pointer)
+    1 => open_at(Card { layout: :trailer_park, bend: 1, twist: :harder_view }, pointer: pointer)
+    else => open_with("not a drill", pointer: pointer)
+  }
+
+  expect problems_at_any_size(tab, _ => {
+    problems = covering(tab, ".gentle", "legend, .task, .lost-save, hgroup, .stage, button")
+      + out_of_sight(tab, panel_frame(tab), [css(".gentle")])
+      + problem_if(tab.bounding_box(css(".gentle")).height < 24.0, "has a low switch")
+    was_on = tab.is_checked("Gentle steering")
+    tab.tap(css(".gentle"))
+    problems + problem_if(tab.is_checked("Gentle steering") == was_on, "loses the tap")
+  }) == []
 }
 
 test "a situation that needs a whole turn has another bend while the switch is on" {

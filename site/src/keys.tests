@@ -7,7 +7,7 @@ import ./words
 
 with test_tabs
 
-test "a whole turn can be taken from the keyboard" {
+test "a situation can be driven, compared and left from the keyboard" {
   tab = open_tab("/")
   press_all(tab, "left left up space space")
   expect text_of(tab, ".verdict p") == "½ turn left for 3 m. Reached the target after 9.8 m."
@@ -85,7 +85,7 @@ test "Space that's held to finish the round doesn't close the findings as well" 
   expect tab.count(role(:dialog)) == 1
 }
 
-test "a key that's held does just what a tap does, at each step of a turn" {
+test "a key that's held does just what a tap does, at each step of a situation" {
   set_time_limit(120s)
   (key, is_focused) = each(("space", false), ("space", true), ("enter", true))
   tab = open_at(Card { layout: :cone_box }, turn: 9)

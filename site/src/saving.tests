@@ -3,9 +3,10 @@
 import json
 import test_tabs { BrowserTab, css, open_tab, wait }
 import ./driving {
-  five_steps, open_at, open_with, press_all, roll, seven_steps, start_called_roll, start_over,
-  start_roll, stored_drill, take_offer, text_of, wheel_of, written_save,
+  Pointer, five_steps, open_at, open_with, press_all, roll, seven_steps, start_called_roll,
+  start_over, start_roll, stored_drill, take_offer, text_of, wheel_of, written_save,
 }
+import ./measuring { covering, out_of_sight, page_problems, panel_frame, problems_at_any_size }
 import ./rules/card { Card }
 import ./rules/choice { Choice }
 import ./rules/diagnosis { Fault }
@@ -86,6 +87,38 @@ test "watching what works to its end, from any viewpoint, doesn't turn a mistake
   wait(20s)
   expect text_of(tab, "#reversed") == "9.8 m"
   expect stored_drill(tab) == saved and tab.count(css(".alert")) == 0
+}
+
+test "a reload in the middle of a roll sets the same situation again" {
+  tab = open_tab("/")
+  start_roll(tab, "½ turn left", 3)
+  wait(1s)
+  tab.reload()
+  expect text_of(tab, ".place") == "Situation 1 of 10" and text_of(tab, "#reversed") == "0.0 m"
+}
+
+test "the drill goes on when nothing can be saved" {
+  tab = open_tab("/")
+  tab.set_storage_full(true)
+  for _ in 0..2 {
+    roll(tab, "½ turn left", 3)
+    tab.click("Next situation")
+  }
+
+  expect text_of(tab, ".place") == "Situation 3 of 10"
+}
+
+test "when two tabs roll the same situation, only the first to finish counts" {
+  (first, second, idle) = (open_tab("/"), open_tab("/"), open_tab("/"))
+  idle.click("1 turn left")
+  start_roll(second, "½ turn right", 4)
+  roll(first, "½ turn left", 3)
+  wait(8s)
+  expect text_of(second, "h2") == "The cone box"
+  expect second.count(css(".alert")) == 1 and first.count(css(".alert")) == 0
+  second.click("Next situation")
+  expect text_of(second, ".place") == "Situation 2 of 10"
+  expect text_of(idle, "h2") == "Between two cars" and idle.is_visible("Turn the wheel first")
 }
 
 test "of three tabs that roll at once, the save has the roll that ended first, and only that" {
@@ -221,6 +254,32 @@ test "a second steer that there's no room for is saved along with the next roll 
   expect stored_seconds(tab) == [some(lined_up), none]
 }
 
+test "a saved roll keeps the verdict that it was given, though that choice would pass today" {
+  card = `{"layout":"car_bay","bend":0,"is_mirrored":false,"viewpoint":"above"}`
+  failed = `{"turn":0,"card":CARD,"choice":{"steering":"half_right","mark":6},`
+    + `"ending":{"collided":"hedge"},"fault":"too_late"}`
+  tab = open_with(written_save(card, 1, attempts: [failed]))
+  roll(tab, "½ turn right", 6)
+  tab.click("Findings")
+  expect text_of(tab, ".score") == "1 of 2 passed"
+  expect text_of(tab, "tbody td")
+    == "Between two cars | From above | ½ turn right for 6 m | Hit a hedge | Too late | "
+      + "Between two cars | From above | ½ turn right for 6 m | Reached the target | Passed"
+}
+
+test "a save from before there were second steers opens with all its rolls, and has none" {
+  card = `{"layout":"cone_box","bend":0,"is_mirrored":false,"viewpoint":"above"}`
+  passed = `{"turn":0,"card":CARD,"choice":{"steering":"half_left","mark":4},"ending":"reached"}`
+  failed = `{"turn":1,"card":CARD,"choice":{"steering":"half_left","mark":5},`
+    + `"ending":{"collided":"cone"},"fault":"too_late"}`
+  tab = open_with(written_save(card, 2, new_cards: 4, attempts: [passed, failed]))
+  expect text_of(tab, ".place") == "Situation 3 of 10" and not tab.is_visible("Line it up")
+  tab.click("Findings")
+  expect text_of(tab, ".score") == "1 of 2 passed"
+  expect text_of(tab, ".seconds") == "Second steers: none tried"
+  expect text_of(tab, "tbody .badge") == "Passed | Too late"
+}
+
 test "a save whose turn can't go any higher starts a new drill" {
   tab = open_at(Card { layout: :dock }, turn: 1 << 56)
   roll(tab, "½ turn left", 3)
@@ -324,6 +383,28 @@ test "a page that's open when the save is damaged keeps her drill, and doesn't s
   expect not tab.is_visible(notice) and text_of(tab, ".place") == "Situation 3 of 10"
   roll(tab, "½ turn left", 3)
   expect not tab.is_visible(notice) and stored_drill(tab).attempts[..2] == drill.attempts
+}
+
+test "a damaged save starts a new drill" {
+  tab = open_tab("/")
+  roll(tab, "½ turn left", 3)
+  saved = tab.stored(:local, "drill") else panic("nothing was saved")
+  tab.store(:local, "drill", saved.replace(`"bend":0`, `"bend":7`))
+  tab.reload()
+  expect text_of(tab, ".place") == "Situation 1 of 10"
+}
+
+test "at any common size, the notice of a lost save is in sight and covers nothing" {
+  set_time_limit(120s)
+  tab = open_with("not a drill", pointer: each(Pointer.all))
+  expect problems_at_any_size(tab, _ => {
+    page_problems(tab)
+      + out_of_sight(tab, panel_frame(tab), [css(".lost-save"), "Straight"])
+      + covering(tab, ".lost-save", ".stage, button")
+  }) == []
+
+  tab.resize(375, 740)
+  expect out_of_sight(tab, panel_frame(tab), ["I'll call it as it rolls"]) == []
 }
 
 test "gentle steering leaves her rolls alone, and outlasts a reload and starting over" {

@@ -1,9 +1,12 @@
 import test_tabs { BrowserTab, css, open_tab, role, wait }
 import ./driving {
-  open_at, placement_of, press_all, roll, start_called_roll, start_roll, take_offer, text_of,
+  Pointer, open_at, placement_of, press_all, roll, start_called_roll, start_roll, take_offer,
+  text_of,
 }
-import ./measuring { out_of_sight, stage_frame }
-import ./rules/card { Card }
+import ./measuring {
+  covering, out_of_sight, page_problems, panel_frame, problem_if, problems_at_any_size, stage_frame,
+}
+import ./rules/card { Card, Twist }
 
 with test_tabs
 
@@ -273,4 +276,38 @@ test "a miss has 15 m from the new start, and the picture follows it to the end"
   expect text_of(tab, ".verdict p") == "1 turn right for 2 m. Missed the target."
   expect text_of(tab, "#reversed") == "15.0 m"
   expect out_of_sight(tab, stage_frame(tab), [css(".trailer")]) == []
+}
+
+test "at any common size, the offer, a second steer's controls and its explanation are in sight" {
+  set_time_limit(120s)
+
+  // This has the longest heading, the longest label on the main button and the longest
+  // explanations.
+  (twist, next) = each((Twist.mirrored, "with a different bend"), (Twist.harder_view, "mirrored"))
+  tab = open_at(Card { layout: :trailer_park, bend: 1, twist }, turn: 9, pointer: each(Pointer.all))
+  roll(tab, "1 turn left", 1)
+  expect text_of(tab, ".advice")
+    .ends_with("that way. No turn to the left works here. It will come back {next}.")
+  expect problems_showing(tab, [css(".advice")], "Line it up") == []
+  tab.click("Line it up")
+  expect problems_showing(
+    tab,
+    [css(".aim"), "Straight", "8 m", "I'll call it as it rolls"],
+    "Skip it",
+  ) == []
+  roll(tab, "1 turn left", 1)
+  expect text_of(tab, ".advice").ends_with("that way. No turn to the left lines it up.")
+  expect problems_showing(tab, [css(".advice"), css(".fix")], "Finish the round") == []
+}
+
+// `button` is one of those under the panel.
+fn problems_showing(tab: BrowserTab, targets: [Text], button: Text) -> List<Text> {
+  buttons = [button, css("#go")]
+  problems_at_any_size(tab, screen => {
+    page_problems(tab)
+      + covering(tab, ".viewpoints", ".truck")
+      + out_of_sight(tab, panel_frame(tab), targets)
+      + out_of_sight(tab, screen, buttons)
+      + problem_if(buttons.any(it => tab.overflows_horizontally(it)), "cuts off a button's words")
+  })
 }

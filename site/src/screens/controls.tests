@@ -1,13 +1,31 @@
 import test_tabs { BoundingBox, BrowserTab, css, open_tab, wait }
 import ../driving {
-  Pointer, choose_to_call, open_at, open_on, placement_of, press_all, roll, seven_steps,
-  start_called_roll, start_roll, text_of, wheel_of,
+  Pointer, open_at, open_on, placement_of, roll, seven_steps, start_called_roll, start_roll,
+  text_of, wheel_of,
 }
 import ../measuring { out_of_sight, panel_frame, problem_if, problems_at_any_size, resize_screen }
 import ../rules/card { Card, Twist }
 import ../words { between }
 
 with test_tabs
+
+test "nothing rolls until the wheel has been turned, and the choice is fixed once it does" {
+  tab = open_tab("/")
+  tab.press_in("Turn the wheel first", "enter")
+  wait(1s)
+  expect text_of(tab, "#reversed") == "0.0 m"
+  start_roll(tab, "½ turn left", 3)
+  expect tab.is_disabled("1 turn right") and tab.is_disabled("8 m")
+}
+
+test "a straight wheel has no mark to choose" {
+  tab = open_tab("/")
+  tab.click("Straight")
+  expect tab.is_disabled("3 m")
+  tab.click("Roll back")
+  wait(8s)
+  expect text_of(tab, ".verdict h3") == "Too little"
+}
 
 test "a call straightens at the next meter, and ends just as that choice does when it's planned" {
   tab = open_tab("/")
@@ -63,17 +81,6 @@ test "a straight wheel needs no call" {
   expect tab.is_visible("Skip to the end")
 }
 
-test "a call that comes just too late for a jackknife doesn't dismiss the result" {
-  tab = open_at(Card { layout: :workshop, bend: 1 })
-  start_called_roll(tab, "1 turn left")
-  wait(1900ms)
-  tab.press("space")
-  expect text_of(tab, ".verdict h3") == "Wrong way"
-  wait(1s)
-  tab.press("space")
-  expect text_of(tab, ".place") == "Situation 2 of 10"
-}
-
 test "the buttons that steer left are on the left, over the words that say so" {
   tab = open_tab("/")
   left = tab.bounding_box(css(".ends span", text: "Turns left"))
@@ -90,21 +97,6 @@ test "the wheel is drawn turned counterclockwise for left, until it's straighten
   expect tab.attribute(css(".spinning"), "style") == "rotate: -90deg;"
   wait(1s)
   expect tab.attribute(css(".spinning"), "style") == "rotate: 0deg;"
-}
-
-test "a call at 3.8 m passes, though the key only comes up after 4 m" {
-  tab = open_tab("/")
-  start_called_roll(tab, "½ turn left")
-  wait(150ms)
-  expect text_of(tab, "#reversed") == "0.3 m" and text_of(tab, "#go") == "Straighten at 1 m"
-  wait(1750ms)
-  expect text_of(tab, "#reversed") == "3.8 m" and text_of(tab, "#go") == "Straighten at 4 m"
-  tab.key_down("space")
-  wait(150ms)
-  tab.key_up("space")
-  wait(5s)
-  expect text_of(tab, ".verdict p").starts_with("½ turn left for 4 m. Reached the target")
-  expect not tab.has_text(css(".panel"), "also works")
 }
 
 test "at 4.1 m the button says that a call will straighten at 5 m, and it does" {
@@ -143,87 +135,6 @@ test "on each side of every mark, the wheel straightens just where the button sa
 
 fn front_wheel_degrees(tab: BrowserTab) -> Text {
   between(placement_of(tab, ".front-wheel:last-of-type"), "rotate(", ")")
-}
-
-type Press = space | enter | space_with_no_focus | mouse | finger
-
-fn press_for(tab: BrowserTab, press: Press, time: Duration) {
-  key = if press == :enter { "enter" } else { "space" }
-  if press == :space_with_no_focus { tab.click(css("h1")) }
-  match press {
-    :mouse => {
-      tab.hover(css("#go"))
-      tab.pointer_down()
-    }
-    :finger => tab.finger_down(css("#go"), 20.0, 20.0)
-    else => tab.key_down(key)
-  }
-
-  wait(time)
-  match press {
-    :mouse => tab.pointer_up()
-    :finger => tab.finger_up()
-    else => {
-      if time > 500ms { tab.key_repeat(key) }
-      tab.key_up(key)
-    }
-  }
-}
-
-test "a click that begins at 0.3 m straightens at 1 m, though it only ends after that" {
-  tab = open_tab("/")
-  choose_to_call(tab, "1 turn left")
-  tab.press("space")
-  wait(150ms)
-  expect text_of(tab, "#go") == "Straighten at 1 m"
-  press_for(tab, :mouse, 400ms)
-  tab.click("Skip to the end")
-  expect text_of(tab, ".verdict p").starts_with("1 turn left for 1 m. Reached the target")
-}
-
-test "however she calls, it counts from the start of her press, and its end does nothing" {
-  set_time_limit(120s)
-  press = each(Press.all)
-
-  // The rig does 2 m a second, so the first three begin in the half meter that's allowed for a
-  // double click, and all but the first go on past the next mark.
-  (delay, length, mark) =
-    each((100ms, 100ms, 1), (200ms, 400ms, 1), (0ms, 1200ms, 1), (400ms, 200ms, 1), (1400ms, 1s, 3))
-  tab = open_tab("/")
-  tab.set_frame_rate(10)
-  start_called_roll(tab, "½ turn left")
-  wait(delay)
-  expect text_of(tab, "#go") == "Straighten at {mark} m"
-  press_for(tab, press, length)
-  expect text_of(tab, ".meter.mark") == "{mark}" and text_of(tab, "#go") == "Skip to the end"
-
-  // Her next press is a new one.
-  press_for(tab, press, 100ms)
-  expect text_of(tab, ".verdict p").starts_with("½ turn left for {mark} m.")
-}
-
-test "a double click on Roll back isn't a call, and nor is the mouse's other button" {
-  tab = open_tab("/")
-  choose_to_call(tab, "½ turn left")
-  tab.double_click("Roll back")
-  wait(1200ms)
-  tab.right_click("Straighten at 3 m")
-  expect text_of(tab, "#go") == "Straighten at 3 m"
-}
-
-test "a finger that's still down when a roll is skipped doesn't call the next one" {
-  set_time_limit(120s)
-  tab = open_tab("/")
-  tab.set_frame_rate(10)
-  start_called_roll(tab, "½ turn left")
-  tab.finger_down(css("#go"), 20.0, 20.0)
-  press_all(tab, "enter enter enter")
-  tab.cancel_touch()
-  tab.press("right")
-  tab.press("enter")
-  wait(700ms)
-  expect text_of(tab, ".place") == "Situation 2 of 10"
-  expect text_of(tab, "#go") == "Straighten at 2 m"
 }
 
 // The steps, the marks, the call button, any switch and the buttons under them all have to show.

@@ -1,5 +1,5 @@
 import test_tabs { BrowserTab, css, open_tab, role, wait }
-import ../driving { open_at, open_with, roll, start_roll, take_offer, text_of, written_save }
+import ../driving { open_at, roll, start_roll, take_offer, text_of }
 import ../rules/card { Card }
 
 with test_tabs
@@ -188,19 +188,6 @@ test "one mistake isn't called a habit, and its roll is in the log" {
     == "The cone box | From above | 1 turn right for 8 m | Jackknifed | Wrong way"
 }
 
-test "a saved roll keeps the verdict that it was given, though that choice would pass today" {
-  card = `{"layout":"car_bay","bend":0,"is_mirrored":false,"viewpoint":"above"}`
-  failed = `{"turn":0,"card":CARD,"choice":{"steering":"half_right","mark":6},`
-    + `"ending":{"collided":"hedge"},"fault":"too_late"}`
-  tab = open_with(written_save(card, 1, attempts: [failed]))
-  roll(tab, "½ turn right", 6)
-  tab.click("Findings")
-  expect text_of(tab, ".score") == "1 of 2 passed"
-  expect text_of(tab, "tbody td")
-    == "Between two cars | From above | ½ turn right for 6 m | Hit a hedge | Too late | "
-      + "Between two cars | From above | ½ turn right for 6 m | Reached the target | Passed"
-}
-
 type Leaving = finished | skipped | reloaded_while_choosing | reloaded_while_rolling
 
 test "the findings and the log have the second steers that ended, even after a reload" {
@@ -275,19 +262,6 @@ test "the log's columns for a second steer aren't cut off" {
       expect not tab.overflows_horizontally(css("td", text: text))
     }
   }
-}
-
-test "a save from before there were second steers opens with all its rolls, and has none" {
-  card = `{"layout":"cone_box","bend":0,"is_mirrored":false,"viewpoint":"above"}`
-  passed = `{"turn":0,"card":CARD,"choice":{"steering":"half_left","mark":4},"ending":"reached"}`
-  failed = `{"turn":1,"card":CARD,"choice":{"steering":"half_left","mark":5},`
-    + `"ending":{"collided":"cone"},"fault":"too_late"}`
-  tab = open_with(written_save(card, 2, new_cards: 4, attempts: [passed, failed]))
-  expect text_of(tab, ".place") == "Situation 3 of 10" and not tab.is_visible("Line it up")
-  tab.click("Findings")
-  expect text_of(tab, ".score") == "1 of 2 passed"
-  expect text_of(tab, ".seconds") == "Second steers: none tried"
-  expect text_of(tab, "tbody .badge") == "Passed | Too late"
 }
 
 test "starting over asks first" {

@@ -1,6 +1,9 @@
 import test_tabs { BrowserTab, css, open_tab, wait }
-import ../driving { open_at, placement_of, roll, start_over, start_roll, take_offer, text_of }
-import ../rules/card { Card }
+import ../driving {
+  Pointer, open_at, placement_of, roll, start_over, start_roll, take_offer, text_of,
+}
+import ../measuring { out_of_sight, page_problems, panel_frame, problems_at_any_size }
+import ../rules/card { Card, Twist }
 import ../rules/choice { offered }
 
 with test_tabs
@@ -330,4 +333,35 @@ test "a choice that's only briefly in the target is offered as what works" {
   expect text_of(tab, ".verdict h3") == "Too late"
   expect tab.has_text(css(".advice"), "straightened 1 m too late")
   expect text_of(tab, ".fix") == "Watch what works: ½ turn right for 6 m"
+}
+
+test "at any common size, the longest explanation can be read without scrolling" {
+  set_time_limit(120s)
+
+  // These have the longest heading and verdict above them too.
+  (bend, twist, steering, mark, advice) = each(
+    (
+      1,
+      Twist.harder_view,
+      "½ turn right",
+      7,
+      "more wheel than the trailer needed. Your steering also works",
+    ),
+    (
+      0,
+      Twist.mirrored,
+      "¼ turn left",
+      1,
+      "that way. No turn to the left works here. It will come back with a different bend.",
+    ),
+  )
+  tab = open_at(Card { layout: :trailer_park, bend, twist }, pointer: each(Pointer.all))
+  roll(tab, steering, mark)
+  expect tab.has_text(css(".advice"), advice)
+  expect problems_at_any_size(tab, _ => {
+    page_problems(tab) + out_of_sight(tab, panel_frame(tab), [css(".advice")])
+  }) == []
+
+  tab.resize(1280, 720)
+  expect out_of_sight(tab, panel_frame(tab), [css(".showing")]) == []
 }

@@ -129,6 +129,13 @@ test "over the cab, switching to gentle steering redraws the rig at its stand-in
   expect_painted(tab, ".over-cab", polygons)
 }
 
+test "on a phone that's held sideways, the slider doesn't cover the target" {
+  tab = open_tab("/")
+  tab.resize(844, 390)
+  roll(tab, "½ turn left", 3)
+  expect covering(tab, ".playback", ".target") == []
+}
+
 test "on a small touch screen, the tabs hide nothing of a jackknife or its replay" {
   set_time_limit(120s)
   (width, height) = each((320, 568), (360, 640), (568, 320))
