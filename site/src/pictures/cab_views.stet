@@ -10,8 +10,6 @@ pub view OverCab(yard: Yard, pose: Pose) {
     // A wide or tall stage shows more than the viewBox.
     <Picture yard={yard} pose={pose} camera={over_cab(pose)} reach={over_cab_reach * 4.0}/>
   </svg>
-  <p class="hand left">"← Your right"</p>
-  <p class="hand right">"Your left →"</p>
 }
 
 pub view Mirrors(yard: Yard, pose: Pose) {

@@ -1,4 +1,4 @@
-/* The ground runs on into the headroom and footroom, which keep the stage's labels clear. */
+/* The ground runs on into the headroom and footroom, which stage.css keeps for its labels. */
 .plan {
   display: block;
   width: 100%;

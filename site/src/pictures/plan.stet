@@ -4,11 +4,20 @@ import ../rules/scenery { yard_half_width }
 import ../rules/yard { Yard }
 import ./sprites { Outline, Rig, Scenery, placement }
 
-// The viewBox is the part that always shows, and a wider or taller stage shows more around it. The
-// truck never reaches its top. The ground is drawn under the rig and the overlay above it, both in
-// meters.
+// The part of the yard that always shows, in meters from where the hitch starts. A wider or taller
+// stage shows more around it. The viewpoint tabs end just above its top, by the headroom in
+// stage.css, so they only stay clear of the rig if no truck or ring ever reaches `view_top`.
+const view_top = -5.2
+const view_bottom = 25.0
+const view_width = 18.0
+
+// No first roll takes the middle of the tail this far. A second steer that misses can, and the
+// picture then follows it.
+const furthest_tail = view_bottom - 0.15
+
+// The ground is drawn under the rig and the overlay above it, both in meters.
 pub view Plan(yard: Yard, pose: Pose, turns: F64, ground: view(), overlay: view()) {
-  <svg class="plan" viewBox="-9 {(overrun(pose) - 5.2).round_to(2)} 18 30.2" aria-hidden="true">
+  <svg class="plan" viewBox={view_box(pose)} aria-hidden="true">
     <rect class="grass" x="-200" y="-200" width="400" height="400"/>
     <rect class="asphalt" x={-yard_half_width} y="-200" width={yard_half_width * 2.0} height="400"/>
     <path class="joints" d={joints()}/>
@@ -23,8 +32,12 @@ pub view Plan(yard: Yard, pose: Pose, turns: F64, ground: view(), overlay: view(
   </svg>
 }
 
-// A second steer that misses can run on past the bottom edge, and the picture then follows it.
-fn overrun(pose: Pose) -> F64 { max(pose.tail().frame.origin.y - 24.85, 0.0) }
+fn view_box(pose: Pose) -> Text {
+  top = (view_top + overrun(pose)).round_to(2)
+  "{-view_width / 2.0} {top} {view_width} {view_bottom - view_top}"
+}
+
+fn overrun(pose: Pose) -> F64 { max(pose.tail().frame.origin.y - furthest_tail, 0.0) }
 
 // The joints between the yard's slabs, which give the eye something to judge distance by.
 fn joints() -> Text {

@@ -2,10 +2,6 @@
   --tabs-inset: 0.75rem;
   --tabs-height: calc(var(--control-height) + 0.375rem);
 
-  /* The tabs' room is kept while they're away too, so the picture doesn't jump as a roll ends. */
-  --headroom: calc(var(--tabs-inset) + var(--tabs-height) + 1px);
-  --footroom: 2.25rem;
-
   position: relative;
   min-width: 0;
   min-height: 0;
@@ -63,6 +59,18 @@
 .key .dashes::before { height: 0.65rem; border: 2px dashed var(--tone) }
 .key .thin::before { border-top: 1px solid #b9aeb0 }
 
+.hand {
+  position: absolute;
+  top: 50%;
+  margin: 0;
+  padding: 0.2rem 0.6rem;
+  border-radius: var(--radius);
+  background: rgb(14 17 21 / 0.7);
+  font-size: 0.8rem;
+}
+.hand.left { left: 0.75rem }
+.hand.right { right: 0.75rem }
+
 .frame { position: absolute; inset: 0; margin: 0; padding: 0 }
 
 .viewpoint, .viewpoints {
@@ -92,26 +100,39 @@
   .instruments { flex-direction: column; gap: 0 }
   .instruments dd { font-size: 0.9rem }
   .playback { flex-basis: 7.5rem; padding-left: 0; pointer-events: auto }
-
-  /* These are small enough to sit on either side of the target. */
-  @container (min-width: 23rem) {
-    .frame { --footroom: 0rem }
-
-    /* On a tall touch screen, the target is wide enough to reach the taller slider. */
-    @media (pointer: coarse) and (min-height: 671px) {
-      .frame { --footroom: 0.75rem }
-    }
-  }
 }
 
 /* The readout lies flat under "Your right", which would cover the target if it moved up instead. */
 @media (max-width: 760px) {
-  .stage:has(:global(.hand)) .instruments { flex-direction: row; gap: 0.5rem; line-height: 1.1 }
-  .stage:has(:global(.hand)) .instruments div { min-width: 0 }
+  .stage:has(.hand) .instruments { flex-direction: row; gap: 0.5rem; line-height: 1.1 }
+  .stage:has(.hand) .instruments div { min-width: 0 }
+
+  /* 3.75rem holds a label, and the flat readout or the slider under it, on the lowest stage. */
+  .hand { top: min(70%, 100% - 3.75rem); padding-block: 0.1rem; line-height: 1.1 }
+}
+
+/* The view from above is fitted between these two, to keep the rig clear of the tabs and the target
+   clear of the dashboard. The tabs' room is kept while they're away too, so the picture doesn't
+   jump as a roll ends. Of the footroom's cases, the last that fits the screen wins. */
+.frame {
+  --headroom: calc(var(--tabs-inset) + var(--tabs-height) + 1px);
+  --footroom: 2.25rem;
 }
 
 /* On the smallest stages, a lower slider gives the picture back most of the tabs' room. */
 @media (max-width: 760px) and (max-height: 670px) {
-  .stage { --footroom: 1.5rem }
   .playback > * { height: 1.75rem; min-height: 0 }
+  .frame { --footroom: 1.5rem }
+}
+
+@container (min-width: 23rem) {
+  @media (max-width: 760px), (max-height: 500px) {
+    /* A stage this wide has the readout and the slider on either side of the target. */
+    .frame { --footroom: 0rem }
+
+    /* But on a tall touch screen, the target is wide enough to reach the taller slider. */
+    @media (pointer: coarse) and (min-height: 671px) {
+      .frame { --footroom: 0.75rem }
+    }
+  }
 }

@@ -53,7 +53,11 @@ view Picture() {
     <p class="sr-only">{words.description(@yard)}</p>
     match viewpoints.current {
       :above => <FromAbove/>
-      :cab => <OverCab yard={@yard} pose={playback.pose}/>
+      :cab => {
+        <OverCab yard={@yard} pose={playback.pose}/>
+        <p class="hand left">"← Your right"</p>
+        <p class="hand right">"Your left →"</p>
+      }
       :mirrors => <Mirrors yard={@yard} pose={playback.pose}/>
     }
   </div>
