@@ -9,6 +9,6 @@
 .housing, .arm { fill: none; stroke: #0c0e11; stroke-width: 40 }
 .mirror text { fill: #12304b; font-size: 30px; font-weight: 600; text-anchor: middle }
 
-@media (max-width: 760px) {
+@media (max-width: 760px) { /* Narrow */
   .mirror text { display: none }
 }

@@ -49,22 +49,18 @@ button[aria-pressed="true"] {
   .spinning, .swept { transition: rotate 0.3s, stroke-dashoffset 0.3s }
 }
 
-@media (max-width: 760px), (max-height: 500px) {
+@media (max-width: 760px), (max-height: 500px) { /* Phone */
   .wheel { display: none }
   .task, .aim { font-size: 0.85rem }
   legend { margin-bottom: 0.25rem; font-size: 0.85rem }
   .gentle { padding: 0.25rem 0 }
 }
 
-/* These leave room for all of the controls on the smallest screens. */
-@media (max-width: 760px) and (max-height: 630px), (max-height: 500px) {
+/* These leave room for all of the controls. panel.css says when the task goes altogether. */
+@media (max-width: 760px) and (max-height: 630px), (max-height: 500px) { /* Tight phone */
   .aim, legend { font-size: 0.8rem; line-height: 1.2 }
   .task { line-height: 1.3 }
   .gentle { padding: 0.15rem 0 }
   .steps button, .call { height: clamp(1.75rem, 10dvh - 0.25rem, 2.25rem); min-height: 0 }
   .ends { margin-top: 0.1rem }
-}
-
-@media (max-height: 350px) {
-  .task { display: none }
 }

@@ -28,11 +28,11 @@ h2 { margin: 0; font-size: 1.45rem }
 #go[aria-disabled="true"] { background: #24282e; color: #aeb6c0; opacity: 1 }
 
 /* This leaves a laptop room for the map under the longest explanation. */
-@media (max-height: 740px) {
+@media (max-height: 740px) { /* Laptop */
   .content { gap: 0.5rem }
 }
 
-@media (max-width: 760px), (max-height: 500px) {
+@media (max-width: 760px), (max-height: 500px) { /* Phone */
   .panel { border-left: 0 }
   .content { gap: 0.4rem; padding: 0.5rem 0.75rem 0.15rem }
   hgroup {
@@ -53,13 +53,16 @@ h2 { margin: 0; font-size: 1.45rem }
   .lost-save ~ :global(.task), hgroup:has(.returned) ~ :global(.task) { display: none }
 }
 
-@media (max-height: 370px) {
+@media (max-height: 370px) { /* Low */
   .place, h2 { line-height: 1.15 }
 
   /* She has just driven this situation, so its heading gives way to the second steer. */
   hgroup.second { position: absolute; clip-path: inset(50%) }
 }
 
-@media (max-height: 350px) {
+@media (max-height: 350px) { /* Lowest */
   .buttons button { height: 2.125rem; min-height: 0 }
+
+  /* There's no room for the task here, even in a new situation. */
+  .content > :global(.task) { display: none }
 }

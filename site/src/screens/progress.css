@@ -13,7 +13,7 @@ i { width: 1.4rem; height: 0.55rem; border-radius: 1rem; background: #343a42 }
 /* A miss is hollow, so that it doesn't differ from a pass by color alone. */
 .failed { border: 2px solid var(--fail); background: none }
 
-@media (max-width: 760px) {
+@media (max-width: 760px) { /* Narrow */
   .progress { gap: 2px; min-width: 0 }
   i { width: 0.55rem }
 }

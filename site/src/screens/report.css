@@ -42,7 +42,7 @@ p + .habit, .habit + p + p { margin-top: 0.6rem }
 
 .erase { width: fit-content }
 
-@media (max-width: 760px) {
+@media (max-width: 760px) { /* Narrow */
   .summary { flex-direction: column; align-items: start; gap: 0.5rem }
   .score b { display: inline }
 }

@@ -10,7 +10,7 @@
 
 .fix { flex: none; height: auto; min-height: 2.25rem; color: var(--pass); white-space: normal }
 
-@media (max-width: 760px), (max-height: 500px) {
+@media (max-width: 760px), (max-height: 500px) { /* Phone */
   .verdict { padding: 0.25rem 0.6rem }
   .verdict h3 { font-size: 1.05rem; line-height: 1.2 }
   .verdict p, .advice { font-size: 0.8rem; line-height: 1.3 }

@@ -86,11 +86,11 @@
 .viewpoint { font-weight: 600; line-height: 2.25rem }
 .viewpoints :global([role="tab"]) { height: var(--tabs-height); min-height: 0; padding-block: 0 }
 
-@media (max-width: 1000px) {
+@media (max-width: 1000px) { /* Tablet */
   .key { top: 3.5rem; padding: 0.25rem 0.5rem; font-size: 0.7rem }
 }
 
-@media (max-width: 760px), (max-height: 500px) {
+@media (max-width: 760px), (max-height: 500px) { /* Phone */
   .stage { --tabs-inset: 0.4rem; --tabs-height: 1.75rem }
   .viewpoint, .viewpoints { font-size: 0.8rem }
   .viewpoint { line-height: 1.75rem }
@@ -103,7 +103,7 @@
 }
 
 /* The readout lies flat under "Your right", which would cover the target if it moved up instead. */
-@media (max-width: 760px) {
+@media (max-width: 760px) { /* Narrow */
   .stage:has(.hand) .instruments { flex-direction: row; gap: 0.5rem; line-height: 1.1 }
   .stage:has(.hand) .instruments div { min-width: 0 }
 
@@ -120,18 +120,18 @@
 }
 
 /* On the smallest stages, a lower slider gives the picture back most of the tabs' room. */
-@media (max-width: 760px) and (max-height: 670px) {
+@media (max-width: 760px) and (max-height: 670px) { /* Short phone */
   .playback > * { height: 1.75rem; min-height: 0 }
   .frame { --footroom: 1.5rem }
 }
 
 @container (min-width: 23rem) {
-  @media (max-width: 760px), (max-height: 500px) {
+  @media (max-width: 760px), (max-height: 500px) { /* Phone */
     /* A stage this wide has the readout and the slider on either side of the target. */
     .frame { --footroom: 0rem }
 
     /* But on a tall touch screen, the target is wide enough to reach the taller slider. */
-    @media (pointer: coarse) and (min-height: 671px) {
+    @media (pointer: coarse) and (min-height: 671px) { /* Tall phone */
       .frame { --footroom: 0.75rem }
     }
   }
