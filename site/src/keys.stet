@@ -1,6 +1,6 @@
 // The keyboard. The arrows pick a choice before a roll, and one to compare with after it.
 import widgets/shortcuts { Command }
-import ./rules/choice { Choice, last_mark }
+import ./rules/choice { Choice, Mark, Steering, last_mark }
 import ./state/dialogs
 import ./state/gentle
 import ./state/playback
@@ -46,11 +46,12 @@ pub fn press(event: KeyEvent) {
   if action == :line_up and not session.can_line_up { return }
   if action == :gentle and (event.repeat or not session.is_choosing_first_roll) { return }
   Window.focus("go")
+  is_comparing = session.phase == :reviewing
   match action {
-    :left => nudge(-1, 0)
-    :right => nudge(1, 0)
-    :earlier => nudge(0, -1)
-    :later => nudge(0, 1)
+    :left => if is_comparing { compare_across(-1) } else { turn_wheel(-1) }
+    :right => if is_comparing { compare_across(1) } else { turn_wheel(1) }
+    :earlier => if is_comparing { compare_down(-1) } else { move_mark(-1) }
+    :later => if is_comparing { compare_down(1) } else { move_mark(1) }
     :call => session.plan(none)
     :gentle => gentle.switch(session.range != :gentle)
     :go_on => session.go_on()
@@ -80,16 +81,31 @@ pub fn ignore_if_held(event: KeyEvent) {
   if event.repeat and event.key is "Enter" | " " { event.prevent_default() }
 }
 
-fn nudge(steps: Int, meters: Int) {
-  from = session.shown.choice.steering
-  wheel = session.range.steps()
-  steering = wheel[(session.range.place_of(from) + steps).clamp(0, wheel.size - 1)]
-  if session.phase == :reviewing {
-    if from == :straight and steps == 0 { return }
-    session.compare(Choice(steering, (session.map_row + meters).clamp(1, last_mark)))
-  } else if steps != 0 {
-    session.steer(steering)
-  } else {
-    session.plan(((session.planned_mark else last_mark) + meters).clamp(1, last_mark))
+fn turn_wheel(steps: Int) {
+  session.steer(steering_moved(session.choice.steering, steps))
+}
+
+// If she was going to call it, the arrows go on from the last mark.
+fn move_mark(meters: Int) {
+  session.plan(mark_moved(session.planned_mark else last_mark, meters))
+}
+
+fn compare_across(steps: Int) {
+  session.compare(Choice(steering_moved(session.shown.choice.steering, steps), session.map_row))
+}
+
+// The straight wheel's cell has nothing above or below it.
+fn compare_down(meters: Int) {
+  steering = session.shown.choice.steering
+  if steering != :straight {
+    session.compare(Choice(steering, mark_moved(session.map_row, meters)))
   }
 }
+
+// The arrows stop at each end of the wheel, and of the marks.
+fn steering_moved(from: Steering, steps: Int) -> Steering {
+  wheel = session.range.steps()
+  wheel[(session.range.place_of(from) + steps).clamp(0, wheel.size - 1)]
+}
+
+fn mark_moved(from: Mark, meters: Int) -> Mark { (from + meters).clamp(1, last_mark) }

@@ -4,7 +4,7 @@ import ./rules/card { Twist, Viewpoint }
 import ./rules/choice { Choice, Steering }
 import ./rules/diagnosis { Diagnosis, Fault }
 import ./rules/drill { Attempt }
-import ./rules/findings { wrong_ways }
+import ./rules/findings { WrongWay, wrong_ways }
 import ./rules/results { Result }
 import ./rules/rig { Pose, steps_per_meter }
 import ./rules/yard { Ending, Roll, Thing, Yard }
@@ -132,21 +132,28 @@ pub table habit(fault: Fault) -> Str {
 }
 
 // What the driver of these rolls is told to do about a habit.
-pub fn coaching_for(fault: Fault, attempts: [Attempt]) -> List<Str> {
-  if fault != :wrong_way { return [coaching(fault)] }
-  wrong_ways(attempts).map(way => if way == :away { coaching(fault) } else { bend_coaching })
+pub fn coaching(fault: Fault, attempts: [Attempt]) -> List<Text> {
+  match fault {
+    :wrong_way => wrong_ways(attempts).map(wrong_way_coaching)
+    :too_much => [
+      "A bend grows by itself in reverse, so start with one step less than feels right.",
+    ]
+    :too_late => [
+      "The trailer goes on swinging after you straighten. Do it before things look right.",
+    ]
+    :too_little => ["The bigger the bend, the more wheel it takes just to stop it growing."]
+    :too_early => [
+      "The trailer is slow to answer. Hold the wheel until you've seen the bend change.",
+    ]
+  }
 }
 
-const bend_coaching =
-  "You send the tail toward the target when the bend is already taking it there. "
-    + "To take some bend out, steer toward the side that the trailer is on."
-
-table coaching(fault: Fault) -> Str {
-  :wrong_way  => "Hold the bottom of the wheel, and move your hand the way you want the tail to go."
-  :too_much   => "A bend grows by itself in reverse, so start with one step less than feels right."
-  :too_late   => "The trailer goes on swinging after you straighten. Do it before things look right."
-  :too_little => "The bigger the bend, the more wheel it takes just to stop it growing."
-  :too_early  => "The trailer is slow to answer. Hold the wheel until you've seen the bend change."
+fn wrong_way_coaching(way: WrongWay) -> Text {
+  match way {
+    :away => "Hold the bottom of the wheel, and move your hand the way you want the tail to go."
+    :toward => "You send the tail toward the target when the bend is already taking it there. "
+      + "To take some bend out, steer toward the side that the trailer is on."
+  }
 }
 
 pub table viewpoint_name(viewpoint: Viewpoint) -> Str {

@@ -33,7 +33,7 @@ pub fn bend_after(degrees: F64, choice: Choice, meters: Int) -> F64 {
 test "holding the wheel where the coaching says, the tail goes the way that her hand does" {
   way = each("left", "right")
   grip = between(
-    coaching(:wrong_way),
+    wrong_way_coaching(:away),
     "Hold the ",
     " of the wheel, and move your hand the way you want the tail to go.",
   )
@@ -73,29 +73,29 @@ test "after any roll that goes the wrong way, doing as she's coached steers the 
     found = diagnose(roll.choice, situation.answers()) else continue
     if found.fault != :wrong_way { continue }
     attempt = Attempt { turn: 0, card, choice: roll.choice, ending: roll.ending, fault: :wrong_way }
-    [advice] = coaching_for(:wrong_way, [attempt]) else panic("one roll is no tie")
+    [advice] = coaching(:wrong_way, [attempt]) else panic("one roll is no tie")
     expect steering_coached(advice, situation.yard).notch * found.fix.steering.notch > 0
   }
 }
 
 test "the rest of the coaching pushes against the habit, and what it says of the rig is so" {
-  expect coaching(:too_much)
-    == "A bend grows by itself in reverse, so start with one step less than feels right."
+  expect coaching(:too_much, [])
+    == ["A bend grows by itself in reverse, so start with one step less than feels right."]
   expect bend_after(5.0, Choice(:straight, 1), 4) > 8.0
 
-  expect coaching(:too_late)
-    == "The trailer goes on swinging after you straighten. Do it before things look right."
+  expect coaching(:too_late, [])
+    == ["The trailer goes on swinging after you straighten. Do it before things look right."]
   early = Choice(:half_left, 2)
   expect bend_after(0.0, early, 6) > bend_after(0.0, early, 2) + 3.0
 
-  expect coaching(:too_little)
-    == "The bigger the bend, the more wheel it takes just to stop it growing."
+  expect coaching(:too_little, [])
+    == ["The bigger the bend, the more wheel it takes just to stop it growing."]
   (quarter, half) = (Choice(:quarter_right, 8), Choice(:half_right, 8))
   expect bend_after(8.0, quarter, 2) < 8.0
   expect bend_after(18.0, quarter, 2) > 18.0 and bend_after(18.0, half, 2) < 18.0
 
-  expect coaching(:too_early)
-    == "The trailer is slow to answer. Hold the wheel until you've seen the bend change."
+  expect coaching(:too_early, [])
+    == ["The trailer is slow to answer. Hold the wheel until you've seen the bend change."]
   after_a_meter = rig.path(Pose {}, half)[steps_per_meter]
   expect after_a_meter.trailer.abs() * 10.0 < after_a_meter.truck.abs()
 }

@@ -17,7 +17,7 @@ pub fn lines_up(roll: Roll) -> Bool {
   roll.passes() and roll.end().rounded_bend().abs() <= F64(most_bend_in_line)
 }
 
-// The ticket's rule: it passes, and its bend on arrival, rounded to whole degrees, is 10° or less.
+// It lines up if it passes, and its bend on arrival, rounded to whole degrees, is 10° or less.
 pub spec fn lines_up_in(yard: Yard, choice: Choice) -> Bool {
   any stop in 0..=last_step {
     ends_at(yard, choice, stop, :reached)

@@ -38,7 +38,7 @@ pub type Drive {
   compared: Choice? = none,
 
   // The row of the map that she was in before she picked that one.
-  earlier_row: Mark = 1,
+  remembered_row: Mark = 1,
 }
   claim (@held is none) == (@phase == :choosing and @aim == :pass)
   claim (@first is none) == (@phase != :reviewing and @aim == :pass)
@@ -49,7 +49,7 @@ pub type Drive {
 
   // Until the roll is over, the rig that she watches is her own.
   claim @phase == :reviewing or @compared is none
-  claim @compared is not none or @earlier_row == 1
+  claim @compared is not none or @remembered_row == 1
 
   // With gentle steering, she can't pick, roll or look at a whole turn, or be left on a card that
   // needs one.
@@ -137,7 +137,7 @@ pub fn Drive.map_row(self) -> Mark {
   // A comparison starts in her own roll's row, and takes nothing from an earlier one.
   claim if @compared is none and @choice().steering == :straight { result == 1 }
 
-  if @shown().steering == :straight { @earlier_row } else { @shown().mark }
+  if @shown().steering == :straight { @remembered_row } else { @shown().mark }
 }
 
 // What she has picked stays, unless it's no longer offered.
@@ -320,7 +320,7 @@ pub fn Drive.compare(edit self, other: Choice) {
   claim if other.steering == :straight { @map_row() == old @map_row() }
 
   if @phase != :reviewing or not @range.allows(other.steering) { return }
-  @earlier_row = @map_row()
+  @remembered_row = @map_row()
   @compared = other
 }
 

@@ -126,7 +126,7 @@ view Habits(attempts: List<Attempt>) {
 
   for fault in @found {
     <h3 class="habit">{words.habit(fault)}</h3>
-    for advice in words.coaching_for(fault, attempts) { <p>{advice}</p> }
+    for advice in words.coaching(fault, attempts) { <p>{advice}</p> }
   }
   if attempts.all(attempt => attempt.passes()) {
     <h3 class="habit">"No mistakes."</h3>
