@@ -11,6 +11,27 @@ test "the first situation is drawn from above" {
   expect tab.count(css(".is-cone")) == 4
 }
 
+test "the first situation goes as README.md shows it" {
+  set_time_limit(120s)
+  tab = open_tab("/")
+  tab.set_frame_rate(10)
+  expect text_of(tab, "h2") == "The cone box"
+  tab.click("½ turn left")
+  tab.click("Roll back")
+  wait(6s)
+  expect text_of(tab, ".verdict > *")
+    == "Passed | ½ turn left for 4 m. Reached the target after 9.9 m."
+  expect text_of(tab, "#bend") == "31° right"
+  tab.click("1 turn right for 8 m: Jackknifed")
+  tab.click("Line it up")
+  start_roll(tab, "½ turn right", 5)
+  wait(4s)
+  expect text_of(tab, ".verdict > *")
+    == "Lined up | ½ turn right for 5 m. Reached the target after 5.7 m, with a bend of 9°."
+  tab.click("Next situation")
+  expect text_of(tab, ".place") == "Situation 2 of 10"
+}
+
 // The distances and angles in these tests were worked out apart from the page's own code.
 test "a good choice rolls the trailer into the target" {
   tab = open_tab("/")
